@@ -1,0 +1,35 @@
+// The kinds of linen that the machine knows.
+import ./sizes { Rectangle, Shrinkage }
+
+pub const max_linens = 500
+pub const max_stack_height = 100
+const name_characters = ascii_set("abcdefghijklmnopqrstuvwxyz0123456789-_")
+
+pub type Name = Text where 1 <= it.size <= 32 and it.bytes.all(c => name_characters.has(c))
+pub type StackHeight = Int where 1 <= it <= max_stack_height
+
+pub data Linen {
+  name: Name,
+  size: Rectangle,  // when new
+  max_shrinkage: Shrinkage,
+  packet: Rectangle,          // the size to fold it to
+  stack_height: StackHeight,  // how many packets make a full stack
+} where can_fold_to(size, packet)
+
+// Each side of a packet has to be between an eighth of the linen's side and all of it.
+pub fn can_fold_to(size: Rectangle, packet: Rectangle) -> Bool {
+  packet.width <= size.width <= 8 * packet.width
+    and packet.length <= size.length <= 8 * packet.length
+}
+
+pub type Catalog { pub readonly linens: List<Linen> = [] }
+
+pub data DuplicateName { name: Name }
+
+pub fn Catalog.empty() -> Catalog { Catalog {} }
+
+// Two entries may have the same size, but not the same name, since a stack is known by its name.
+pub fn Catalog.add(edit self, take linen: Linen) {
+  if @linens.any(other => other.name == linen.name) { fail DuplicateName { name: linen.name } }
+  @linens.push(linen)
+}

@@ -1,0 +1,11 @@
+// Why a request was refused. A refused request changes nothing.
+
+pub type Code =
+  | syntax     // The request isn't in its command's form.
+  | range      // A number is outside its limits.
+  | duplicate  // Two catalog entries have the same name.
+
+// Programs act on the code, and the message is for people. It never quotes unchecked input.
+pub data Refusal { code: Code, message: Text }
+
+pub fn refuse(code: Code, message: Str) -> never { fail Refusal { code, message } }

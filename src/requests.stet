@@ -1,0 +1,72 @@
+// Reads requests, and checks every number's range. README.md describes the protocol.
+import ./catalog { Catalog, Linen, Name, StackHeight }
+import ./refusal { Refusal, refuse }
+import ./sizes { Rectangle, Shrinkage }
+
+pub type Command = load_catalog(Catalog) | list_linens
+
+// What a request's first line holds.
+pub type Opening =
+  | whole(Command)
+  | catalog(entries: Int)  // That many lines follow.
+  | not_a_command
+
+pub fn parse_opening(line: [u8]) -> Opening {
+  text = line.utf8() else return :not_a_command
+  match text.words().list() {
+    ["CATALOG", count] => :catalog(parse_number(count, "the count", 0, catalog.max_linens))
+    ["CATALOG", ..] => refuse(:syntax, "expected CATALOG count")
+    ["LINENS"] => :whole(:list_linens)
+    ["LINENS", ..] => refuse(:syntax, "expected nothing after the command")
+    else => :not_a_command
+  }
+}
+
+// Adds one of the lines that follow CATALOG.
+pub fn add_entry(edit linens: Catalog, line: [u8]) {
+  linens.add(parse_linen(line.utf8_lossy())) catch catalog.DuplicateName { name } {
+    refuse(:duplicate, "{name} is listed twice")
+  }
+}
+
+fn parse_linen(line: Str) -> Linen {
+  [name_word, size_word, shrink_word, packet_word, stack_word] = line.words().list()
+    else refuse(:syntax, "expected name WxL shrink=percent packet=WxL stack=count")
+  name = Name.of(name_word) else refuse(:syntax, "a name is 1 to 32 of a-z, 0-9, - and _")
+  size = parse_rectangle(size_word)
+  max_shrinkage = parse_shrinkage(value_of(shrink_word, "shrink"))
+  packet = parse_rectangle(value_of(packet_word, "packet"))
+  stack_height = parse_number(value_of(stack_word, "stack"), "stack", 1, catalog.max_stack_height)
+  if not catalog.can_fold_to(size, packet) {
+    refuse(:range, "each side of a packet must be from an eighth of the linen's side to all of it")
+  }
+
+  Linen { name, size, max_shrinkage, packet, stack_height }
+}
+
+fn value_of(word: Str, key: Str) -> Text {
+  word.strip_prefix("{key}=") else refuse(:syntax, "expected {key}=")
+}
+
+fn parse_rectangle(word: Str) -> Rectangle {
+  (width, rest) = word.cut('x')
+  length = rest else refuse(:syntax, "expected a size such as 500x1000")
+  Rectangle {
+    width: parse_number(width, "a width", sizes.min_side, sizes.max_width),
+    length: parse_number(length, "a length", sizes.min_side, sizes.max_length),
+  }
+}
+
+fn parse_shrinkage(word: Str) -> Shrinkage { parse_number(word, "shrink", 0, sizes.max_shrinkage) }
+
+fn parse_number(word: Str, what: Str, low: Int, high: Int) -> Int {
+  claim if succeeds { low <= result <= high }
+
+  digits = word.trim_prefix("-")
+  if digits.is_empty() or not digits.bytes.all(c => c.is_digit()) {
+    refuse(:syntax, "{what} must be a whole number")
+  }
+
+  if word.to_int() is some(number) and low <= number <= high { return number }
+  refuse(:range, "{what} must be from {low} to {high}")
+}
