@@ -1,0 +1,46 @@
+import ./samples { linen }
+import ./sizes { Length, Width }
+
+fn identity(linens: [Linen], width: Width, length: Length) -> Identity {
+  identify(linens, Measurement { width, length, skew: 0 })
+}
+
+expect identity([], 500, 1000) == :unknown
+
+test "a piece may be anywhere from fully shrunken to new, with a little slack" {
+  towels = [linen("towel", 500, 1000)]
+  expect identity(towels, each(440, 510), each(890, 1010)) == :known(0)
+}
+
+test "a piece that's too large, too small or turned sideways is unknown" {
+  (width, length) = each((520, 1000), (430, 1000), (500, 1011), (500, 889), (1000, 500))
+  expect identity([linen("towel", 500, 1000)], width, length) == :unknown
+}
+
+test "of two entries that fit, the closer wins unless it's nearly a tie" {
+  linens = [linen("long", 500, 1000), linen("short", 500, 940)]
+  expect identity(linens, 500, 920) == :known(1)
+  expect identity(linens, 500, 960) == :known(0)  // It's too long to be the short one.
+
+  similar = [linen("long", 500, 1000), linen("wide", 540, 950)]
+  expect identity(similar, 500, 961) == :known(0)
+  expect identity(similar, 500, 960) == :ambiguous(0, 1)
+  expect identity(similar, 500, 950) == :ambiguous(1, 0)
+  expect identity(similar, 510, 950) == :known(1)
+}
+
+test "entries of the same size can't be told apart" {
+  linens = [linen("sheet", 1800, 2800), linen("blue", 500, 1000), linen("green", 500, 1000)]
+  expect identity(linens, 500, 1000) == :ambiguous(1, 2)
+}
+
+test "a tie between two entries doesn't matter when a third is clearly closer" {
+  linens = [linen("blue", 500, 1000), linen("green", 500, 1000), linen("short", 500, 940)]
+  expect identity(linens, 500, 940) == :known(2)
+}
+
+test "a true tie is rejected even though the beams round the width toward one entry" {
+  :single(measured) =
+    beams.measure(Load.of(Piece { width: 505, length: 1000 })) else panic("it's one piece")
+  expect identify([linen("a", 500, 1000), linen("b", 510, 1000)], measured) == :ambiguous(1, 0)
+}
