@@ -20,5 +20,11 @@ pub type Shrinkage = Int where 0 <= it <= max_shrinkage
 // What's left of a side after it shrinks, rounded down.
 pub fn shrunk(side: Length, shrinkage: Shrinkage) -> Int { side * (100 - shrinkage) / 100 }
 
+// From the beams, where a load enters, to the stackers.
+pub const belt_length = 10_000
+
+// The belt runs at a meter a second. Times are milliseconds on the machine's own clock.
+pub fn travel_time(millimeters: Int) -> Int { millimeters }
+
 expect shrunk(1000, 0) == 1000
 expect shrunk(510, 3) == 494

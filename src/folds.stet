@@ -1,0 +1,81 @@
+// Chooses where to fold a piece, and when each blade strikes.
+//
+// The first fold on a side takes up whatever is uneven about it, such as shrinkage, and each later
+// one halves it. So pieces of different sizes all end as the same packet.
+import ./beams { Measurement }
+import ./catalog { Linen }
+import ./identify
+import ./sizes { Rectangle, travel_time }
+
+// How far each blade is from the beams. The first is further than the longest piece reaches, so a
+// piece has been measured before it's folded. A side's first fold is made by the first blade, and
+// so on, which lets the blades get closer together as the piece gets shorter.
+const length_blades = [4500, 6700, 7800, 8400]
+const cross_blades = [9000, 9300, 9600, 9900]
+
+// A length fold's position is measured from the first corner, and a cross fold's from the left
+// edge. What's beyond it is laid back over the rest. `at` is when the blade strikes.
+pub data Fold { position: Int, at: Int }
+
+pub data Plan { length_folds: List<Fold>, cross_folds: List<Fold>, packet: Rectangle }
+
+// A piece can be folded if its skew is at most a twentieth of its width.
+pub fn is_straight_enough(measured: Measurement) -> Bool { 20 * measured.skew <= measured.width }
+
+// `entered` is when the piece's first corner reached the beams.
+pub fn plan(linen: Linen, measured: Measurement, entered: Int) -> Plan {
+  proved require identify.accepts(linen, measured) and is_straight_enough(measured)
+
+  // The folds really give the packet that's reported, with the skewed corner inside it.
+  claim folded(measured.length + measured.skew, result.length_folds) == result.packet.length
+  claim folded(measured.width, result.cross_folds) == result.packet.width
+
+  // That's the catalog's packet, except on a side that's too short to need folding.
+  claim result.packet.length == min(linen.packet.length, measured.length + measured.skew)
+  claim result.packet.width == min(linen.packet.width, measured.width)
+
+  outline = measured.length + measured.skew
+  packet = Rectangle {
+    width: min(measured.width, linen.packet.width),
+    length: min(outline, linen.packet.length),
+  }
+
+  // A length blade strikes as the fold's line passes it, and a cross blade once the whole packet
+  // has reached it.
+  length_folds = fold_side(outline, packet.length, (blade, position) => {
+    entered + travel_time(length_blades[blade] + position)
+  })
+
+  cross_folds = fold_side(measured.width, packet.width, (blade, _) => {
+    entered + travel_time(cross_blades[blade] + packet.length)
+  })
+
+  Plan { length_folds, cross_folds, packet }
+}
+
+// A catalog's packet is at least an eighth of its linen, which takes three blades. The fourth is
+// for a piece that skew or slack makes a little longer.
+fn fold_side(side: Int, target: Int, strike_time: fn(Size, Int) -> Int) -> List<Fold> {
+  proved require 0 < target <= side <= 16 * target
+  claim folded(side, result) == target
+
+  var folds = List<Fold>()
+  for step, multiple in [8, 4, 2, 1] {
+    invariant folded(side, folds) == min(side, target * (16 >> step))
+
+    position = multiple * target
+    if position < side {
+      folds.push(Fold { position, at: strike_time(folds.size, position) })
+    }
+  }
+
+  folds
+}
+
+// How long a side is after these folds, or none if one of them misses the cloth. A flap that's
+// longer than the part it's laid on sticks out.
+pub spec fn folded(side: Int, folds: [Fold]) -> Int? {
+  last = folds.last() else return side
+  before = try folded(side, folds[..folds.size - 1])
+  if 0 < last.position < before { max(last.position, before - last.position) } else { none }
+}
