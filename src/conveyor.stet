@@ -1,0 +1,101 @@
+// The loads that are in transit, and when each has its turn on the lanes. The belt never stops, so
+// a load's whole journey is known as soon as it's fed.
+import ./cloth { Load }
+import ./sizes { lane_count, lane_width, travel_time }
+import ./stackers { PieceId }
+
+// The beams need this much empty belt between loads.
+const gap = 200
+
+pub type Lane = Int where 1 <= it <= lane_count
+
+// One load's journey. Its pieces are numbered up from `first_piece`.
+pub type Run {
+  pub readonly first_piece: PieceId,
+  pub readonly load: Load,
+  pub readonly first_lane: Lane,
+  pub readonly last_lane: Lane,
+  pub readonly enters: Int,  // when its first corner reaches the beams
+  pub readonly leaves: Int,  // when its last corner reaches the end of the belt
+}
+  // It has just the lanes that it covers, for as long as any of it is on the belt.
+  claim (@last_lane - @first_lane) * 800 < @load.width() <= (@last_lane - @first_lane + 1) * 800
+  claim @leaves == @enters + 10_000 + @load.extent()
+
+// The runs are in the order that they were fed.
+pub type Conveyor { pub readonly now: Int = 0, pub readonly runs: List<Run> = [] }
+  claim every later in 0..@runs.size {
+    every earlier in 0..later {
+      is_safe_behind(@runs[earlier], @runs[later], @runs[later].enters)
+    }
+  }
+
+// Whether `run` may enter at this time, given one that was fed before it. In a lane that they
+// share, a wide load waits until the other has left, and a narrow one until it's 200 mm behind.
+spec fn is_safe_behind(ahead: Run, run: Run, time: Int) -> Bool {
+  if ahead.last_lane < run.first_lane or run.last_lane < ahead.first_lane { return true }
+  if run.last_lane > run.first_lane { time >= ahead.leaves } else { time >= ahead.leaves - 9800 }
+}
+
+pub fn Conveyor.new() -> Conveyor { Conveyor {} }
+
+pub spec fn Conveyor.pieces(self) -> Int { @runs.sum(run => run.load.layers.size) }
+
+// The load would hang over the right edge of the belt.
+pub data OffTheBelt {}
+
+// Lines a load up behind the others in its lanes. Its left edge is at the left of `lane`.
+pub fn Conveyor.add(edit self, first_piece: PieceId, take load: Load, lane: Lane) -> Run {
+  claim fails == ((lane - 1) * 800 + (old load).width() > 3200)
+  claim if fails { @runs == old @runs } else { @runs == old @runs + [result] }
+  claim if succeeds {
+    result.load == old load and result.first_piece == first_piece and result.first_lane == lane
+  }
+
+  // It enters as soon as it safely can, so loads in other lanes never hold it up.
+  claim if succeeds {
+    result.enters == @now
+      or (result.enters > @now
+        and any ahead in old @runs { not is_safe_behind(ahead, result, result.enters - 1) })
+  }
+
+  last_lane = Lane.of(lane + load.width().ceil_div(lane_width) - 1) else fail OffTheBelt {}
+  enters = @earliest_entry(lane, last_lane)
+  leaves = enters + travel_time(sizes.belt_length + load.extent())
+  run = Run { first_piece, load, first_lane: lane, last_lane, enters, leaves }
+  @runs.push(run)
+  run
+}
+
+fn Conveyor.earliest_entry(self, first_lane: Lane, last_lane: Lane) -> Int {
+  is_wide = last_lane > first_lane
+  var time = @now
+  for ahead in @runs {
+    if ahead.first_lane <= last_lane and first_lane <= ahead.last_lane {
+      time = max(time, ahead.frees_lanes_at(is_wide))
+    }
+  }
+
+  time
+}
+
+fn Run.frees_lanes_at(self, is_for_wide_load: Bool) -> Int {
+  if is_for_wide_load { @leaves } else { @leaves - travel_time(sizes.belt_length - gap) }
+}
+
+pub fn Conveyor.set_time(edit self, now: Int) {
+  proved require now >= @now
+
+  @now = now
+}
+
+// Takes off the first load to have reached the end. In a tie, that's the one that was fed first.
+pub fn Conveyor.take_arrival(edit self) -> Run? {
+  // No load gives up its lanes early, and none that has arrived is left behind.
+  claim if result is some(run) { run.leaves <= @now } else { @runs.all(run => run.leaves > @now) }
+  claim @pieces() + (result?.load.layers.size else 0) == old @pieces()
+
+  first = try @runs.find_min_by(run => run.leaves)
+  if @runs[first].leaves > @now { return none }
+  @runs.remove(first)
+}
