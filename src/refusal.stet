@@ -4,6 +4,8 @@ pub type Code =
   | syntax     // The request isn't in its command's form.
   | range      // A number is outside its limits.
   | duplicate  // Two catalog entries have the same name.
+  | busy       // The catalog can't change while pieces are in transit.
+  | full       // No more loads can wait.
 
 // Programs act on the code, and the message is for people. It never quotes unchecked input.
 pub data Refusal { code: Code, message: Text }

@@ -1,0 +1,168 @@
+// The whole machine. It has no clock of its own, and moves only when it's told the time.
+import ./beams { Measurement }
+import ./catalog { Catalog, Linen }
+import ./cloth { Load }
+import ./conveyor { Conveyor, Lane, Run }
+import ./folds
+import ./identify
+import ./refusal { refuse }
+import ./reports { Folded, Reason, Report, packets_in, rejects_in }
+import ./stackers { Finished, Packet, Stackers }
+
+const max_loads_in_transit = 1000
+
+// The counts are of pieces. `stacked` includes those on stacks that aren't finished.
+pub type Machine {
+  pub readonly catalog: Frozen<Catalog> = Frozen.of(Catalog.empty()),
+  pub readonly conveyor: Conveyor = Conveyor.new(),
+  pub readonly stackers: Stackers = Stackers.new(),
+  pub readonly fed: Int = 0,
+  pub readonly stacked: Int = 0,
+  pub readonly rejected: Int = 0,
+}
+  // Pieces fed always equal pieces in transit, stacked and rejected.
+  claim @fed == @conveyor.pieces() + @stacked + @rejected
+
+pub fn Machine.new() -> Machine { Machine {} }
+
+pub fn Machine.in_transit(self) -> Int {
+  claim @fed == result + @stacked + @rejected
+
+  @conveyor.runs.sum(run => run.load.piece_count())
+}
+
+// The pieces that have left the stackers.
+spec fn Machine.delivered(self) -> Int { @stacked - @stackers.held() }
+
+// A name may mean something else in the new catalog, so this finishes the open stacks.
+pub fn Machine.load_catalog(edit self, take linens: Catalog) -> List<Report> {
+  claim succeeds == (old @conveyor.runs).is_empty()
+  claim if succeeds {
+    @stackers.open.is_empty() and @delivered() == old @delivered() + packets_in(result)
+  }
+
+  if not @conveyor.runs.is_empty() { refuse(:busy, "pieces are in transit") }
+  @catalog = Frozen.of(linens)
+  @flush()
+}
+
+pub fn Machine.feed(edit self, take load: Load, lane: Lane) -> Run {
+  claim @fed == old @fed + if succeeds { (old load).layers.size } else { 0 }
+
+  if @conveyor.runs.size >= max_loads_in_transit {
+    refuse(:full, "{max_loads_in_transit} loads are in transit")
+  }
+
+  run = @conveyor.add(@fed + 1, load, lane) catch _ {
+    refuse(:range, "that's too wide to start at lane {lane}")
+  }
+
+  @fed += run.load.piece_count()
+  run
+}
+
+// Finishes every open stack, however short.
+pub fn Machine.flush(edit self) -> List<Report> {
+  claim @stackers.open.is_empty() and @delivered() == old @delivered() + packets_in(result)
+
+  at = @conveyor.now
+  @stackers.flush().map(stack => Report { at, event: :stack(Finished { stack, cause: :flushed }) })
+}
+
+// Returns what happened on the way, in order.
+pub fn Machine.run_until(edit self, now: Int) -> List<Report> {
+  proved require now >= @conveyor.now
+
+  // There's a report for each piece that's rejected, and for each that leaves the stackers.
+  claim @rejected == old @rejected + rejects_in(result)
+  claim @delivered() == old @delivered() + packets_in(result)
+
+  @conveyor.set_time(now)
+  var happened = List<Report>()
+  loop {
+    invariant @rejected == old @rejected + rejects_in(happened)
+    invariant @delivered() == old @delivered() + packets_in(happened)
+
+    happened.append(@finish_next_run() else return happened)
+  }
+}
+
+// Returns none if no load has reached the end of the belt.
+fn Machine.finish_next_run(edit self) -> List<Report>? {
+  claim @rejected == old @rejected + rejects_in(result else [])
+  claim @delivered() == old @delivered() + packets_in(result else [])
+
+  run = try @conveyor.take_arrival()
+  match judge(@catalog.linens, run.load) {
+    :accept(entry, measured) => {
+      @stacked += 1
+      fold_and_stack(edit @stackers, run, @catalog.linens[entry], measured)
+    }
+    :reject(reason) => {
+      @rejected += run.load.piece_count()
+      reject_all(run, reason)
+    }
+  }
+}
+
+type Verdict = accept(entry: Size, Measurement) | reject(Reason)
+
+fn judge(linens: [Linen], load: Load) -> Verdict {
+  // Only a piece by itself is accepted, and only as the entry that clearly fits it best.
+  claim if result is :accept(entry, measured) {
+    load.layers.size == 1
+      and beams.measure(load) == :single(measured)
+      and folds.is_straight_enough(measured)
+      and identify.wins(linens, entry, measured)
+  }
+
+  // No such piece is rejected.
+  claim if beams.measure(load) is :single(measured) and folds.is_straight_enough(measured) {
+    every entry in 0..linens.size {
+      if identify.wins(linens, entry, measured) { result is :accept(_, _) }
+    }
+  }
+
+  :single(measured) = beams.measure(load) else return :reject(:overlap)
+  if not folds.is_straight_enough(measured) { return :reject(:skewed(measured)) }
+  match identify.identify(linens, measured) {
+    :known(entry) => :accept(entry, measured)
+    :unknown => :reject(:unknown(measured))
+    :ambiguous(closest, rival) => {
+      :reject(:ambiguous(measured, linens[closest].name, linens[rival].name))
+    }
+  }
+}
+
+fn fold_and_stack(
+  edit piles: Stackers,
+  run: Run,
+  linen: Linen,
+  measured: Measurement,
+) -> List<Report> {
+  proved require identify.accepts(linen, measured) and folds.is_straight_enough(measured)
+  claim piles.held() + packets_in(result) == old piles.held() + 1 and rejects_in(result) == 0
+
+  piece = run.first_piece
+  plan = folds.plan(linen, measured, run.enters)
+  placement = piles.place(Packet { piece, linen: linen.name }, linen.stack_height)
+  folded = Folded { piece, linen: linen.name, measured, plan, stacker: placement.stacker }
+
+  at = run.leaves
+  var happened = List<Report>()
+  if placement.displaced is some(done) { happened.push(Report { at, event: :stack(done) }) }
+  happened.push(Report { at, event: :folded(folded) })
+  if placement.filled is some(done) { happened.push(Report { at, event: :stack(done) }) }
+  happened
+}
+
+fn reject_all(run: Run, reason: Reason) -> List<Report> {
+  claim rejects_in(result) == run.load.layers.size and packets_in(result) == 0
+
+  var happened = List<Report>()
+  for layer in 0..run.load.piece_count() {
+    happened.push(Report { at: run.leaves, event: :reject(run.first_piece + layer, reason) })
+  }
+
+  happened
+}

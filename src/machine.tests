@@ -1,0 +1,50 @@
+import ./cloth { Piece }
+import ./refusal { Refusal }
+import ./samples { catalog_of, linen }
+
+const towel = Piece { width: 500, length: 1000 }
+
+fn loaded_machine() -> Machine {
+  var machine = Machine.new()
+  _ = machine.load_catalog(catalog_of([linen("towel", 500, 1000), linen("runner", 500, 1900)]))
+  machine
+}
+
+fn Machine.counts(self) -> (Int, Int, Int, Int) { (@fed, @in_transit(), @stacked, @rejected) }
+
+test "a piece is in transit until its tail reaches the stacker" {
+  var machine = loaded_machine()
+  expect machine.feed(Load.of(towel), 1).leaves == 11_000
+  expect machine.run_until(10_999).is_empty() and machine.counts() == (1, 1, 0, 0)
+  expect machine.run_until(50_000).map(report => report.at) == [11_000]
+  expect machine.counts() == (1, 0, 1, 0)
+}
+
+test "two towels that overlap aren't taken for a runner of the same length" {
+  var machine = loaded_machine(), load = Load.of(towel)
+  load.lay_on_tail(towel, 100)
+  _ = machine.feed(load, 1)
+  expect machine.counts() == (2, 2, 0, 0)
+  expect machine.run_until(50_000).map(report => report.event)
+    == [:reject(1, :overlap), :reject(2, :overlap)]
+  expect machine.counts() == (2, 0, 0, 2)
+}
+
+test "a new catalog has to wait for an empty belt, and never adds to an old stack" {
+  var machine = loaded_machine()
+  larger = catalog_of([linen("towel", 700, 1400)])
+  _ = machine.feed(Load.of(towel), 1)
+  expect machine.load_catalog(larger) fails Refusal { code: :busy, .. }
+  _ = machine.run_until(50_000)
+  expect machine.load_catalog(larger) is [Report { at: 50_000, event: :stack(_) }]
+  expect machine.stackers.open.is_empty()
+}
+
+test "a thousand loads can be in transit, and one more when the first has left" {
+  var machine = loaded_machine()
+  for _ in 0..1000 { _ = machine.feed(Load.of(towel), 1) }
+
+  expect machine.feed(Load.of(towel), 2) fails Refusal { code: :full, .. }
+  _ = machine.run_until(11_000)
+  expect machine.feed(Load.of(towel), 2).first_piece == 1001
+}
