@@ -1,4 +1,4 @@
-// folder --listen HOST:PORT
+// folder --listen HOST:PORT [--manual-clock]
 //
 // A simulated folding machine for a laundry. README.md lists its commands.
 
@@ -11,12 +11,14 @@ import ./talk
 
 data Options is cli.Cli {
   listen: net.Address,  // where clients connect
+  manual_clock: Bool,   // move the belt only when a client sends ADVANCE
 }
 
 // The exit code is 2 for a bad option, and 1 for any other failure.
 fn main() {
-  Options { listen: address } = cli.read<Options>("folder")
-  with Shared = state.new() {
+  Options { listen: address, manual_clock } = cli.read<Options>("folder")
+  started = if manual_clock { none } else { Clock.monotonic() }
+  with Shared = state.new(started) {
     has_listened = listener.serve(
       address.host,
       address.port,

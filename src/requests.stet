@@ -1,9 +1,18 @@
 // Reads requests, and checks every number's range. README.md describes the protocol.
 import ./catalog { Catalog, Linen, Name, StackHeight }
+import ./cloth { Load, Piece }
+import ./conveyor { Lane }
 import ./refusal { Refusal, refuse }
 import ./sizes { Rectangle, Shrinkage }
 
-pub type Command = load_catalog(Catalog) | list_linens
+const max_advance = 24h.ms()
+
+pub type Command =
+  | load_catalog(Catalog)
+  | list_linens
+  | feed(Lane, Load)
+  | advance(ms: Size)
+  | status
 
 // What a request's first line holds.
 pub type Opening =
@@ -13,11 +22,19 @@ pub type Opening =
 
 pub fn parse_opening(line: [u8]) -> Opening {
   text = line.utf8() else return :not_a_command
-  match text.words().list() {
+  words = text.words().list()
+  match words {
     ["CATALOG", count] => :catalog(parse_number(count, "the count", 0, catalog.max_linens))
     ["CATALOG", ..] => refuse(:syntax, "expected CATALOG count")
+    ["FEED", lane, _, ..] => {
+      :whole(:feed(parse_number(lane, "the lane", 1, sizes.lane_count), parse_load(words[2..])))
+    }
+    ["FEED", ..] => refuse(:syntax, "expected FEED lane WxL")
+    ["ADVANCE", ms] => :whole(:advance(parse_number(ms, "the time", 0, max_advance)))
+    ["ADVANCE", ..] => refuse(:syntax, "expected ADVANCE milliseconds")
     ["LINENS"] => :whole(:list_linens)
-    ["LINENS", ..] => refuse(:syntax, "expected nothing after the command")
+    ["STATUS"] => :whole(:status)
+    ["LINENS" | "STATUS", ..] => refuse(:syntax, "expected nothing after the command")
     else => :not_a_command
   }
 }
@@ -42,6 +59,51 @@ fn parse_linen(line: Str) -> Linen {
   }
 
   Linen { name, size, max_shrinkage, packet, stack_height }
+}
+
+// piece [OVERLAP millimeters piece]...
+fn parse_load(words: [Str]) -> Load {
+  var end = end_of_piece(words, 0)
+  var load = Load.of(parse_piece(words[..end]))
+  while end < words.size {
+    overlap_word = words.get(end + 1) else refuse(:syntax, "expected OVERLAP millimeters WxL")
+    overlap = parse_number(overlap_word, "an overlap", 1, sizes.max_length)
+    start = end + 2
+    end = end_of_piece(words, start)
+    load.lay_on_tail(parse_piece(words[start..end]), overlap) catch cloth.CannotOverlap(why) {
+      match why {
+        :too_many_pieces => refuse(:range, "a load may have {cloth.max_load_size} pieces")
+        :beyond_the_piece => refuse(:range, "an overlap can't be longer than the piece under it")
+      }
+    }
+  }
+
+  load
+}
+
+fn end_of_piece(words: [Str], start: Size) -> Size {
+  start + (words[start..].find_where(word => word == "OVERLAP") else words.size - start)
+}
+
+// WxL [shrink=percent] [skew=millimeters], with the options in either order
+fn parse_piece(words: [Str]) -> Piece {
+  size = parse_rectangle(words.first() else refuse(:syntax, "expected a piece's size"))
+  var shrinkage: Shrinkage? = none, skew: cloth.Skew? = none
+  for option in words[1..] {
+    match option.cut('=') {
+      ("shrink", some(value)) if shrinkage is none => shrinkage = parse_shrinkage(value)
+      ("skew", some(value)) if skew is none => skew = parse_number(value, "skew", 0, cloth.max_skew)
+      else => refuse(:syntax, "a piece's options are shrink= and skew=, once each")
+    }
+  }
+
+  width = sizes.shrunk(size.width, shrinkage else 0)
+  length = sizes.shrunk(size.length, shrinkage else 0)
+  if min(width, length) < sizes.min_side {
+    refuse(:range, "a piece can't shrink below {sizes.min_side} on a side")
+  }
+
+  Piece { width, length, skew: skew else 0 }
 }
 
 fn value_of(word: Str, key: Str) -> Text {

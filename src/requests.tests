@@ -34,3 +34,65 @@ expect parse_opening("CATALOG 500") is :catalog(500)
 expect parse_opening("CATALOG 501") fails Refusal { code: :range, .. }
 expect parse_opening("LINENS please") fails Refusal { code: :syntax, .. }
 expect parse_opening([255]) is :not_a_command
+
+test "a piece is shrunk before it's laid on the one before" {
+  :whole(:feed(lane, load)) = parse_opening(
+    "FEED 2 500x1000 skew=9 shrink=10 OVERLAP 900 300x300 OVERLAP 1 50x50 skew=1000"
+  ) else panic("it's a feed")
+  expect lane == 2
+  expect load.layers.map(layer => (layer.offset, layer.piece)) == [
+    (0, Piece { width: 450, length: 900, skew: 9 }),
+    (0, Piece { width: 300, length: 300 }),
+    (299, Piece { width: 50, length: 50, skew: 1000 }),
+  ]
+}
+
+test "a feed in the wrong form is refused" {
+  rest = each(
+    "",
+    "1",
+    "one 500x1000",
+    "1 OVERLAP 5 500x1000",
+    "1 500x1000 OVERLAP",
+    "1 500x1000 OVERLAP 5",
+    "1 500x1000 OVERLAP 5 OVERLAP 5 500x1000",
+    "1 500x1000 500x1000",
+    "1 500x1000 skew=1 skew=2",
+    "1 500x1000 skew",
+  )
+  expect parse_opening("FEED {rest}") fails Refusal { code: :syntax, .. }
+}
+
+test "a feed that couldn't happen is refused" {
+  rest = each(
+    "0 500x1000",
+    "5 500x1000",
+    "1 49x1000",
+    "1 500x50 shrink=1",
+    "1 500x1000 skew=1001",
+    "1 500x1000 OVERLAP 0 500x1000",
+    "1 500x1000 shrink=10 OVERLAP 901 500x1000",
+    "1 50x50" + " OVERLAP 1 50x50".repeat(8),
+  )
+  expect parse_opening("FEED {rest}") fails Refusal { code: :range, .. }
+}
+
+expect parse_opening("ADVANCE 86400000") is :whole(:advance(86_400_000))
+expect parse_opening("ADVANCE 86400001") fails Refusal { code: :range, .. }
+expect parse_opening("ADVANCE -1") fails Refusal { code: :range, .. }
+
+type FeedWord = size | least | overlap | number | shrink | skew | junk
+
+table spelling(word: FeedWord) -> Str {
+  :size    => "3200x4000"
+  :least   => "50x50"
+  :overlap => "OVERLAP"
+  :number  => "50"
+  :shrink  => "shrink=50"
+  :skew    => "skew=1000"
+  :junk    => "é=x-"
+}
+
+test "any order of a feed's words is read or refused, and never panics" (words: List<FeedWord>) {
+  _ = parse_opening("FEED 1 3200x4000 " + words.map(word => spelling(word)).join(" ")) catch _ {}
+}

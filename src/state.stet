@@ -1,23 +1,43 @@
 // The state that all connections share, and what each command does to it. A command runs on a
 // draft, so if it's refused or panics, the state stays as it was.
 import shared_state { SharedState }
-import ./catalog { Catalog }
+import ./machine { Machine }
 import ./replies
 import ./requests { Command }
 
 pub shared port Shared = SharedState<State>
 
-pub type State { catalog: Frozen<Catalog> = Frozen.of(Catalog.empty()) }
+pub type State {
+  machine: Machine = Machine.new(),
+  started: MonotonicTime?,  // This is none if the machine ignores real time.
+  real_ms_run: Int = 0,     // How much of the real time since then the machine has been run for.
+}
 
-pub fn new() -> SharedState<State> { shared_state.new(State {}) }
+pub fn new(started: MonotonicTime?) -> SharedState<State> { shared_state.new(State { started }) }
 
-// Returns the reply.
-pub fn State.run(edit self, command: Command) -> Text {
+// Returns the reply. Nobody can see the machine between commands, so it needs no timer: each
+// command first brings it up to date.
+pub fn State.run(edit self, command: Command, now: MonotonicTime) -> Text {
+  @catch_up(now)
   match command {
     :load_catalog(linens) => {
-      @catalog = Frozen.of(linens)
+      _ = @machine.load_catalog(linens)
       "OK"
     }
-    :list_linens => replies.linens(@catalog)
+    :list_linens => replies.linens(@machine.catalog)
+    :feed(lane, load) => replies.fed(@machine.feed(load, lane))
+    :advance(ms) => {
+      @run_for(ms)
+      replies.status(@machine)
+    }
+    :status => replies.status(@machine)
   }
 }
+
+fn State.catch_up(edit self, now: MonotonicTime) {
+  real_ms = (now - (@started else return)).ms()
+  @run_for(real_ms - @real_ms_run)
+  @real_ms_run = real_ms
+}
+
+fn State.run_for(edit self, ms: Size) { _ = @machine.run_until(@machine.conveyor.now + ms) }

@@ -56,7 +56,9 @@ fn read_catalog(edit connection: listener.Connection, entries: Int) -> Catalog {
 }
 
 fn run_command(command: Command) -> Text {
-  shared_state.change(Shared, (state, _) => state.run(command))
+  shared_state.change(Shared, (state, _) => state.run(command, Clock.monotonic())) catch refusal {
+    replies.refused(refusal)
+  }
 }
 
 // The listener calls this whenever a connection ends, unless handle_connection returned normally.
