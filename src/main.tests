@@ -53,6 +53,50 @@ test "pieces are fed, and counted at every stage" with scenarios {
   })
 }
 
+test "a poll gives the reason for each reject" with scenarios {
+  with_server(() => {
+    _ = send("a", "CATALOG 2\n{towel}{towel.replace("towel", "wrap")}")
+    _ = send("a", "FEED 1 500x1000\nFEED 2 300x1100\nFEED 3 500x1200 skew=26\n")
+    _ = send("a", "FEED 4 500x1000 OVERLAP 1 500x1000\nADVANCE 60000\n")
+    expect send("b", "POLL 0\n").lines() == [
+      "OK 5",
+      "1 REJECT time=11000 piece=1 reason=ambiguous measured=500x1000 skew=0 between=towel,wrap",
+      "2 REJECT time=11100 piece=2 reason=unknown measured=300x1100 skew=0",
+      "3 REJECT time=11226 piece=3 reason=skewed measured=500x1200 skew=26",
+      "4 REJECT time=11999 piece=4 reason=overlap",
+      "5 REJECT time=11999 piece=5 reason=overlap",
+    ]
+    expect send("c", "POLL 4\n") == "OK 1\n5 REJECT time=11999 piece=5 reason=overlap\n"
+    expect send("c", "POLL 5\n") == "OK 0\n"
+    expect send("c", "POLL 6\n") == "ERR range the latest report is 5\n"
+  })
+}
+
+test "a poll gives each piece's folds, and each finished stack" with scenarios {
+  with_server(() => {
+    _ = send("a", "CATALOG 1\ncloth 400x600 shrink=5 packet=400x200 stack=2\n")
+    _ = send("a", "FEED 1 400x600 shrink=3 skew=10\n".repeat(3) + "ADVANCE 60000\nFLUSH\n")
+    reports = send("b", "POLL 0\n").lines().map(line => "{line}")
+    expect reports[0] == "OK 5"
+    expect reports[1]
+      == "1 FOLDED time=10592 piece=1 linen=cloth measured=390x582 skew=10"
+        + " length_folds=400@4900,200@6900 cross_folds=none packet=390x200 stacker=1"
+    expect reports[3] == "3 STACK time=11384 stacker=1 linen=cloth cause=full count=2 pieces=1,2"
+    expect reports[5] == "5 STACK time=60000 stacker=1 linen=cloth cause=flushed count=1 pieces=3"
+  })
+}
+
+test "a stack is reported once, when clients flush and load a catalog at once" with scenarios {
+  with_server(() => {
+    _ = send("a", "CATALOG 1\n{towel}FEED 1 500x1000\nADVANCE 11000\n")
+    sent: List<Text> = ["FLUSH\n", "CATALOG 0\n", "FLUSH\n"]
+    answers = simulate(only: [], () => tasks.map_index(3, i => send("c{i}", sent[i])))
+    expect answers == ["OK\n", "OK\n", "OK\n"]
+    expect send("a", "POLL 1\n")
+      == "OK 1\n2 STACK time=11000 stacker=1 linen=towel cause=flushed count=1 pieces=1\n"
+  })
+}
+
 test "by default the belt runs in real time, and ADVANCE skips ahead" with scenarios {
   scenarios.run(main, settings: ["--listen", "127.0.0.1:8090"], () => {
     _ = send("a", "CATALOG 1\n{towel}FEED 1 500x1000\n")

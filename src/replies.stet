@@ -1,9 +1,14 @@
 // Words the replies. None includes its last newline.
+import ./beams { Measurement }
 import ./catalog { Catalog, Linen }
 import ./conveyor { Run }
+import ./folds { Fold }
+import ./journal { Entry }
 import ./machine { Machine }
 import ./refusal { Refusal }
+import ./reports { Folded, Reason }
 import ./sizes { Rectangle }
+import ./stackers { Finished }
 
 pub fn refused(refusal: Refusal) -> Text { "ERR {refusal.code.name} {refusal.message}" }
 
@@ -20,6 +25,8 @@ pub fn status(folder: Machine) -> Text {
     + " stacked={folder.stacked} rejected={folder.rejected}"
 }
 
+pub fn page(entries: [Entry]) -> Text { listing(entries.map(entry => report_line(entry))) }
+
 fn listing(lines: [Text]) -> Text {
   var reply = "OK {lines.size}"
   for line in lines { reply.add("\n{line}") }
@@ -30,6 +37,48 @@ fn listing(lines: [Text]) -> Text {
 fn linen_line(linen: Linen) -> Text {
   "{linen.name} {dimensions(linen.size)} shrink={linen.max_shrinkage}"
     + " packet={dimensions(linen.packet)} stack={linen.stack_height}"
+}
+
+fn report_line(entry: Entry) -> Text {
+  (kind, fields) = match entry.report.event {
+    :folded(folded) => ("FOLDED", folded_fields(folded))
+    :stack(finished) => ("STACK", stack_fields(finished))
+    :reject(piece, reason) => ("REJECT", "piece={piece} {reason_fields(reason)}")
+  }
+
+  "{entry.number} {kind} time={entry.report.at} {fields}"
+}
+
+fn folded_fields(folded: Folded) -> Text {
+  "piece={folded.piece} linen={folded.linen} {measurement_fields(folded.measured)}"
+    + " length_folds={fold_list(folded.plan.length_folds)}"
+    + " cross_folds={fold_list(folded.plan.cross_folds)}"
+    + " packet={dimensions(folded.plan.packet)} stacker={folded.stacker}"
+}
+
+fn fold_list(list: [Fold]) -> Text {
+  if list.is_empty() { "none" } else { list.map(fold => "{fold.position}@{fold.at}").join(",") }
+}
+
+fn stack_fields(finished: Finished) -> Text {
+  stack = finished.stack
+  "stacker={stack.stacker} linen={stack.linen} cause={finished.cause.name}"
+    + " count={stack.packets.size} pieces={stack.packets.map(each => "{each.piece}").join(",")}"
+}
+
+fn reason_fields(reason: Reason) -> Text {
+  match reason {
+    :overlap => "reason=overlap"
+    :skewed(measured) => "reason=skewed {measurement_fields(measured)}"
+    :unknown(measured) => "reason=unknown {measurement_fields(measured)}"
+    :ambiguous(measured, closest, rival) => {
+      "reason=ambiguous {measurement_fields(measured)} between={closest},{rival}"
+    }
+  }
+}
+
+fn measurement_fields(measured: Measurement) -> Text {
+  "measured={measured.width}x{measured.length} skew={measured.skew}"
 }
 
 fn dimensions(size: Rectangle) -> Text { "{size.width}x{size.length}" }

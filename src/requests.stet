@@ -12,6 +12,8 @@ pub type Command =
   | list_linens
   | feed(Lane, Load)
   | advance(ms: Size)
+  | flush
+  | poll(seen: Int)
   | status
 
 // What a request's first line holds.
@@ -32,9 +34,12 @@ pub fn parse_opening(line: [u8]) -> Opening {
     ["FEED", ..] => refuse(:syntax, "expected FEED lane WxL")
     ["ADVANCE", ms] => :whole(:advance(parse_number(ms, "the time", 0, max_advance)))
     ["ADVANCE", ..] => refuse(:syntax, "expected ADVANCE milliseconds")
+    ["POLL", seen] => :whole(:poll(parse_number(seen, "a report's number", 0, Int.max_value())))
+    ["POLL", ..] => refuse(:syntax, "expected POLL number")
+    ["FLUSH"] => :whole(:flush)
     ["LINENS"] => :whole(:list_linens)
     ["STATUS"] => :whole(:status)
-    ["LINENS" | "STATUS", ..] => refuse(:syntax, "expected nothing after the command")
+    ["FLUSH" | "LINENS" | "STATUS", ..] => refuse(:syntax, "expected nothing after the command")
     else => :not_a_command
   }
 }

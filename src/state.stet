@@ -1,6 +1,7 @@
 // The state that all connections share, and what each command does to it. A command runs on a
 // draft, so if it's refused or panics, the state stays as it was.
-import shared_state { SharedState }
+import shared_state { SharedState, Visitor }
+import ./journal { Journal }
 import ./machine { Machine }
 import ./replies
 import ./requests { Command }
@@ -9,11 +10,16 @@ pub shared port Shared = SharedState<State>
 
 pub type State {
   machine: Machine = Machine.new(),
+  journal: Journal = Journal.new(),
   started: MonotonicTime?,  // This is none if the machine ignores real time.
   real_ms_run: Int = 0,     // How much of the real time since then the machine has been run for.
 }
 
-pub fn new(started: MonotonicTime?) -> SharedState<State> { shared_state.new(State { started }) }
+fn State.visit_tables(edit self, edit visitor: Visitor) { @journal.visit_tables(edit visitor) }
+
+pub fn new(started: MonotonicTime?) -> SharedState<State> {
+  shared_state.new(State { started }, State.visit_tables)
+}
 
 // Returns the reply. Nobody can see the machine between commands, so it needs no timer: each
 // command first brings it up to date.
@@ -21,7 +27,7 @@ pub fn State.run(edit self, command: Command, now: MonotonicTime) -> Text {
   @catch_up(now)
   match command {
     :load_catalog(linens) => {
-      _ = @machine.load_catalog(linens)
+      @journal.record(@machine.load_catalog(linens))
       "OK"
     }
     :list_linens => replies.linens(@machine.catalog)
@@ -30,6 +36,11 @@ pub fn State.run(edit self, command: Command, now: MonotonicTime) -> Text {
       @run_for(ms)
       replies.status(@machine)
     }
+    :flush => {
+      @journal.record(@machine.flush())
+      "OK"
+    }
+    :poll(seen) => replies.page(@journal.page_after(seen))
     :status => replies.status(@machine)
   }
 }
@@ -40,4 +51,6 @@ fn State.catch_up(edit self, now: MonotonicTime) {
   @real_ms_run = real_ms
 }
 
-fn State.run_for(edit self, ms: Size) { _ = @machine.run_until(@machine.conveyor.now + ms) }
+fn State.run_for(edit self, ms: Size) {
+  @journal.record(@machine.run_until(@machine.conveyor.now + ms))
+}
