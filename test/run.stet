@@ -1,25 +1,96 @@
-// A short check of the built server, for what a simulation can't show: real sockets, speed and
-// memory. Add your spec's largest sizes and loads here. Tests of behavior, races and failures go in
-// src/main.tests.
-//
-// stet runs this in an empty folder, with the program's path in PROGRAM and a free port in PORT.
-// For more ports, use the next few.
+// Runs the built server on real sockets, with many clients and with the largest input that each
+// command allows. Tests of behavior and races are in src/main.tests.
 import exec
 import net
 import settings
 import unix
 
+const loads_in_transit = 1000
+const catalog_size = 500
+
+// Sends requests, and returns the next `count` lines of the replies.
+fn ask(client: net.Conn, requests: Str, count: Int) -> List<Text> {
+  client.add(requests.bytes)
+  var received = List<u8>(), lines = 0
+  while lines < count {
+    chunk = client.next() else panic("the server closed the connection")
+    lines += chunk.count(byte => byte == '\n')
+    received.extend(chunk)
+  }
+
+  received.utf8_lossy().lines().map(line => "{line}")
+}
+
+fn expect_reply(client: net.Conn, request: Str, ending: Str) {
+  reply = ask(client, "{request}\n", 1)[0]
+  if not reply.ends_with(ending) { panic("expected {ending}, but got {reply}") }
+}
+
+// Only the first entry fits the largest piece.
+fn load_largest_catalog(client: net.Conn) {
+  entries = List.filled_by(catalog_size, i => {
+    length = if i == 0 { 4000 } else { 3900 - i }
+    "{i.zero_pad(32)} 3200x{length} shrink=50 packet=400x500 stack=100"
+  })
+
+  expect_reply(client, "CATALOG {catalog_size}\n{entries.join("\n")}", "OK")
+  if ask(client, "LINENS\n", catalog_size + 1)[1..] != entries { panic("the catalog changed") }
+}
+
+// A hundred clients fill the machine at once, and then it runs until it's empty.
+fn fill_and_run(clients: [net.Conn], load: Str) {
+  loads_each = loads_in_transit / clients.size
+  for client in clients { client.add("FEED 1 {load}\n".repeat(loads_each).bytes) }
+  for client in clients {
+    if not ask(client, "", loads_each).all(line => line.starts_with("OK")) { panic("not fed") }
+  }
+
+  expect_reply(clients[0], "FEED 1 {load}", "1000 loads are in transit")
+  if not ask(clients[0], "ADVANCE 86400000\n", 1)[0].contains(" in_transit=0 ") {
+    panic("the machine didn't empty")
+  }
+}
+
+// Reads the reports after `seen`, which have to fill whole pages.
+fn poll_pages(client: net.Conn, seen: Int, pages: Int) -> List<Text> {
+  var reports = List<Text>()
+  for page in 0..pages {
+    reports.extend(ask(client, "POLL {seen + 100 * page}\n", 101)[1..])
+  }
+
+  for at, report in reports {
+    if not report.starts_with("{seen + at + 1} ") { panic("out of order: {report}") }
+  }
+
+  reports
+}
+
 fn main() {
   program = Env.get("PROGRAM") else panic("PROGRAM isn't set")
   port = settings.port("PORT") else panic("PORT isn't set")
-  command = exec.any_program(program, ["--listen", "127.0.0.1:{port}"])
+  command = exec.any_program(program, ["--listen", "127.0.0.1:{port}", "--manual-clock"])
   :started(server) = exec.start(command, exec.Start { output: :pipe, error: :inherit })
     else panic("the server didn't start")
   if Exec.stream(server, :output)?.next() is none { panic("the server didn't start") }
 
-  client = net.connect("127.0.0.1", port)
-  client.add("LINENS\n".bytes)
-  if (client.next() else []) != "OK 0\n".bytes { panic("the catalog isn't empty") }
+  var clients = List<net.Conn>()
+  for _ in 0..100 { clients.push(net.connect("127.0.0.1", port)) }
+  load_largest_catalog(clients[0])
+
+  // Each of these rounds makes 1,000 FOLDED reports and 10 STACK reports.
+  for _ in 0..10 { fill_and_run(clients, "3200x4000 skew=160") }
+  if poll_pages(clients[0], 0, 101).count(report => report.contains(" count=100 ")) != 100 {
+    panic("there should be 100 full stacks")
+  }
+
+  // Each of these makes 8,000 REJECT reports, so the oldest reports are dropped.
+  for _ in 0..12 {
+    fill_and_run(clients, "3200x4000" + " OVERLAP 1 3200x4000 skew=1000".repeat(7))
+  }
+
+  expect_reply(clients[0], "STATUS", "fed=106000 in_transit=0 stacked=10000 rejected=96000")
+  expect_reply(clients[0], "POLL 6099", "6100 and earlier reports are gone")
+  _ = poll_pages(clients[0], 6100, 1000)
 
   // On Windows, :term is a kill.
   stopped = exec.stop(server, :term, 10s)
