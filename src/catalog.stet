@@ -23,12 +23,15 @@ pub fn can_fold_to(size: Rectangle, packet: Rectangle) -> Bool {
 }
 
 pub type Catalog { pub readonly linens: List<Linen> = [] }
+  // A stack is known by its linen's name, so no two entries share one. They may share a size.
+  claim every later in 0..@linens.size {
+    every earlier in 0..later { @linens[earlier].name != @linens[later].name }
+  }
 
 pub data DuplicateName { name: Name }
 
 pub fn Catalog.empty() -> Catalog { Catalog {} }
 
-// Two entries may have the same size, but not the same name, since a stack is known by its name.
 pub fn Catalog.add(edit self, take linen: Linen) {
   if @linens.any(other => other.name == linen.name) { fail DuplicateName { name: linen.name } }
   @linens.push(linen)

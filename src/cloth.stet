@@ -37,6 +37,7 @@ pub fn Load.piece_count(self) -> Int { @layers.size }
 
 pub fn Load.width(self) -> Width {
   claim every layer in @layers { layer.piece.width <= result }
+  claim any layer in @layers { layer.piece.width == result }
 
   @layers.map(layer => layer.piece.width).max() else panic("a load has a piece")
 }
@@ -45,6 +46,10 @@ pub fn Load.width(self) -> Width {
 pub fn Load.extent(self) -> Int {
   claim every layer in @layers {
     layer.offset + layer.piece.length + layer.piece.skew <= result
+  }
+
+  claim any layer in @layers {
+    layer.offset + layer.piece.length + layer.piece.skew == result
   }
 
   @layers.map(layer => layer.offset + layer.piece.length + layer.piece.skew).max()

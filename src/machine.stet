@@ -9,6 +9,7 @@ import ./refusal { refuse }
 import ./reports { Folded, Reason, Report, packets_in, rejects_in }
 import ./stackers { Finished, Packet, Stackers }
 
+// Each command copies the loads in transit, which takes about 20 microseconds at this limit.
 const max_loads_in_transit = 1000
 
 // The counts are of pieces. `stacked` includes those on stacks that aren't finished.
@@ -77,9 +78,13 @@ pub fn Machine.run_until(edit self, now: Int) -> List<Report> {
   claim @rejected == old @rejected + rejects_in(result)
   claim @delivered() == old @delivered() + packets_in(result)
 
+  // Nothing stays in transit once it has reached the end of the belt.
+  claim every run in @conveyor.runs { run.leaves > now }
+
   @conveyor.set_time(now)
   var happened = List<Report>()
   loop {
+    invariant @conveyor.now == now
     invariant @rejected == old @rejected + rejects_in(happened)
     invariant @delivered() == old @delivered() + packets_in(happened)
 
@@ -91,6 +96,8 @@ pub fn Machine.run_until(edit self, now: Int) -> List<Report> {
 fn Machine.finish_next_run(edit self) -> List<Report>? {
   claim @rejected == old @rejected + rejects_in(result else [])
   claim @delivered() == old @delivered() + packets_in(result else [])
+  claim @conveyor.now == old @conveyor.now
+  claim if result is none { @conveyor.runs.all(run => run.leaves > @conveyor.now) }
 
   run = try @conveyor.take_arrival()
   match judge(@catalog.linens, run.load) {
