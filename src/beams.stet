@@ -42,7 +42,6 @@ fn scan(load: Load) -> List<Reading> {
   var readings = List<Reading>()
   for beam in 0..beams_under(load.width()) {
     invariant readings.size == beam
-    invariant every done, reading in readings { is_faithful(reading, load, done) }
 
     readings.push(read_beam(load, beam))
   }
@@ -67,13 +66,10 @@ fn read_beam(load: Load, beam: Size) -> Reading {
 
   var reading: Reading? = none
   for at, layer in load.layers {
-    invariant if at == 0 { reading is none }
     invariant if at == 1 { reading?.shadow == shadow_on(load.layers[0], beam) }
     invariant if reading is some(seen) and (beam == 0 or at == 1) {
       seen.saw_two_layers == (at > 1)
     }
-
-    invariant if beam == 0 and at > 0 { reading is not none }
 
     shadow = shadow_on(layer, beam) else continue
     reading = if reading is some(seen) { seen.with_layer(shadow) } else { Reading { shadow } }

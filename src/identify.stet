@@ -38,6 +38,7 @@ fn find_closest(linens: [Linen], measured: Measurement, skip: Size?) -> Size? {
 
   var closest: Size? = none
   for at, linen in linens {
+    // `closest` is the answer for the entries so far.
     invariant is_closest(closest, linens[..at], measured, skip)
 
     if skip == at or not fits(linen, measured) { continue }

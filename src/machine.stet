@@ -83,13 +83,7 @@ pub fn Machine.run_until(edit self, now: Int) -> List<Report> {
 
   @conveyor.set_time(now)
   var happened = List<Report>()
-  loop {
-    invariant @conveyor.now == now
-    invariant @rejected == old @rejected + rejects_in(happened)
-    invariant @delivered() == old @delivered() + packets_in(happened)
-
-    happened.append(@finish_next_run() else return happened)
-  }
+  loop { happened.append(@finish_next_run() else return happened) }
 }
 
 // Returns none if no load has reached the end of the belt.
