@@ -14,3 +14,16 @@
 5. Every packet suits its shelf: the folds give the packet size in the catalog.
 6. Pieces that overlap are never stacked, even if together they're the size of some other linen.
 7. A poll never silently skips a finished stack or a reject.
+
+## Other rules that a user would notice
+- In each lane, loads go in the order that they were fed. So a narrow piece never passes a waiting sheet, even if its own lane is empty.
+- A narrow piece may follow 200 mm behind a wide sheet. Overlapping pieces are as wide as the widest of them.
+- Pieces overlap only when they're fed in one request. Separate feeds are always kept apart.
+- A piece isn't turned, so one that's fed sideways is identified by the size that it shows.
+- A rejected piece rides to the end of the belt, and is in transit until then.
+- Loads that leave at the same moment are reported in the order that they were fed.
+- The stack that's displaced is the one that was added to longest ago. A new stack takes the free stacker with the lowest number.
+- A catalog may have entries that the beams can't tell apart. Their pieces are rejected as ambiguous.
+- Shrunken sizes are rounded down, and a feed that would shrink a side below 50 mm is refused.
+- Numbers of pieces and reports start again at 1 when the server restarts. A poll past the latest report is refused.
+- A FEED that's sent again after a lost reply feeds another piece.

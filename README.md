@@ -1,3 +1,73 @@
 # Laundry Sheet Folder
 
-A simulated folding machine, for testing a laundry's packing software over TCP.
+A simulated folding machine, for testing a laundry's packing software over TCP. Callers load a catalog of linens and feed in pieces. The machine measures each with light beams, identifies it, folds it to the catalog's packet size and stacks it, or else rejects it and says why.
+
+    stet build
+    tmp/main --listen 127.0.0.1:7000 --manual-clock
+
+With `--manual-clock`, the belt moves only on ADVANCE, so a test gets the same answers every time. Without it, the belt also runs in real time. All callers share one machine. It saves nothing and has no sign-in, so listen only where you trust every caller.
+
+In this session, the lines marked `>` are the caller's:
+
+    > CATALOG 2
+    > towel 500x1000 shrink=5 packet=250x300 stack=2
+    > sheet 1800x2800 shrink=8 packet=450x700 stack=10
+    OK
+    > FEED 1 500x1000 shrink=3
+    OK pieces=1 lanes=1-1 enters=0 leaves=10970
+    > FEED 2 500x1000 skew=20
+    OK pieces=2 lanes=2-2 enters=0 leaves=11020
+    > FEED 1 1800x2800 skew=200
+    OK pieces=3 lanes=1-3 enters=11020 leaves=24020
+    > ADVANCE 30000
+    OK time=30000 fed=3 in_transit=0 stacked=2 rejected=1
+    > POLL 0
+    OK 4
+    1 FOLDED time=10970 piece=1 linen=towel measured=490x970 skew=0 length_folds=600@5100,300@7000 cross_folds=250@9300 packet=250x300 stacker=1
+    2 FOLDED time=11020 piece=2 linen=towel measured=500x1000 skew=20 length_folds=600@5100,300@7000 cross_folds=250@9300 packet=250x300 stacker=1
+    3 STACK time=11020 stacker=1 linen=towel cause=full count=2 pieces=1,2
+    4 REJECT time=24020 piece=3 reason=skewed measured=1800x2800 skew=200
+
+## The machine
+Sizes are `WxL` in millimeters: 50 to 3200 across the belt, by 50 to 4000 along it. Times are milliseconds since the server started, on the machine's clock.
+
+- **Lanes.** The belt has four lanes of 800 mm, is 10 m long, and runs at 1 m/s. A piece lies against the left edge of the lane it's fed into. A narrow one follows the one ahead by 200 mm. One that covers several lanes waits until they're all empty.
+- **Beams** are 10 mm apart, so a width is measured to within 5 mm. Length and skew are exact. Skew is how far the right corner trails the left.
+- **Identifying.** A piece fits an entry if each side is between the entry's fully shrunken size and its new size, give or take 10 mm. Of those that fit, the closest wins, going by the difference in width plus the difference in length from the new size. It has to be closer than any other by more than 10 mm.
+- **Folds.** The first fold on a side takes up the shrinkage and skew, and each later one halves the piece. A side that's no longer than the packet's isn't folded.
+- **Stackers.** There are four, and a stack is finished when it's `full`, when it's `flushed`, or when it's `displaced` because a fifth linen needs a stacker.
+
+## The protocol
+A request is a line of words, of up to 1,024 bytes. A reply is `OK …` or `ERR code message`, and a listing is `OK n` followed by n lines.
+
+| Request | What it does |
+|-|-|
+| `CATALOG n`, then n lines of `name WxL shrink=percent packet=WxL stack=count` | Replaces the catalog with up to 500 entries, and flushes the stacks. A name is 1 to 32 of `a-z 0-9 - _`. `shrink` is the most that the linen shrinks, up to 50. Each side of the packet is from an eighth of the linen's to all of it. A full stack has 1 to 100 packets. |
+| `LINENS` | Lists the catalog. |
+| `FEED lane WxL [shrink=percent] [skew=mm]` | Feeds a piece into lane 1 to 4, after shrinking it by up to 50% and skewing it by up to 1000 mm. The reply has its number, its lanes, and when it will enter and leave the belt. |
+| `FEED lane piece OVERLAP mm piece …` | Feeds up to 8 pieces as one load, each lying on the last `mm` of the one before. |
+| `STATUS` | Gives the time and the counts of pieces. Those that wait for a lane are in transit, and those on an unfinished stack are stacked. |
+| `ADVANCE ms` | Skips ahead by up to a day, and replies as STATUS does. |
+| `FLUSH` | Finishes every open stack. |
+| `POLL n` | Lists up to 100 reports after number n. Start with 0, and then pass the last number that you got. The latest 100,000 are kept. |
+
+A FOLDED report gives each fold as `position@time`, measured from the piece's first corner or its left edge. A STACK lists its pieces from the bottom up. A REJECT has the first of these reasons that applies:
+
+| Reason | Meaning |
+|-|-|
+| `overlap` | The beams saw two layers. Every piece in the load is rejected. |
+| `skewed` | Its skew is over a twentieth of its width. |
+| `unknown` | It fits no entry. |
+| `ambiguous` | It fits two entries equally well, which `between=` names. |
+
+A refused request changes nothing. The codes are `syntax`, `range`, `duplicate` (a name in the catalog), `busy` (CATALOG while pieces are in transit), `full` (1,000 loads are in transit) and `expired` (the reports are gone). The server closes the connection after `command` (the line isn't one), `too_long` and `overloaded`, and after a minute of silence.
+
+## What's proved
+These hold for the machine's functions, on every input for which they return.
+- Pieces fed equal pieces in transit, stacked and rejected. The machine makes as many reject reports as it rejects pieces, and its stack reports add up to the packets that left the stackers.
+- All the packets in a stack were identified as the stack's linen. That a packet carries the name of the entry that won is only tested.
+- A piece is accepted exactly when it's by itself, is straight enough, and has a clear winner in the catalog. Going by its true size, it's never taken for one entry when it fits another as well or better. The limit on skew is only tested.
+- A wide load enters only when everything ahead in its lanes has left. No load waits longer than its own lanes require.
+- The folds give the catalog's packet from the measured size, apart from a side that's already shorter. A measurement is as accurate as stated above.
+
+The rest is only tested: that each piece's number is reported just once, the reason given for a reject, the times of folds, the heights of stacks and choice of stacker, that polls skip nothing, the clock, reading requests and wording replies, and callers that act at once.
