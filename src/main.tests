@@ -86,6 +86,56 @@ test "a poll gives each piece's folds, and each finished stack" with scenarios {
   })
 }
 
+// In each pair, the larger linen shrinks to about the size of the smaller.
+const lookalikes = """
+  CATALOG 4
+  blanket 1680x2290 shrink=10 packet=420x380 stack=2
+  bath-blanket 1780x2290 shrink=10 packet=445x380 stack=2
+  bath-towel 560x1120 shrink=10 packet=280x280 stack=2
+  small-towel 510x1020 shrink=10 packet=255x255 stack=2
+  """
+
+// Feeds pieces to a fresh server with that catalog. The reports are compared without their times,
+// skews and folds.
+fn expect_reports(pieces: [Str], expected: [Str]) {
+  with_server(() => {
+    expect send("a", "{lookalikes}\n") == "OK\n"
+    for piece in pieces { expect send("a", "FEED 1 {piece}\n").starts_with("OK") }
+    _ = send("a", "ADVANCE 60000\nFLUSH\n")
+    reports = send("a", "POLL 0\n").lines().map(line => {
+      line.words()
+        .filter(word => word.cut('=').0 is not "time" | "skew" | "length_folds" | "cross_folds")
+        .join(" ")
+    })
+
+    expect reports[1..].join("\n") == expected.join("\n")
+  })
+}
+
+test "a shrunken bath blanket doesn't land on the blankets' stack" with scenarios {
+  expect_reports(
+    ["1680x2290", "1780x2290 shrink=6"],
+    [
+      "1 FOLDED piece=1 linen=blanket measured=1680x2290 packet=420x380 stacker=1",
+      "2 FOLDED piece=2 linen=bath-blanket measured=1670x2152 packet=445x380 stacker=2",
+      "3 STACK stacker=1 linen=blanket cause=flushed count=1 pieces=1",
+      "4 STACK stacker=2 linen=bath-blanket cause=flushed count=1 pieces=2",
+    ],
+  )
+}
+
+test "a bath blanket that has shrunk narrower than a blanket is told from it" with scenarios {
+  expect_reports(
+    ["1780x2290 shrink=10", "1680x2290 shrink=4"],
+    [
+      "1 FOLDED piece=1 linen=bath-blanket measured=1600x2061 packet=445x380 stacker=1",
+      "2 FOLDED piece=2 linen=blanket measured=1610x2198 packet=420x380 stacker=2",
+      "3 STACK stacker=1 linen=bath-blanket cause=flushed count=1 pieces=1",
+      "4 STACK stacker=2 linen=blanket cause=flushed count=1 pieces=2",
+    ],
+  )
+}
+
 test "a stack is reported once, when clients flush and load a catalog at once" with scenarios {
   with_server(() => {
     _ = send("a", "CATALOG 1\n{towel}FEED 1 500x1000\nADVANCE 11000\n")
