@@ -1,7 +1,7 @@
 // The whole machine. It has no clock of its own, and moves only when it's told the time.
 import ./beams { Measurement }
 import ./catalog { Catalog, Linen }
-import ./cloth { Load }
+import ./cloth { Load, Piece }
 import ./conveyor { Conveyor, Lane, Run }
 import ./folds
 import ./identify
@@ -124,6 +124,13 @@ fn judge(linens: [Linen], load: Load) -> Verdict {
     }
   }
 
+  // Whatever the catalog, a piece that could really be one linen is never accepted as another.
+  claim if result is :accept(entry, _) {
+    every at, linen in linens {
+      if could_be(load.layers[0].piece, linen) { entry == at }
+    }
+  }
+
   :single(measured) = beams.measure(load) else return :reject(:overlap)
   if not folds.is_straight_enough(measured) { return :reject(:skewed(measured)) }
   match identify.identify(linens, measured) {
@@ -132,6 +139,14 @@ fn judge(linens: [Linen], load: Load) -> Verdict {
     :ambiguous(closest, rival) => {
       :reject(:ambiguous(measured, linens[closest].name, linens[rival].name))
     }
+  }
+}
+
+// Whether a piece's true size is that of the linen after some shrinkage that the catalog allows.
+spec fn could_be(piece: Piece, linen: Linen) -> Bool {
+  any percent in 0..=linen.max_shrinkage {
+    piece.width == linen.size.width * (100 - percent) / 100
+      and piece.length == linen.size.length * (100 - percent) / 100
   }
 }
 

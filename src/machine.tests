@@ -1,6 +1,7 @@
 import ./cloth { Piece }
 import ./refusal { Refusal }
-import ./samples { catalog_of, linen }
+import ./requests
+import ./samples { Family, catalog_of, linen }
 
 const towel = Piece { width: 500, length: 1000 }
 
@@ -47,4 +48,33 @@ test "a thousand loads can be in transit, and one more when the first has left" 
   expect machine.feed(Load.of(towel), 2) fails Refusal { code: :full, .. }
   _ = machine.run_until(11_000)
   expect machine.feed(Load.of(towel), 2).first_piece == 1001
+}
+
+test "a piece that shrank as its entry allows is on that entry's stack, or is ambiguous" (
+  family: Family,
+) {
+  linens = family.linens()
+  var machine = Machine.new(), fed_as = List<Text>()
+  _ = machine.load_catalog(catalog_of(linens))
+  for entry in linens {
+    for percent in 0..=entry.max_shrinkage {
+      request = "FEED 1 {entry.size.width}x{entry.size.length} shrink={percent}"
+      :whole(:feed(lane, load)) = requests.parse_opening(request) else panic("it's a FEED")
+      _ = machine.feed(load, lane)
+      fed_as.push(entry.name)
+    }
+  }
+
+  var heard = machine.run_until(24h.ms())
+  heard.append(machine.flush())
+  expect machine.in_transit() == 0
+  for report in heard {
+    match report.event {
+      :folded(folded) => expect folded.linen == fed_as[folded.piece - 1]
+      :stack(done) => for packet in done.stack.packets {
+        expect done.stack.linen == fed_as[packet.piece - 1]
+      }
+      :reject(_, reason) => expect reason is :ambiguous(_, _, _)
+    }
+  }
 }
