@@ -8,7 +8,7 @@
 
 ## Rules that must always hold
 1. No piece is lost or counted twice: pieces fed equal pieces in transit, stacked and rejected.
-2. A stack holds only one kind of linen.
+2. A stack holds only one kind of linen. Whatever the catalog, a piece fed at an entry's size, with any `shrink=` that the entry allows, is stacked as that entry or rejected. README.md gives the limit for uneven shrinkage.
 3. A piece that fits two catalog entries equally well is rejected.
 4. A wide sheet waits until every lane it covers is clear, and narrow pieces run side by side.
 5. Every packet suits its shelf: the folds give the packet size in the catalog.

@@ -22,34 +22,49 @@ pub fn identify(linens: [Linen], measured: Measurement) -> Identity {
   }
 
   claim (result is :unknown) == every linen in linens { not accepts(linen, measured) }
+
+  // A near tie names the closest two, closer first, and in catalog order where they're equal.
   claim if result is :ambiguous(closest, rival) {
-    closest != rival and closest < linens.size and rival < linens.size
+    is_closest(closest, linens, measured, skip: none)
+      and is_closest(rival, linens, measured, skip: closest)
   }
 
-  closest = find_closest(linens, measured, skip: none) else return :unknown
-  rival = find_closest(linens, measured, skip: closest) else return :known(closest)
-  lead = misfit(linens[rival], measured) - misfit(linens[closest], measured)
-  if lead > tie_margin { :known(closest) } else { :ambiguous(closest, rival) }
+  misfits = linens.map(linen => misfit(linen, measured))
+  closest = find_closest(misfits, skip: none) else return :unknown
+  rival = find_closest(misfits, skip: closest.at) else return :known(closest.at)
+  lead = rival.misfit - closest.misfit
+  if lead > tie_margin { :known(closest.at) } else { :ambiguous(closest.at, rival.at) }
 }
 
+data Candidate { at: Size, misfit: Int }
+
 // Of the entries that fit, apart from `skip`, finds the first with the least misfit.
-fn find_closest(linens: [Linen], measured: Measurement, skip: Size?) -> Size? {
-  claim is_closest(result, linens, measured, skip)
+fn find_closest(misfits: [Int?], skip: Size?) -> Candidate? {
+  claim is_first_least(result, misfits, skip)
 
-  var closest: Size? = none
-  for at, linen in linens {
+  var closest: Candidate? = none
+  for at, each in misfits {
     // `closest` is the answer for the entries so far.
-    invariant is_closest(closest, linens[..at], measured, skip)
+    invariant is_first_least(closest, misfits[..at], skip)
 
-    if skip == at or not fits(linen, measured) { continue }
-    if closest is some(best) and misfit(linens[best], measured) <= misfit(linen, measured) {
-      continue
-    }
-
-    closest = at
+    amount = each else continue
+    if skip == at or (closest is some(best) and best.misfit <= amount) { continue }
+    closest = Candidate { at, misfit: amount }
   }
 
   closest
+}
+
+spec fn is_first_least(found: Candidate?, misfits: [Int?], skip: Size?) -> Bool {
+  best = found else return every at, each in misfits { skip == at or each is none }
+  best.at < misfits.size
+    and skip != best.at
+    and misfits[best.at] == best.misfit
+    and every at, each in misfits {
+      if skip != at and each is some(amount) {
+        amount > best.misfit or (amount == best.misfit and at >= best.at)
+      }
+    }
 }
 
 fn fits(linen: Linen, measured: Measurement) -> Bool {
@@ -61,8 +76,25 @@ fn side_fits(side: sizes.Length, when_new: sizes.Length, max_shrinkage: sizes.Sh
   shrunk(when_new, max_shrinkage) - slack <= side <= when_new + slack
 }
 
-fn misfit(linen: Linen, measured: Measurement) -> Int {
-  (measured.width - linen.size.width).abs() + (measured.length - linen.size.length).abs()
+// How far a piece is from the nearest size that the linen can have, or none if it doesn't fit.
+fn misfit(linen: Linen, measured: Measurement) -> Int? {
+  claim (result is not none) == accepts(linen, measured)
+  claim if result is some(amount) { amount == distance(linen, measured.width, measured.length) }
+
+  if not fits(linen, measured) { return none }
+  var least = misfit_after(linen, 0, measured)
+  for percent in 1..linen.max_shrinkage + 1 {
+    invariant least == distance_up_to(linen, percent - 1, measured.width, measured.length)
+
+    least = min(least, misfit_after(linen, percent, measured))
+  }
+
+  least
+}
+
+fn misfit_after(linen: Linen, shrinkage: sizes.Shrinkage, measured: Measurement) -> Int {
+  (measured.width - shrunk(linen.size.width, shrinkage)).abs()
+    + (measured.length - shrunk(linen.size.length, shrinkage)).abs()
 }
 
 // ## The rules, as README.md words them
@@ -74,8 +106,22 @@ spec fn is_in_range(linen: Linen, width: Int, length: Int, margin: Int) -> Bool 
     and linen.size.length * kept / 100 - margin <= length <= linen.size.length + margin
 }
 
+// The difference in width plus the difference in length, to the nearest of the possible sizes.
 spec fn distance(linen: Linen, width: Int, length: Int) -> Int {
-  (linen.size.width - width).abs() + (linen.size.length - length).abs()
+  distance_up_to(linen, linen.max_shrinkage, width, length)
+}
+
+spec fn distance_up_to(linen: Linen, most: Int, width: Int, length: Int) -> Int {
+  claim result >= 0
+  claim every percent in 0..=most { result <= distance_at(linen, percent, width, length) }
+
+  last = distance_at(linen, most, width, length)
+  if most <= 0 { last } else { min(distance_up_to(linen, most - 1, width, length), last) }
+}
+
+spec fn distance_at(linen: Linen, percent: Int, width: Int, length: Int) -> Int {
+  kept = 100 - percent
+  (linen.size.width * kept / 100 - width).abs() + (linen.size.length * kept / 100 - length).abs()
 }
 
 pub spec fn accepts(linen: Linen, measured: Measurement) -> Bool {
@@ -91,17 +137,14 @@ pub spec fn wins(linens: [Linen], winner: Int, measured: Measurement) -> Bool {
   }
 }
 
-spec fn is_closest(found: Size?, linens: [Linen], measured: Measurement, skip: Size?) -> Bool {
-  closest = found
-    else return every at, linen in linens { skip == at or not accepts(linen, measured) }
+spec fn is_closest(closest: Size, linens: [Linen], measured: Measurement, skip: Size?) -> Bool {
   closest < linens.size
     and skip != closest
     and accepts(linens[closest], measured)
     and every at, other in linens {
-      if skip != at and accepts(other, measured) {
-        distance(other, measured.width, measured.length)
-          >= distance(linens[closest], measured.width, measured.length)
-      }
+      lead = distance(other, measured.width, measured.length)
+        - distance(linens[closest], measured.width, measured.length)
+      if skip != at and accepts(other, measured) { lead > 0 or (lead == 0 and closest <= at) }
     }
 }
 
@@ -115,4 +158,20 @@ pub proof fn never_guesses(linens: [Linen], piece: Piece, chosen: Size, other: S
   claim if beams.measure(Load.of(piece)) is :single(measured) {
     identify(linens, measured) != :known(chosen)
   }
+
+  if beams.measure(Load.of(piece)) is :single(measured) {
+    error_is_not_magnified(linens[chosen], linens[chosen].max_shrinkage, piece, measured.width)
+    error_is_not_magnified(linens[other], linens[other].max_shrinkage, piece, measured.width)
+  }
+}
+
+// Misreading a width changes a distance by no more than the error, even if another of the linen's
+// sizes becomes the nearest.
+proof fn error_is_not_magnified(linen: Linen, most: Int, piece: Piece, seen_width: Int) {
+  claim (
+    distance_up_to(linen, most, seen_width, piece.length)
+      - distance_up_to(linen, most, piece.width, piece.length)
+  ).abs() <= (seen_width - piece.width).abs()
+
+  if most > 0 { error_is_not_magnified(linen, most - 1, piece, seen_width) }
 }

@@ -24,9 +24,25 @@ test "of two entries that fit, the closer wins unless it's nearly a tie" {
 
   similar = [linen("long", 500, 1000), linen("wide", 540, 950)]
   expect identity(similar, 500, 961) == :known(0)
-  expect identity(similar, 500, 960) == :ambiguous(0, 1)
-  expect identity(similar, 500, 950) == :ambiguous(1, 0)
-  expect identity(similar, 510, 950) == :known(1)
+  expect identity(similar, 500, 960) == :known(0)         // It's 20 mm and 50 mm from them.
+  expect identity(similar, 500, 950) == :known(0)         // 25 and 40
+  expect identity(similar, 500, 946) == :known(0)         // 29 and 40
+  expect identity(similar, 510, 960) == :ambiguous(0, 1)  // 30 and 40
+  expect identity(similar, 500, 936) == :ambiguous(0, 1)  // 34 and 34
+  expect identity(similar, 510, 950) == :ambiguous(1, 0)  // 35 and 30
+  expect identity(similar, 490, 907) == :ambiguous(1, 0)  // 38 and 28
+  expect identity(similar, 500, 926) == :known(1)         // 39 and 28
+}
+
+test "a size that's past an entry's shrinkage isn't one of its possible sizes" {
+  stiff = Linen { ..linen("stiff", 500, 1000), max_shrinkage: 0 }
+  expect identity([stiff, linen("soft", 500, 1000)], 490, 990) == :known(1)
+  expect identity([stiff, linen("soft", 500, 1000)], 500, 1000) == :ambiguous(0, 1)
+}
+
+test "a piece that has shrunk unevenly to another linen's size is taken for that one" {
+  linens = [linen("blanket", 1680, 2290), linen("bath-blanket", 1780, 2290)]
+  expect identity(linens, 1780 - 100, 2290) == :known(0)
 }
 
 test "entries of the same size can't be told apart" {

@@ -136,6 +136,65 @@ test "a bath blanket that has shrunk narrower than a blanket is told from it" wi
   )
 }
 
+test "where one linen shrinks to another's size, even a new piece is rejected" with scenarios {
+  expect_reports(
+    ["560x1120 shrink=9", "510x1020"],
+    [
+      "1 REJECT piece=1 reason=ambiguous measured=510x1019 between=bath-towel,small-towel",
+      "2 REJECT piece=2 reason=ambiguous measured=510x1020 between=small-towel,bath-towel",
+    ],
+  )
+}
+
+test "towels that haven't shrunk to each other's size are stacked" with scenarios {
+  expect_reports(
+    ["560x1120 shrink=5", "510x1020 shrink=5"],
+    [
+      "1 FOLDED piece=1 linen=bath-towel measured=530x1064 packet=280x280 stacker=1",
+      "2 FOLDED piece=2 linen=small-towel measured=480x969 packet=255x255 stacker=2",
+      "3 STACK stacker=1 linen=bath-towel cause=flushed count=1 pieces=1",
+      "4 STACK stacker=2 linen=small-towel cause=flushed count=1 pieces=2",
+    ],
+  )
+}
+
+test "a towel that fits both entries is the one that shrinks closer to it" with scenarios {
+  expect_reports(
+    ["510x1020 shrink=2"],
+    [
+      "1 FOLDED piece=1 linen=small-towel measured=500x999 packet=255x255 stacker=1",
+      "2 STACK stacker=1 linen=small-towel cause=flushed count=1 pieces=1",
+    ],
+  )
+}
+
+test "a lead of 11 mm wins" with scenarios {
+  expect_reports(
+    ["1630x2148"],
+    [
+      "1 FOLDED piece=1 linen=bath-blanket measured=1630x2148 packet=445x380 stacker=1",
+      "2 STACK stacker=1 linen=bath-blanket cause=flushed count=1 pieces=1",
+    ],
+  )
+}
+
+test "a lead of 9 mm is a tie" with scenarios {
+  expect_reports(
+    ["1630x2149"],
+    ["1 REJECT piece=1 reason=ambiguous measured=1630x2149 between=bath-blanket,blanket"],
+  )
+}
+
+test "a piece that has shrunk in length alone is the one entry that it fits" with scenarios {
+  expect_reports(
+    ["1780x2061"],
+    [
+      "1 FOLDED piece=1 linen=bath-blanket measured=1780x2061 packet=445x380 stacker=1",
+      "2 STACK stacker=1 linen=bath-blanket cause=flushed count=1 pieces=1",
+    ],
+  )
+}
+
 test "a stack is reported once, when clients flush and load a catalog at once" with scenarios {
   with_server(() => {
     _ = send("a", "CATALOG 1\n{towel}FEED 1 500x1000\nADVANCE 11000\n")
