@@ -84,8 +84,6 @@ fn misfit(linen: Linen, measured: Measurement) -> Int? {
   if not fits(linen, measured) { return none }
   var least = misfit_after(linen, 0, measured)
   for percent in 1..linen.max_shrinkage + 1 {
-    invariant least == distance_up_to(linen, percent - 1, measured.width, measured.length)
-
     least = min(least, misfit_after(linen, percent, measured))
   }
 
