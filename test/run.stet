@@ -92,6 +92,14 @@ fn main() {
   expect_reply(clients[0], "POLL 6099", "6100 and earlier reports are gone")
   _ = poll_pages(clients[0], 6100, 1000)
 
+  // Fully shrunken, the largest piece fits every entry, and is compared with all of their sizes.
+  fill_and_run(clients, "3200x4000 shrink=50")
+  expect_reply(clients[0], "STATUS", "fed=107000 in_transit=0 stacked=11000 rejected=96000")
+  first_linen = " linen={"0".repeat(32)} "
+  if not poll_pages(clients[0], 106_100, 10).all(report => report.contains(first_linen)) {
+    panic("a shrunken piece was taken for another linen")
+  }
+
   // On Windows, :term is a kill.
   stopped = exec.stop(server, :term, 10s)
   if stopped is not :exited(0) and Process.system() is not :windows {
