@@ -1,6 +1,6 @@
 # Laundry Sheet Folder
 
-A simulated folding machine, for testing a laundry's packing software over TCP. Callers load a catalog of linens and feed in pieces. The machine measures each with light beams, identifies it, folds it to the catalog's packet size and stacks it, or else rejects it and says why.
+A simulated folding machine, for testing a laundry's packing software over TCP. Callers load a catalog of linens and feed in pieces. The machine measures each with light beams, identifies it, folds it to the catalog's packet size and stacks it, or else rejects it and says why. The protocol and the dimensions are our own, and not those of a real folder.
 
     stet build
     tmp/main --listen 127.0.0.1:7000 --manual-clock
