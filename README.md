@@ -33,7 +33,7 @@ Sizes are `WxL` in millimeters: 50 to 3200 across the belt, by 50 to 4000 along 
 
 - **Lanes.** The belt has four lanes of 800 mm, is 10 m long, and runs at 1 m/s. A piece lies against the left edge of the lane it's fed into. A narrow one follows the one ahead by 200 mm. One that covers several lanes waits until they're all empty.
 - **Beams** are 10 mm apart, so a width is measured to within 5 mm. Length and skew are exact. Skew is how far the right corner trails the left.
-- **Identifying.** A piece fits an entry if each side is between the entry's fully shrunken size and its new size, give or take 10 mm. An entry's possible sizes are its new size shrunk by each whole percent from 0 to its `shrink`, both sides alike, rounded down. A piece's distance from it is the difference in measured width plus the difference in length, to the nearest of those. Of the entries that fit, the closest wins if it leads every other by more than 10 mm. So where one linen shrinks to another's size, pieces of that size are rejected, even new ones.
+- **Identifying.** A piece fits an entry if each measured side is between the entry's fully shrunken size and its new size, give or take 10 mm. An entry's possible sizes are its new size shrunk by each whole percent from 0 to its `shrink`, both sides alike, rounded down. A piece's distance from it is the difference in measured width plus the difference in length, to the nearest of those. Of the entries that fit, the closest wins if it leads every other by more than 10 mm. So where one linen shrinks to another's size, pieces of that size are rejected, even new ones.
 - **Uneven shrinkage.** Size can't settle what an unevenly shrunken piece really is. It follows the same rule, and so can land on another linen's stack: a 1780x2290 bath blanket that has lost 100 mm of width and no length is taken for a 1680x2290 blanket.
 - **Folds.** The first fold on a side takes up the shrinkage and skew, and each later one halves the piece. A side that's no longer than the packet's isn't folded.
 - **Stackers.** There are four, and a stack is finished when it's `full`, when it's `flushed`, or when it's `displaced` because a fifth linen needs a stacker.
@@ -68,7 +68,7 @@ These hold for the machine's functions, on every input for which they return.
 - Pieces fed equal pieces in transit, stacked and rejected. The machine makes as many reject reports as it rejects pieces, and its stack reports add up to the packets that left the stackers.
 - All the packets in a stack were identified as the stack's linen. That a packet carries the name of the entry that won is only tested.
 - Whatever the catalog, a piece whose true size is one of an entry's possible sizes is accepted as that entry or rejected, and never accepted as another. That FEED's `shrink=` gives such a size is only tested.
-- A piece is accepted exactly when it's by itself, is straight enough, and has a clear winner in the catalog. Going by its true size, it's never taken for one entry when it fits another as well or better. The limit on skew is only tested.
+- A piece is accepted exactly when it's by itself, is straight enough, and has a clear winner in the catalog. Going by its true size, it's never taken for one entry when it's as close or closer to another, and is between that one's fully shrunken and new sizes. The limit on skew is only tested.
 - A wide load enters only when everything ahead in its lanes has left. No load waits longer than its own lanes require.
 - The folds give the catalog's packet from the measured size, apart from a side that's already shorter. A measurement is as accurate as stated above.
 

@@ -60,3 +60,10 @@ test "a true tie is rejected even though the beams round the width toward one en
     beams.measure(Load.of(Piece { width: 505, length: 1000 })) else panic("it's one piece")
   expect identify([linen("a", 500, 1000), linen("b", 510, 1000)], measured) == :ambiguous(1, 0)
 }
+
+test "which entries a piece fits goes by its measured width" {
+  // It's 8 mm from each, but measures 510, which is past the narrow one's slack.
+  :single(measured) =
+    beams.measure(Load.of(Piece { width: 505, length: 1000 })) else panic("it's one piece")
+  expect identify([linen("narrow", 497, 1000), linen("wide", 513, 1000)], measured) == :known(1)
+}
