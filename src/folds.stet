@@ -20,19 +20,18 @@ pub data Fold { position: Int, at: Int }
 pub data Plan { length_folds: List<Fold>, cross_folds: List<Fold>, packet: Rectangle }
 
 // A piece can be folded if its skew is at most a twentieth of its width.
-pub fn is_straight_enough(measured: Measurement) -> Bool { 20 * measured.skew <= measured.width }
+pub fn is_straight_enough(measured: Measurement) -> Bool {
+  claim result == (measured.skew <= measured.width / 20)
+
+  20 * measured.skew <= measured.width
+}
 
 // `entered` is when the piece's first corner reached the beams.
 pub fn plan(linen: Linen, measured: Measurement, entered: Int) -> Plan {
   proved require identify.accepts(linen, measured) and is_straight_enough(measured)
-
-  // The folds really give the packet that's reported, with the skewed corner inside it.
-  claim folded(measured.length + measured.skew, result.length_folds) == result.packet.length
-  claim folded(measured.width, result.cross_folds) == result.packet.width
-
-  // That's the catalog's packet, except on a side that's too short to need folding.
-  claim result.packet.length == min(linen.packet.length, measured.length + measured.skew)
-  claim result.packet.width == min(linen.packet.width, measured.width)
+  claim suits_the_shelf(result, linen, measured)
+  claim meets_the_blades(result, entered)
+  claim strikes_in_turn(result, measured, entered)
 
   outline = measured.length + measured.skew
   packet = Rectangle {
@@ -58,10 +57,19 @@ pub fn plan(linen: Linen, measured: Measurement, entered: Int) -> Plan {
 fn fold_side(side: Int, target: Int, strike_time: fn(Size, Int) -> Int) -> List<Fold> {
   proved require 0 < target <= side <= 16 * target
   claim folded(side, result) == target
+  claim result.size <= 4
+  claim every blade, fold in result {
+    target <= fold.position < side and fold.at == strike_time(blade, fold.position)
+  }
+
+  // Each fold after the first halves the piece.
+  claim every blade in 1..result.size { result[blade - 1].position == 2 * result[blade].position }
 
   var folds = List<Fold>()
   for step, multiple in [8, 4, 2, 1] {
     invariant folded(side, folds) == min(side, target * (16 >> step))
+    invariant folds.size <= step
+    invariant if folds.last() is some(last) { last.position == target * (16 >> step) }
 
     position = multiple * target
     if position < side {
@@ -70,6 +78,40 @@ fn fold_side(side: Int, target: Int, strike_time: fn(Size, Int) -> Int) -> List<
   }
 
   folds
+}
+
+// ## The rules for a plan
+
+// The folds really give the packet that's reported, with the skewed corner inside it. That's the
+// catalog's packet, except on a side that's too short to need folding.
+pub spec fn suits_the_shelf(folding: Plan, linen: Linen, measured: Measurement) -> Bool {
+  folded(measured.length + measured.skew, folding.length_folds) == folding.packet.length
+    and folded(measured.width, folding.cross_folds) == folding.packet.width
+    and folding.packet.length == min(linen.packet.length, measured.length + measured.skew)
+    and folding.packet.width == min(linen.packet.width, measured.width)
+}
+
+// At a millimeter a millisecond, a length fold's line is under its blade when that strikes, and the
+// packet's tail is under a cross blade.
+pub spec fn meets_the_blades(folding: Plan, entered: Int) -> Bool {
+  folding.length_folds.size <= length_blades.size
+    and folding.cross_folds.size <= cross_blades.size
+    and every blade, fold in folding.length_folds {
+      fold.at - entered - fold.position == length_blades[blade]
+    }
+    and every blade, fold in folding.cross_folds {
+      fold.at - entered - folding.packet.length == cross_blades[blade]
+    }
+}
+
+// Wherever the blades stand, they strike one at a time in the order that's reported, after the
+// whole piece has passed the beams and before it has left the belt.
+pub spec fn strikes_in_turn(folding: Plan, measured: Measurement, entered: Int) -> Bool {
+  strikes = folding.length_folds + folding.cross_folds
+  passed_beams = entered + measured.length + measured.skew
+  every i, fold in strikes {
+    passed_beams < fold.at < passed_beams + 10_000 and (i == 0 or strikes[i - 1].at < fold.at)
+  }
 }
 
 // How long a side is after these folds, or none if one of them misses the cloth. A flap that's
