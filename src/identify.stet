@@ -135,7 +135,7 @@ pub spec fn wins(linens: [Linen], winner: Int, measured: Measurement) -> Bool {
   }
 }
 
-spec fn is_closest(closest: Size, linens: [Linen], measured: Measurement, skip: Size?) -> Bool {
+pub spec fn is_closest(closest: Size, linens: [Linen], measured: Measurement, skip: Size?) -> Bool {
   closest < linens.size
     and skip != closest
     and accepts(linens[closest], measured)

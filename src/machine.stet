@@ -1,13 +1,14 @@
 // The whole machine. It has no clock of its own, and moves only when it's told the time.
 import ./beams { Measurement }
 import ./catalog { Catalog, Linen }
-import ./cloth { Load, Piece }
+import ./cloth { Load }
 import ./conveyor { Conveyor, Lane, Run }
 import ./folds
 import ./identify
 import ./refusal { refuse }
 import ./reports { Folded, Reason, Report, packets_in, rejects_in }
 import ./stackers { Finished, Packet, Stackers }
+import ./verdict
 
 // Each command copies the loads in transit, which takes about 20 microseconds at this limit.
 const max_loads_in_transit = 1000
@@ -94,7 +95,7 @@ fn Machine.finish_next_run(edit self) -> List<Report>? {
   claim if result is none { @conveyor.runs.all(run => run.leaves > @conveyor.now) }
 
   run = try @conveyor.take_arrival()
-  match judge(@catalog.linens, run.load) {
+  match verdict.judge(@catalog.linens, run.load) {
     :accept(entry, measured) => {
       @stacked += 1
       fold_and_stack(edit @stackers, run, @catalog.linens[entry], measured)
@@ -103,50 +104,6 @@ fn Machine.finish_next_run(edit self) -> List<Report>? {
       @rejected += run.load.piece_count()
       reject_all(run, reason)
     }
-  }
-}
-
-type Verdict = accept(entry: Size, Measurement) | reject(Reason)
-
-fn judge(linens: [Linen], load: Load) -> Verdict {
-  // Only a piece by itself is accepted, and only as the entry that clearly fits it best.
-  claim if result is :accept(entry, measured) {
-    load.layers.size == 1
-      and beams.measure(load) == :single(measured)
-      and folds.is_straight_enough(measured)
-      and identify.wins(linens, entry, measured)
-  }
-
-  // No such piece is rejected.
-  claim if beams.measure(load) is :single(measured) and folds.is_straight_enough(measured) {
-    every entry in 0..linens.size {
-      if identify.wins(linens, entry, measured) { result is :accept(_, _) }
-    }
-  }
-
-  // Whatever the catalog, a piece that could really be one linen is never accepted as another.
-  claim if result is :accept(entry, _) {
-    every at, linen in linens {
-      if could_be(load.layers[0].piece, linen) { entry == at }
-    }
-  }
-
-  :single(measured) = beams.measure(load) else return :reject(:overlap)
-  if not folds.is_straight_enough(measured) { return :reject(:skewed(measured)) }
-  match identify.identify(linens, measured) {
-    :known(entry) => :accept(entry, measured)
-    :unknown => :reject(:unknown(measured))
-    :ambiguous(closest, rival) => {
-      :reject(:ambiguous(measured, linens[closest].name, linens[rival].name))
-    }
-  }
-}
-
-// Whether a piece's true size is that of the linen after some shrinkage that the catalog allows.
-spec fn could_be(piece: Piece, linen: Linen) -> Bool {
-  any percent in 0..=linen.max_shrinkage {
-    piece.width == linen.size.width * (100 - percent) / 100
-      and piece.length == linen.size.length * (100 - percent) / 100
   }
 }
 
