@@ -15,6 +15,7 @@ pub type Stack {
   // A stack holds only one kind of linen.
   claim every packet in @packets { packet.linen == @linen }
   claim @packets.size > 0
+  claim 1 <= @stacker <= 4
 
 pub type Cause =
   | full
@@ -25,6 +26,14 @@ pub data Finished { stack: Stack, cause: Cause }
 
 // The stack that was added to longest ago comes first.
 pub type Stackers { pub readonly open: List<Stack> = [] }
+  claim @open.size <= 4
+
+  // No two open stacks are on one stacker, and no linen has two.
+  claim every later in 0..@open.size {
+    every earlier in 0..later {
+      @open[earlier].stacker != @open[later].stacker and @open[earlier].linen != @open[later].linen
+    }
+  }
 
 pub fn Stackers.new() -> Stackers { Stackers {} }
 
@@ -35,8 +44,47 @@ pub data Placement { stacker: Int, displaced: Finished?, filled: Finished? }
 
 pub spec fn size_of(finished: Finished?) -> Int { finished?.stack.packets.size else 0 }
 
+// The stack that a packet has just been put on.
+spec fn Stackers.topped(self, placement: Placement) -> Stack {
+  if placement.filled is some(done) { done.stack } else { @open[@open.size - 1] }
+}
+
+spec fn Stackers.stack_of(self, linen: Name) -> Stack? {
+  @open.first_where(stack => stack.linen == linen)
+}
+
+spec fn Stackers.is_busy(self, stacker: Int) -> Bool {
+  any stack in @open { stack.stacker == stacker }
+}
+
 pub fn Stackers.place(edit self, take packet: Packet, height: StackHeight) -> Placement {
   claim @held() + size_of(result.displaced) + size_of(result.filled) == old @held() + 1
+
+  // A packet goes on top of its linen's open stack. If there's none, it starts one on the free
+  // stacker with the lowest number.
+  claim @topped(result).stacker == result.stacker and @topped(result).linen == (old packet).linen
+  claim if (old self).stack_of((old packet).linen) is some(stack) {
+    result.stacker == stack.stacker and @topped(result).packets == stack.packets + [old packet]
+  } else {
+    @topped(result).packets == [old packet] and every lower in 1..result.stacker { @is_busy(lower) }
+  }
+
+  // That stack is finished as soon as it's high enough, and otherwise goes last.
+  claim (result.filled is not none) == (@topped(result).packets.size >= height)
+  claim if result.filled is some(done) { done.cause is :full }
+
+  // Only a fifth linen displaces a stack, and it's the one that was added to longest ago.
+  claim (result.displaced is not none)
+    == ((old @open).size == 4 and (old self).stack_of((old packet).linen) is none)
+  claim if result.displaced is some(done) {
+    done.cause is :displaced and done.stack == (old @open)[0]
+  }
+
+  // The other stacks stay as they were, in their order.
+  claim @open
+    == (old @open)[Int(result.displaced is not none)..].filter(
+      stack => stack.linen != (old packet).linen
+    ) + if result.filled is none { [@topped(result)] } else { [] }
 
   var displaced: Finished? = none
   stack = if @open.find_where(each => each.linen == packet.linen) is some(at) {
@@ -60,6 +108,11 @@ pub fn Stackers.place(edit self, take packet: Packet, height: StackHeight) -> Pl
 }
 
 fn Stackers.free_stacker(self) -> Int {
+  proved require @open.size < 4
+  claim never panics
+  claim 1 <= result <= 4 and not @is_busy(result)
+  claim every lower in 1..result { @is_busy(lower) }
+
   for stacker in 1..=stacker_count {
     if not @open.any(stack => stack.stacker == stacker) { return stacker }
   }
