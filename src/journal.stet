@@ -1,38 +1,82 @@
 // The latest reports, numbered from 1. A poll doesn't remove any, so a client that loses a reply
 // can ask again, and several clients can each follow along.
-import shared_state { Queue, Visitor }
-import ./refusal { refuse }
+import shared_state { Table, Visitor }
+import ./refusal { Refusal, refuse }
 import ./reports { Report }
 
 const page_size = 100
 
-pub type Journal { capacity: Size = 100_000, kept: Queue<Report> = Queue(), dropped: Int = 0 }
+pub type Journal {
+  capacity: Size = 100_000,
+  kept: Table<Int, Report> = Table(),  // by number
+  dropped: Int = 0,
+  latest: Int = 0,  // This is 0 until there has been a report.
+  pub readonly recorded: ProofOnly<List<Report>> = proof_only([]),  // even those that are gone
+}
+  // It keeps as many of the latest reports as it has room for, and nothing else.
+  claim @latest == @recorded.size and @dropped == max(@latest - @capacity, 0)
+  claim every number in @dropped + 1..=@latest { @kept.get(number) == @recorded[number - 1] }
+  claim @kept.size() == @latest - @dropped
+  claim every number: Int {
+    if @kept.has(number) { @dropped < number <= @latest }
+  }
 
 pub data Entry { number: Int, report: Report }
 
-pub fn Journal.new() -> Journal { Journal {} }
+pub fn Journal.new() -> Journal {
+  claim result.capacity == 100_000 and result.recorded.is_empty()
+
+  Journal {}
+}
 
 pub fn Journal.visit_tables(edit self, edit visitor: Visitor) { @kept.visit(edit visitor) }
 
-// The number of the latest report, or 0 if there hasn't been one.
-pub fn Journal.latest(self) -> Int { @dropped + @kept.size() }
-
 pub fn Journal.record(edit self, take happened: List<Report>) {
-  for report in take happened { @kept.push_back(report) }
+  claim @recorded == old @recorded + old happened and @capacity == old @capacity
 
-  while @kept.size() > @capacity {
-    @kept.pop_front()
+  for at, report in take happened {
+    invariant @recorded == old @recorded + (old happened)[..at]
+
+    @add(report)
+  }
+}
+
+fn Journal.add(edit self, take report: Report) {
+  claim @recorded == old @recorded + [old report]
+
+  @recorded = proof_only(@recorded + [report])
+  @latest += 1
+  @kept.put(@latest, report)
+  if @latest - @dropped > @capacity {
     @dropped += 1
+    @kept.remove(@dropped)
   }
 }
 
 // Returns the reports that come next after number `seen`. If any of those is gone, it refuses, so
 // that a client never skips one without knowing.
 pub fn Journal.page_after(self, seen: Int) -> List<Entry> {
+  claim if succeeds { is_page_after(seen, result, @recorded) }
+  claim if seen > @recorded.size {
+    fails Refusal { code: :range, .. }
+  } else if seen < 0 or @recorded.size - seen > @capacity {
+    fails Refusal { code: :expired, .. }
+  } else {
+    succeeds
+  }
+
   if seen < @dropped { refuse(:expired, "{@dropped} and earlier reports are gone") }
-  if seen > @latest() { refuse(:range, "the latest report is {@latest()}") }
-  List.filled_by(min(@latest() - seen, page_size), i => {
-    report = @kept.get(seen - @dropped + i) else panic("it's between the oldest and the latest")
-    Entry { number: seen + i + 1, report }
+  if seen > @latest { refuse(:range, "the latest report is {@latest}") }
+  List.filled_by(min(@latest - seen, page_size), i => {
+    number = seen + i + 1
+    Entry { number, report: @kept.at(number) }
   })
+}
+
+// Whether a page has the very next reports, with their numbers. It's short only if there are no
+// more.
+pub spec fn is_page_after(seen: Int, page: [Entry], all: [Report]) -> Bool {
+  seen >= 0 and page.size == min(all.size - seen, 100) and every i, entry in page {
+    entry.number == seen + i + 1 and entry.report == all[seen + i]
+  }
 }

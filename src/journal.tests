@@ -2,7 +2,7 @@ import ./refusal { Refusal }
 
 // Each report's time is the number that it should get.
 fn Journal.add_numbered(edit self, count: Int) {
-  first = @latest() + 1
+  first = @latest + 1
   @record(List.filled_by(count, i => Report { at: first + i, event: :reject(1, :overlap) }))
 }
 
