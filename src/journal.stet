@@ -7,7 +7,7 @@ import ./reports { Report }
 const page_size = 100
 
 pub type Journal {
-  capacity: Size = 100_000,
+  pub readonly capacity: Size = 100_000,
   kept: Table<Int, Report> = Table(),  // by number
   dropped: Int = 0,
   latest: Int = 0,  // This is 0 until there has been a report.

@@ -21,6 +21,7 @@ pub type Machine {
   pub readonly fed: Int = 0,
   pub readonly stacked: Int = 0,
   pub readonly rejected: Int = 0,
+  pub readonly reported: ProofOnly<List<Report>> = proof_only([]),  // every report so far
 }
   // Pieces fed always equal pieces in transit, stacked and rejected.
   claim @fed == @conveyor.pieces() + @stacked + @rejected
@@ -39,6 +40,7 @@ spec fn Machine.delivered(self) -> Int { @stacked - @stackers.held() }
 // A name may mean something else in the new catalog, so this finishes the open stacks.
 pub fn Machine.load_catalog(edit self, take linens: Catalog) -> List<Report> {
   claim succeeds == (old @conveyor.runs).is_empty()
+  claim if succeeds { @reported == old @reported + result } else { identical(self, old self) }
   claim if succeeds {
     @stackers.open.is_empty() and @delivered() == old @delivered() + packets_in(result)
   }
@@ -66,9 +68,13 @@ pub fn Machine.feed(edit self, take load: Load, lane: Lane) -> Run {
 // Finishes every open stack, however short.
 pub fn Machine.flush(edit self) -> List<Report> {
   claim @stackers.open.is_empty() and @delivered() == old @delivered() + packets_in(result)
+  claim @reported == old @reported + result
 
   at = @conveyor.now
-  @stackers.flush().map(stack => Report { at, event: :stack(Finished { stack, cause: :flushed }) })
+  happened = @stackers.flush()
+    .map(stack => Report { at, event: :stack(Finished { stack, cause: :flushed }) })
+  @reported = proof_only(@reported + happened)
+  happened
 }
 
 // Returns what happened on the way, in order.
@@ -78,6 +84,7 @@ pub fn Machine.run_until(edit self, now: Int) -> List<Report> {
   // There's a report for each piece that's rejected, and for each that leaves the stackers.
   claim @rejected == old @rejected + rejects_in(result)
   claim @delivered() == old @delivered() + packets_in(result)
+  claim @reported == old @reported + result
 
   // Nothing stays in transit once it has reached the end of the belt.
   claim every run in @conveyor.runs { run.leaves > now }
@@ -91,11 +98,12 @@ pub fn Machine.run_until(edit self, now: Int) -> List<Report> {
 fn Machine.finish_next_run(edit self) -> List<Report>? {
   claim @rejected == old @rejected + rejects_in(result else [])
   claim @delivered() == old @delivered() + packets_in(result else [])
+  claim @reported == old @reported + (result else [])
   claim @conveyor.now == old @conveyor.now
   claim if result is none { @conveyor.runs.all(run => run.leaves > @conveyor.now) }
 
   run = try @conveyor.take_arrival()
-  match verdict.judge(@catalog.linens, run.load) {
+  happened = match verdict.judge(@catalog.linens, run.load) {
     :accept(entry, measured) => {
       @stacked += 1
       fold_and_stack(edit @stackers, run, @catalog.linens[entry], measured)
@@ -105,6 +113,9 @@ fn Machine.finish_next_run(edit self) -> List<Report>? {
       reject_all(run, reason)
     }
   }
+
+  @reported = proof_only(@reported + happened)
+  happened
 }
 
 fn fold_and_stack(

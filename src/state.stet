@@ -14,6 +14,8 @@ pub type State {
   started: MonotonicTime?,  // This is none if the machine ignores real time.
   real_ms_run: Int = 0,     // How much of the real time since then the machine has been run for.
 }
+  // Every report that the machine makes reaches the journal, once and in order.
+  claim @journal.recorded == @machine.reported
 
 fn State.visit_tables(edit self, edit visitor: Visitor) { @journal.visit_tables(edit visitor) }
 
@@ -24,6 +26,17 @@ pub fn new(started: MonotonicTime?) -> SharedState<State> {
 // Returns the reply. Nobody can see the machine between commands, so it needs no timer: each
 // command first brings it up to date.
 pub fn State.run(edit self, command: Command, now: MonotonicTime) -> Text {
+  // A poll is answered with the machine's very next reports, unless they're gone or yet to come.
+  claim if command is :poll(seen) {
+    if succeeds {
+      @journal.page_after(seen) returns page
+        and result == replies.page(page)
+        and journal.is_page_after(seen, page, @machine.reported)
+    } else {
+      not (@machine.reported.size - @journal.capacity <= seen <= @machine.reported.size) or seen < 0
+    }
+  }
+
   @catch_up(now)
   match command {
     :load_catalog(linens) => {
