@@ -22,6 +22,10 @@ pub type Run {
   claim (@last_lane - @first_lane) * 800 < @load.width() <= (@last_lane - @first_lane + 1) * 800
   claim @leaves == @enters + 10_000 + @load.extent()
 
+pub spec fn Run.carries(self, piece: Int) -> Bool {
+  @first_piece <= piece < @first_piece + @load.layers.size
+}
+
 // The runs are in the order that they were fed.
 pub type Conveyor { pub readonly now: Int = 0, pub readonly runs: List<Run> = [] }
   claim every later in 0..@runs.size {
@@ -40,6 +44,10 @@ spec fn is_safe_behind(ahead: Run, run: Run, time: Int) -> Bool {
 pub fn Conveyor.new() -> Conveyor { Conveyor {} }
 
 pub spec fn Conveyor.pieces(self) -> Int { @runs.sum(run => run.load.layers.size) }
+
+pub spec fn Conveyor.times_carried(self, piece: Int) -> Int {
+  @runs.count(run => run.carries(piece))
+}
 
 // The load would hang over the right edge of the belt.
 pub data OffTheBelt {}
@@ -94,6 +102,10 @@ pub fn Conveyor.take_arrival(edit self) -> Run? {
   // No load gives up its lanes early, and none that has arrived is left behind.
   claim if result is some(run) { run.leaves <= @now } else { @runs.all(run => run.leaves > @now) }
   claim @pieces() + (result?.load.layers.size else 0) == old @pieces()
+  claim every piece: Int {
+    @times_carried(piece) + Int(result is some(run) and run.carries(piece))
+      == old @times_carried(piece)
+  }
 
   first = try @runs.find_min_by(run => run.leaves)
   if @runs[first].leaves > @now { return none }

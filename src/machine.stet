@@ -6,7 +6,9 @@ import ./conveyor { Conveyor, Lane, Run }
 import ./folds
 import ./identify
 import ./refusal { refuse }
-import ./reports { Folded, Reason, Report, packets_in, rejects_in }
+import ./reports {
+  Folded, Reason, Report, packets_in, rejects_in, times_delivered, times_folded, times_rejected,
+}
 import ./stackers { Finished, Packet, Stackers }
 import ./verdict
 
@@ -25,6 +27,22 @@ pub type Machine {
 }
   // Pieces fed always equal pieces in transit, stacked and rejected.
   claim @fed == @conveyor.pieces() + @stacked + @rejected
+  claim @fed >= 0
+
+  // Each number that was given out is in just one place, and no other number is anywhere.
+  claim every piece: Int {
+    @conveyor.times_carried(piece)
+        + @stackers.times_held(piece)
+        + times_delivered(@reported, piece)
+        + times_rejected(@reported, piece)
+      == Int(1 <= piece <= @fed)
+  }
+
+  // A piece has one FOLDED report if it has reached a stack, and otherwise none.
+  claim every piece: Int {
+    times_folded(@reported, piece)
+      == @stackers.times_held(piece) + times_delivered(@reported, piece)
+  }
 
 pub fn Machine.new() -> Machine { Machine {} }
 
@@ -126,6 +144,12 @@ fn fold_and_stack(
 ) -> List<Report> {
   proved require identify.accepts(linen, measured) and folds.is_straight_enough(measured)
   claim piles.held() + packets_in(result) == old piles.held() + 1 and rejects_in(result) == 0
+  claim every number: Int {
+    piles.times_held(number) + times_delivered(result, number)
+        == old piles.times_held(number) + Int(number == run.first_piece)
+      and times_folded(result, number) == Int(number == run.first_piece)
+      and times_rejected(result, number) == 0
+  }
 
   piece = run.first_piece
   plan = folds.plan(linen, measured, run.enters)
@@ -142,9 +166,20 @@ fn fold_and_stack(
 
 fn reject_all(run: Run, reason: Reason) -> List<Report> {
   claim rejects_in(result) == run.load.layers.size and packets_in(result) == 0
+  claim every piece: Int {
+    times_rejected(result, piece) == Int(run.carries(piece))
+      and times_folded(result, piece) == 0
+      and times_delivered(result, piece) == 0
+  }
 
   var happened = List<Report>()
   for layer in 0..run.load.piece_count() {
+    invariant every piece: Int {
+      times_rejected(happened, piece) == Int(run.first_piece <= piece < run.first_piece + layer)
+        and times_folded(happened, piece) == 0
+        and times_delivered(happened, piece) == 0
+    }
+
     happened.push(Report { at: run.leaves, event: :reject(run.first_piece + layer, reason) })
   }
 

@@ -24,3 +24,18 @@ pub spec fn rejects_in(reports: [Report]) -> Int {
 pub spec fn packets_in(reports: [Report]) -> Int {
   reports.sum(report => if report.event is :stack(done) { done.stack.packets.size } else { 0 })
 }
+
+// ## What the reports say about one piece
+
+pub spec fn times_folded(reports: [Report], piece: Int) -> Int {
+  reports.count(report => report.event is :folded(folded) and folded.piece == piece)
+}
+
+// How often it's listed in a finished stack.
+pub spec fn times_delivered(reports: [Report], piece: Int) -> Int {
+  reports.sum(report => if report.event is :stack(done) { done.stack.times_held(piece) } else { 0 })
+}
+
+pub spec fn times_rejected(reports: [Report], piece: Int) -> Int {
+  reports.count(report => report.event is :reject(rejected, _) and rejected == piece)
+}

@@ -17,6 +17,10 @@ pub type Stack {
   claim @packets.size > 0
   claim 1 <= @stacker <= 4
 
+pub spec fn Stack.times_held(self, piece: Int) -> Int {
+  @packets.count(packet => packet.piece == piece)
+}
+
 pub type Cause =
   | full
   | displaced  // Another linen needed its stacker.
@@ -39,10 +43,18 @@ pub fn Stackers.new() -> Stackers { Stackers {} }
 
 pub spec fn Stackers.held(self) -> Int { @open.sum(stack => stack.packets.size) }
 
+pub spec fn Stackers.times_held(self, piece: Int) -> Int {
+  @open.sum(stack => stack.times_held(piece))
+}
+
 // Where a packet went. Making room for it may finish one stack, and it may fill another.
 pub data Placement { stacker: Int, displaced: Finished?, filled: Finished? }
 
 pub spec fn size_of(finished: Finished?) -> Int { finished?.stack.packets.size else 0 }
+
+spec fn times_in(finished: Finished?, piece: Int) -> Int {
+  finished?.stack.times_held(piece) else 0
+}
 
 // The stack that a packet has just been put on.
 spec fn Stackers.topped(self, placement: Placement) -> Stack {
@@ -59,6 +71,10 @@ spec fn Stackers.is_busy(self, stacker: Int) -> Bool {
 
 pub fn Stackers.place(edit self, take packet: Packet, height: StackHeight) -> Placement {
   claim @held() + size_of(result.displaced) + size_of(result.filled) == old @held() + 1
+  claim every piece: Int {
+    @times_held(piece) + times_in(result.displaced, piece) + times_in(result.filled, piece)
+      == old @times_held(piece) + Int(piece == (old packet).piece)
+  }
 
   // A packet goes on top of its linen's open stack. If there's none, it starts one on the free
   // stacker with the lowest number.
