@@ -102,6 +102,14 @@ pub fn Conveyor.take_arrival(edit self) -> Run? {
   // No load gives up its lanes early, and none that has arrived is left behind.
   claim if result is some(run) { run.leaves <= @now } else { @runs.all(run => run.leaves > @now) }
   claim @pieces() + (result?.load.layers.size else 0) == old @pieces()
+  claim if result is some(run) {
+    any at in 0..(old @runs).size {
+      identical(run, (old @runs)[at]) and identical(@runs, (old @runs).without(at))
+    }
+  } else {
+    identical(@runs, old @runs)
+  }
+
   claim every piece: Int {
     @times_carried(piece) + Int(result is some(run) and run.carries(piece))
       == old @times_carried(piece)

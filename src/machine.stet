@@ -1,4 +1,5 @@
 // The whole machine. It has no clock of its own, and moves only when it's told the time.
+import ./audit { Origin }
 import ./beams { Measurement }
 import ./catalog { Catalog, Linen }
 import ./cloth { Load }
@@ -23,11 +24,11 @@ pub type Machine {
   pub readonly fed: Int = 0,
   pub readonly stacked: Int = 0,
   pub readonly rejected: Int = 0,
+  pub readonly origins: ProofOnly<List<Origin>> = proof_only([]),   // of every piece so far
   pub readonly reported: ProofOnly<List<Report>> = proof_only([]),  // every report so far
 }
   // Pieces fed always equal pieces in transit, stacked and rejected.
   claim @fed == @conveyor.pieces() + @stacked + @rejected
-  claim @fed >= 0
 
   // Each number that was given out is in just one place, and no other number is anywhere.
   claim every piece: Int {
@@ -42,6 +43,25 @@ pub type Machine {
   claim every piece: Int {
     times_folded(@reported, piece)
       == @stackers.times_held(piece) + times_delivered(@reported, piece)
+  }
+
+  // A piece in transit is just as it was fed, and will be judged by the catalog of that time.
+  claim @origins.size == @fed
+  claim every run in @conveyor.runs {
+    every piece in run.first_piece..run.first_piece + run.load.layers.size {
+      @origins.get(piece - 1) is some(origin)
+        and identical(origin.run, run)
+        and identical(origin.catalog, @catalog)
+    }
+  }
+
+  // No piece is on another linen's stack, and every report is true to what was fed.
+  claim every stack in @stackers.open { audit.is_of_one_kind(stack, @origins) }
+  claim every report in @reported { audit.is_true(report, @origins) }
+
+  // The past is never rewritten to make those true.
+  claim every method {
+    (old @origins).is_prefix_of(@origins) and (old @reported).is_prefix_of(@reported)
   }
 
 pub fn Machine.new() -> Machine { Machine {} }
@@ -70,6 +90,12 @@ pub fn Machine.load_catalog(edit self, take linens: Catalog) -> List<Report> {
 
 pub fn Machine.feed(edit self, take load: Load, lane: Lane) -> Run {
   claim @fed == old @fed + if succeeds { (old load).layers.size } else { 0 }
+  claim if succeeds {
+    result.first_piece == old @fed + 1
+      and result.load == old load
+      and result.first_lane == lane
+      and @conveyor.runs == old @conveyor.runs + [result]
+  }
 
   if @conveyor.runs.size >= max_loads_in_transit {
     refuse(:full, "{max_loads_in_transit} loads are in transit")
@@ -80,6 +106,7 @@ pub fn Machine.feed(edit self, take load: Load, lane: Lane) -> Run {
   }
 
   @fed += run.load.piece_count()
+  @origins = proof_only(@origins + run.load.layers.map(_ => Origin { run, catalog: @catalog }))
   run
 }
 
@@ -124,7 +151,7 @@ fn Machine.finish_next_run(edit self) -> List<Report>? {
   happened = match verdict.judge(@catalog.linens, run.load) {
     :accept(entry, measured) => {
       @stacked += 1
-      fold_and_stack(edit @stackers, run, @catalog.linens[entry], measured)
+      fold_and_stack(edit @stackers, run, @catalog.linens[entry], measured, @origins)
     }
     :reject(reason) => {
       @rejected += run.load.piece_count()
@@ -141,8 +168,17 @@ fn fold_and_stack(
   run: Run,
   linen: Linen,
   measured: Measurement,
+  origins: ProofOnly<List<Origin>>,
 ) -> List<Report> {
   proved require identify.accepts(linen, measured) and folds.is_straight_enough(measured)
+  proved require origins.get(run.first_piece - 1) is some(origin)
+    and identical(origin.run, run)
+    and origin.catalog.linens.has(linen)
+    and audit.is_won_by(linen.name, origin, measured)
+    and audit.deserves_name(origin, linen.name)
+  proved require every stack in piles.open { audit.is_of_one_kind(stack, origins) }
+  claim every stack in piles.open { audit.is_of_one_kind(stack, origins) }
+  claim every report in result { audit.is_true(report, origins) }
   claim piles.held() + packets_in(result) == old piles.held() + 1 and rejects_in(result) == 0
   claim every number: Int {
     piles.times_held(number) + times_delivered(result, number)
@@ -165,6 +201,13 @@ fn fold_and_stack(
 }
 
 fn reject_all(run: Run, reason: Reason) -> List<Report> {
+  claim every report in result {
+    report.at == run.leaves
+      and report.event is :reject(piece, given)
+      and run.carries(piece)
+      and identical(given, reason)
+  }
+
   claim rejects_in(result) == run.load.layers.size and packets_in(result) == 0
   claim every piece: Int {
     times_rejected(result, piece) == Int(run.carries(piece))

@@ -93,7 +93,7 @@ spec fn is_tie_between(closest: Name, rival: Name, linens: [Linen], measured: Me
 }
 
 // Whether a piece's true size is that of the linen after some shrinkage that the catalog allows.
-spec fn could_be(piece: Piece, linen: Linen) -> Bool {
+pub spec fn could_be(piece: Piece, linen: Linen) -> Bool {
   any percent in 0..=linen.max_shrinkage {
     piece.width == linen.size.width * (100 - percent) / 100
       and piece.length == linen.size.length * (100 - percent) / 100

@@ -1,0 +1,61 @@
+// What makes a report true, going by what was really fed. Only claims use this.
+import ./beams { Measurement }
+import ./catalog { Catalog, Name }
+import ./conveyor { Run }
+import ./folds
+import ./identify
+import ./reports { Folded, Report }
+import ./stackers { Stack }
+import ./verdict { could_be, is_first_reason, is_measured, is_skewed }
+
+// How a piece was fed, and the catalog at the time. In a list of these, piece 1's comes first.
+pub spec data Origin { run: Run, catalog: Catalog }
+
+pub spec fn is_true(report: Report, origins: [Origin]) -> Bool {
+  match report.event {
+    :folded(folded) => {
+      origins.get(folded.piece - 1) is some(origin)
+        and report.at == origin.run.leaves
+        and is_folded_right(folded, origin)
+    }
+    :stack(done) => is_of_one_kind(done.stack, origins)
+    :reject(piece, reason) => {
+      origins.get(piece - 1) is some(origin)
+        and report.at == origin.run.leaves
+        and is_first_reason(reason, origin.catalog.linens, origin.run.load)
+    }
+  }
+}
+
+// Every piece on the stack really is the stack's linen, as far as size can tell.
+pub spec fn is_of_one_kind(stack: Stack, origins: [Origin]) -> Bool {
+  every packet in stack.packets {
+    origins.get(packet.piece - 1) is some(origin) and deserves_name(origin, stack.linen)
+  }
+}
+
+// The name is that of the entry that won, and the piece's true size isn't possible for any other.
+pub spec fn deserves_name(origin: Origin, name: Name) -> Bool {
+  (any measured: Measurement { is_won_by(name, origin, measured) })
+    and every linen in origin.catalog.linens {
+      if could_be(origin.run.load.layers[0].piece, linen) { linen.name == name }
+    }
+}
+
+pub spec fn is_won_by(name: Name, origin: Origin, measured: Measurement) -> Bool {
+  is_measured(origin.run.load, measured)
+    and not is_skewed(measured)
+    and any entry, linen in origin.catalog.linens {
+      linen.name == name and identify.wins(origin.catalog.linens, entry, measured)
+    }
+}
+
+pub spec fn is_folded_right(folded: Folded, origin: Origin) -> Bool {
+  is_won_by(folded.linen, origin, folded.measured)
+    and deserves_name(origin, folded.linen)
+    and folds.meets_the_blades(folded.plan, origin.run.enters)
+    and folds.strikes_in_turn(folded.plan, folded.measured, origin.run.enters)
+    and every linen in origin.catalog.linens {
+      if linen.name == folded.linen { folds.suits_the_shelf(folded.plan, linen, folded.measured) }
+    }
+}
