@@ -5,7 +5,7 @@ import ./conveyor { Run }
 import ./folds
 import ./identify
 import ./reports { Folded, Report }
-import ./stackers { Stack }
+import ./stackers { Finished, Stack }
 import ./verdict { could_be, is_first_reason, is_measured, is_skewed }
 
 // How a piece was fed, and the catalog at the time. In a list of these, piece 1's comes first.
@@ -18,7 +18,7 @@ pub spec fn is_true(report: Report, origins: [Origin]) -> Bool {
         and report.at == origin.run.leaves
         and is_folded_right(folded, origin)
     }
-    :stack(done) => is_of_one_kind(done.stack, origins)
+    :stack(done) => is_of_one_kind(done.stack, origins) and has_right_height(done, origins)
     :reject(piece, reason) => {
       origins.get(piece - 1) is some(origin)
         and report.at == origin.run.leaves
@@ -32,6 +32,28 @@ pub spec fn is_of_one_kind(stack: Stack, origins: [Origin]) -> Bool {
   every packet in stack.packets {
     origins.get(packet.piece - 1) is some(origin) and deserves_name(origin, stack.linen)
   }
+}
+
+// A stack is never taller than its entry allows, and is called full exactly when it's that tall.
+spec fn has_right_height(done: Finished, origins: [Origin]) -> Bool {
+  height = done.stack.packets.size
+  every packet in done.stack.packets {
+    origins.get(packet.piece - 1) is some(origin) and every linen in origin.catalog.linens {
+      if linen.name == done.stack.linen {
+        height <= linen.stack_height and (done.cause is :full) == (height == linen.stack_height)
+      }
+    }
+  }
+}
+
+// A stack is open only while it has room, and while the catalog that named it is in use.
+pub spec fn may_stay_open(stack: Stack, origins: [Origin], in_use: Catalog) -> Bool {
+  (every linen in in_use.linens {
+    if linen.name == stack.linen { stack.packets.size < linen.stack_height }
+  })
+    and every packet in stack.packets {
+      origins.get(packet.piece - 1) is some(origin) and identical(origin.catalog, in_use)
+    }
 }
 
 // The name is that of the entry that won, and the piece's true size isn't possible for any other.

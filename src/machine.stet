@@ -57,6 +57,7 @@ pub type Machine {
 
   // No piece is on another linen's stack, and every report is true to what was fed.
   claim every stack in @stackers.open { audit.is_of_one_kind(stack, @origins) }
+  claim every stack in @stackers.open { audit.may_stay_open(stack, @origins, @catalog) }
   claim every report in @reported { audit.is_true(report, @origins) }
 
   // The past is never rewritten to make those true.
@@ -84,8 +85,9 @@ pub fn Machine.load_catalog(edit self, take linens: Catalog) -> List<Report> {
   }
 
   if not @conveyor.runs.is_empty() { refuse(:busy, "pieces are in transit") }
+  happened = @flush()
   @catalog = Frozen.of(linens)
-  @flush()
+  happened
 }
 
 pub fn Machine.feed(edit self, take load: Load, lane: Lane) -> Run {
@@ -176,8 +178,13 @@ fn fold_and_stack(
     and origin.catalog.linens.has(linen)
     and audit.is_won_by(linen.name, origin, measured)
     and audit.deserves_name(origin, linen.name)
+    and every stack in piles.open { audit.may_stay_open(stack, origins, origin.catalog) }
   proved require every stack in piles.open { audit.is_of_one_kind(stack, origins) }
   claim every stack in piles.open { audit.is_of_one_kind(stack, origins) }
+  claim every stack in piles.open {
+    audit.may_stay_open(stack, origins, origins[run.first_piece - 1].catalog)
+  }
+
   claim every report in result { audit.is_true(report, origins) }
   claim piles.held() + packets_in(result) == old piles.held() + 1 and rejects_in(result) == 0
   claim every number: Int {
