@@ -4,6 +4,7 @@ import ./cloth { Load, Piece }
 import ./conveyor { Lane }
 import ./refusal { Refusal, refuse }
 import ./sizes { Rectangle, Shrinkage }
+import ./verdict { could_be }
 
 const max_advance = 24h.ms()
 
@@ -23,6 +24,13 @@ pub type Opening =
   | not_a_command
 
 pub fn parse_opening(line: [u8]) -> Opening {
+  // A FEED with no OVERLAP is read as the one piece that it describes.
+  claim if succeeds and line.utf8() is some(text) and text.words().list() is ["FEED", lane, ..] {
+    result is :whole(:feed(fed_lane, load))
+      and parsed_int(lane) == fed_lane
+      and is_load_of(text.words().list()[2..], load)
+  }
+
   text = line.utf8() else return :not_a_command
   words = text.words().list()
   match words {
@@ -68,6 +76,8 @@ fn parse_linen(line: Str) -> Linen {
 
 // piece [OVERLAP millimeters piece]...
 fn parse_load(words: [Str]) -> Load {
+  claim if succeeds { is_load_of(words, result) }
+
   var end = end_of_piece(words, 0)
   var load = Load.of(parse_piece(words[..end]))
   while end < words.size {
@@ -92,9 +102,14 @@ fn end_of_piece(words: [Str], start: Size) -> Size {
 
 // WxL [shrink=percent] [skew=millimeters], with the options in either order
 fn parse_piece(words: [Str]) -> Piece {
+  claim if succeeds { is_piece_of(words, result) }
+
   size = parse_rectangle(words.first() else refuse(:syntax, "expected a piece's size"))
   var shrinkage: Shrinkage? = none, skew: cloth.Skew? = none
-  for option in words[1..] {
+  for at, option in words[1..] {
+    invariant shrinkage == option_in(words[1..][..at], "shrink")
+    invariant skew == option_in(words[1..][..at], "skew")
+
     match option.cut('=') {
       ("shrink", some(value)) if shrinkage is none => shrinkage = parse_shrinkage(value)
       ("skew", some(value)) if skew is none => skew = parse_number(value, "skew", 0, cloth.max_skew)
@@ -116,6 +131,10 @@ fn value_of(word: Str, key: Str) -> Text {
 }
 
 fn parse_rectangle(word: Str) -> Rectangle {
+  claim if succeeds {
+    size_in(word) is some((width, length)) and result.width == width and result.length == length
+  }
+
   (width, rest) = word.cut('x')
   length = rest else refuse(:syntax, "expected a size such as 500x1000")
   Rectangle {
@@ -127,7 +146,7 @@ fn parse_rectangle(word: Str) -> Rectangle {
 fn parse_shrinkage(word: Str) -> Shrinkage { parse_number(word, "shrink", 0, sizes.max_shrinkage) }
 
 fn parse_number(word: Str, what: Str, low: Int, high: Int) -> Int {
-  claim if succeeds { low <= result <= high }
+  claim if succeeds { low <= result <= high and parsed_int(word) == result }
 
   digits = word.trim_prefix("-")
   if digits.is_empty() or not digits.bytes.all(c => c.is_digit()) {
@@ -136,4 +155,64 @@ fn parse_number(word: Str, what: Str, low: Int, high: Int) -> Int {
 
   if word.to_int() is some(number) and low <= number <= high { return number }
   refuse(:range, "{what} must be from {low} to {high}")
+}
+
+// ## What a FEED's words mean, as README.md has it
+
+// Overlapping pieces are all rejected, so this says only that there are several.
+spec fn is_load_of(words: [Str], load: Load) -> Bool {
+  if words.has("OVERLAP") { return load.layers.size > 1 }
+  load.layers.size == 1 and is_piece_of(words, load.layers[0].piece)
+}
+
+spec fn is_piece_of(words: [Str], piece: Piece) -> Bool {
+  if words.is_empty() { return false }
+  (width, length) = size_in(words[0]) else return false
+  kept = 100 - (option_in(words[1..], "shrink") else 0)
+  piece.width == width * kept / 100
+    and piece.length == length * kept / 100
+    and piece.skew == (option_in(words[1..], "skew") else 0)
+}
+
+spec fn size_in(word: [u8]) -> (Int, Int)? {
+  (first, rest) = word.cut('x')
+  second = try rest
+  width = try parsed_int(first)
+  length = try parsed_int(second)
+  (width, length)
+}
+
+spec fn option_in(options: [Str], key: [u8]) -> Int? {
+  last = try options.last()
+  (name, rest) = last.cut('=')
+  if name == key and rest is some(value) { return parsed_int(value) }
+  option_in(options[..options.size - 1], key)
+}
+
+// A piece that's fed at an entry's size, with any shrinkage that the entry allows, has one of that
+// entry's possible sizes. So the machine's claims keep it off every other linen's stack.
+pub proof fn feeds_a_possible_size(line: Str, linen: Linen) {
+  spec words = line.words().list()
+
+  require words.size >= 3, words[0] == "FEED", not words[2..].has("OVERLAP")
+  require size_in(words[2]) == (linen.size.width, linen.size.length)
+  require 0 <= (option_in(words[3..], "shrink") else 0) <= linen.max_shrinkage
+
+  claim if parse_opening(line) returns opening {
+    opening is :whole(:feed(_, load)) and could_be(load.layers[0].piece, linen)
+  }
+
+  percent = option_in(words[3..], "shrink") else 0
+  prove identical(words[2..][1..], words[3..])
+  if parse_opening(line) returns :whole(:feed(_, load)) {
+    prove is_piece_of(words[2..], load.layers[0].piece)
+    is_possible_at(percent, load.layers[0].piece, linen)
+  }
+}
+
+proof fn is_possible_at(percent: Int, piece: Piece, linen: Linen) {
+  require 0 <= percent <= linen.max_shrinkage
+  require piece.width == linen.size.width * (100 - percent) / 100
+  require piece.length == linen.size.length * (100 - percent) / 100
+  claim could_be(piece, linen)
 }
