@@ -33,6 +33,9 @@ pub data DuplicateName { name: Name }
 pub fn Catalog.empty() -> Catalog { Catalog {} }
 
 pub fn Catalog.add(edit self, take linen: Linen) {
+  claim fails == any other in old @linens { other.name == (old linen).name }
+  claim @linens == if succeeds { old @linens + [old linen] } else { old @linens }
+
   if @linens.any(other => other.name == linen.name) { fail DuplicateName { name: linen.name } }
   @linens.push(linen)
 }

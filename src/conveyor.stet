@@ -102,9 +102,15 @@ pub fn Conveyor.take_arrival(edit self) -> Run? {
   // No load gives up its lanes early, and none that has arrived is left behind.
   claim if result is some(run) { run.leaves <= @now } else { @runs.all(run => run.leaves > @now) }
   claim @pieces() + (result?.load.layers.size else 0) == old @pieces()
+
+  // The others stay as they were. None of them arrived sooner, or as soon after an earlier feed.
   claim if result is some(run) {
     any at in 0..(old @runs).size {
-      identical(run, (old @runs)[at]) and identical(@runs, (old @runs).without(at))
+      identical(run, (old @runs)[at])
+        and identical(@runs, (old @runs).without(at))
+        and every other_at, other in old @runs {
+          run.leaves < other.leaves or (run.leaves == other.leaves and at <= other_at)
+        }
     }
   } else {
     identical(@runs, old @runs)

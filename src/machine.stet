@@ -79,6 +79,7 @@ spec fn Machine.delivered(self) -> Int { @stacked - @stackers.held() }
 // A name may mean something else in the new catalog, so this finishes the open stacks.
 pub fn Machine.load_catalog(edit self, take linens: Catalog) -> List<Report> {
   claim succeeds == (old @conveyor.runs).is_empty()
+  claim if succeeds { @catalog.linens == (old linens).linens }
   claim if succeeds { @reported == old @reported + result } else { identical(self, old self) }
   claim if succeeds {
     @stackers.open.is_empty() and @delivered() == old @delivered() + packets_in(result)
@@ -91,6 +92,8 @@ pub fn Machine.load_catalog(edit self, take linens: Catalog) -> List<Report> {
 }
 
 pub fn Machine.feed(edit self, take load: Load, lane: Lane) -> Run {
+  claim succeeds
+    == ((old @conveyor.runs).size < 1000 and (lane - 1) * 800 + (old load).width() <= 3200)
   claim @fed == old @fed + if succeeds { (old load).layers.size } else { 0 }
   claim if succeeds {
     result.first_piece == old @fed + 1
@@ -134,7 +137,7 @@ pub fn Machine.run_until(edit self, now: Int) -> List<Report> {
   claim @reported == old @reported + result
 
   // Nothing stays in transit once it has reached the end of the belt.
-  claim every run in @conveyor.runs { run.leaves > now }
+  claim @conveyor.now == now and every run in @conveyor.runs { run.leaves > now }
 
   @conveyor.set_time(now)
   var happened = List<Report>()

@@ -17,6 +17,9 @@ pub type State {
   // Every report that the machine makes reaches the journal, once and in order.
   claim @journal.recorded == @machine.reported
 
+  // No report is overdue.
+  claim every run in @machine.conveyor.runs { run.leaves > @machine.conveyor.now }
+
 fn State.visit_tables(edit self, edit visitor: Visitor) { @journal.visit_tables(edit visitor) }
 
 pub fn new(started: MonotonicTime?) -> SharedState<State> {
@@ -36,6 +39,28 @@ pub fn State.run(edit self, command: Command, now: MonotonicTime) -> Text {
       not (@machine.reported.size - @journal.capacity <= seen <= @machine.reported.size) or seen < 0
     }
   }
+
+  // The machine is given just the catalog or the load that was sent.
+  claim if succeeds and command is :load_catalog(sent) {
+    @machine.catalog.linens == sent.linens
+  } else {
+    identical(@machine.catalog, old @machine.catalog)
+  }
+
+  claim if succeeds and command is :feed(lane, load) {
+    @machine.conveyor.runs.last() is some(run)
+      and run.load == load
+      and run.first_lane == lane
+      and result == replies.fed(run)
+      and @machine.fed == old @machine.fed + load.layers.size
+  } else {
+    @machine.fed == old @machine.fed
+  }
+
+  // Its clock moves by the real time that has passed, if it follows that, and by ADVANCE.
+  claim @real_ms_run == if @started is some(start) { (now - start).ms() } else { old @real_ms_run }
+  claim @machine.conveyor.now - @real_ms_run
+    == old @machine.conveyor.now - old @real_ms_run + if command is :advance(ms) { ms } else { 0 }
 
   @catch_up(now)
   match command {
