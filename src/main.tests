@@ -2,6 +2,7 @@
 // race can be repeated.
 import tasks
 import server/scenarios { checkpoint, close, send_sigterm, wait, write_bytes }
+import ./model { Cloth, Entry, Model }
 
 const towel = "towel 500x1000 shrink=5 packet=250x300 stack=3\n"
 const sheet = "sheet 1800x2800 shrink=8 packet=300x400 stack=2\n"
@@ -259,5 +260,112 @@ test "a shutdown doesn't wait for an idle client" with scenarios {
     expect since.exit_codes() == [0]
     elapsed_ms = checkpoint().at - since.at
     expect elapsed_ms < 1000
+  })
+}
+
+// ## Against the plain version
+
+// There are more kinds than stackers, and the two towels' sizes run into each other.
+table Kind   | width: Int | length: Int | parts: Int | height: Int {
+  cloth      | 303        | 300         | 1          | 1
+  towel      | 510        | 1020        | 2          | 3
+  bath_towel | 560        | 1120        | 3          | 2
+  runner     | 800        | 1900        | 8          | 4
+  gown       | 1205       | 1300        | 4          | 5
+  blanket    | 1680       | 2290        | 5          | 100
+  sheet      | 3200       | 4000        | 8          | 3
+}
+
+// The second catalog gives the same names to other linens.
+type Edition = first | second | empty
+
+fn entries(edition: Edition) -> List<Entry> {
+  if edition is :empty { return [] }
+  Kind.all.map(kind => Entry {
+    name: Kind.all[if edition is :first { Int(kind) } else { Kind.all.size - 1 - Int(kind) }].name,
+    width: kind.width,
+    length: kind.length,
+    shrink: 10,
+    packet: (kind.width.ceil_div(kind.parts), kind.length.ceil_div(kind.parts)),
+    height: kind.height,
+  })
+}
+
+type Lane = Int where 1 <= it <= 4
+type Percent = Int where 0 <= it <= 14
+type Pause = Int where 0 <= it <= 30_000
+type Flaw = straight | skewed_to_the_limit | skewed_past_it | under(Kind)
+
+type Step =
+  | load_catalog(Edition)
+  | feed(Kind, Lane, Percent, Flaw)
+  | run_every_kind(Percent)
+  | advance(Pause)
+  | flush
+  | poll(seen: u8)
+
+type Steps = List<Step> where it.size <= 30
+
+// Of a refusal, only the code is compared.
+fn expect_reply(request: Str, expected: Str) {
+  reply = send("a", "{request}\n")
+  if expected.starts_with("ERR") {
+    expect reply.starts_with("{expected} ")
+  } else {
+    expect reply == "{expected}\n"
+  }
+}
+
+fn feed_both(edit plain: Model, kind: Kind, lane: Lane, percent: Percent, flaw: Flaw) {
+  width = kind.width * (100 - percent) / 100
+  limit = (width + 5) / 10 / 2  // a twentieth of the measured width
+  skew = match flaw {
+    :skewed_to_the_limit => limit
+    :skewed_past_it => limit + 1
+    :straight | :under(_) => 0
+  }
+
+  var request = "FEED {lane} {kind.width}x{kind.length} shrink={percent} skew={skew}"
+  var load: List<Cloth> = [Cloth { width, length: kind.length * (100 - percent) / 100, skew }]
+  if flaw is :under(top) {
+    request.add(" OVERLAP 250 {top.width}x{top.length} skew=7")
+    load.push(Cloth { width: top.width, length: top.length, skew: 7 })
+  }
+
+  expect_reply(request, plain.feed(lane, load, 250))
+}
+
+fn step_both(edit plain: Model, step: Step) {
+  match step {
+    :load_catalog(edition) => {
+      listed = entries(edition)
+      lines = listed.map(entry => "\n{entry.line()}").join("")
+      expect_reply("CATALOG {listed.size}{lines}", plain.load_catalog(listed))
+      expect_reply("LINENS", plain.linens())
+    }
+    :feed(kind, lane, percent, flaw) => feed_both(edit plain, kind, lane, percent, flaw)
+    :run_every_kind(percent) => {
+      for kind in Kind.all { feed_both(edit plain, kind, 1, percent, :straight) }
+
+      expect_reply("ADVANCE 86400000", plain.advance(86_400_000))
+    }
+    :advance(ms) => expect_reply("ADVANCE {ms}", plain.advance(ms))
+    :flush => expect_reply("FLUSH", plain.flush())
+    :poll(seen) => expect_reply("POLL {seen}", plain.poll(seen))
+  }
+}
+
+test "every reply is the plain version's" (steps: Steps) with scenarios {
+  with_server(() => {
+    var plain = Model.new()
+    step_both(edit plain, :load_catalog(:first))
+    for step in steps {
+      step_both(edit plain, step)
+      expect_reply("STATUS", plain.advance(0))
+    }
+
+    step_both(edit plain, :run_every_kind(0))
+    step_both(edit plain, :flush)
+    for seen in 0..plain.reports.size by 100 { expect_reply("POLL {seen}", plain.poll(seen)) }
   })
 }

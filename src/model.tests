@@ -1,0 +1,186 @@
+// A slow, plain version of the server, written from README.md and NOTES.md. It gives the reply to
+// each request, and shares no code with the real one.
+
+pub data Entry { name: Text, width: Int, length: Int, shrink: Int, packet: (Int, Int), height: Int }
+pub data Cloth { width: Int, length: Int, skew: Int }
+
+data Trip {
+  pieces: List<Int>,
+  cloth: Cloth,
+  first_lane: Int,
+  last_lane: Int,
+  enters: Int,
+  leaves: Int,
+}
+
+data Pile { linen: Text, stacker: Int, pieces: List<Int> }
+
+pub type Model {
+  entries: List<Entry> = [],
+  trips: List<Trip> = [],
+  piles: List<Pile> = [],  // The one that was added to last comes last.
+  pub readonly reports: List<Text> = [],
+  now: Int = 0,
+  fed: Int = 0,
+  stacked: Int = 0,
+  rejected: Int = 0,
+}
+
+pub fn Model.new() -> Model { Model {} }
+
+pub fn Entry.line(self) -> Text {
+  "{@name} {@width}x{@length} shrink={@shrink} packet={@packet.0}x{@packet.1} stack={@height}"
+}
+
+pub fn Model.load_catalog(edit self, entries: [Entry]) -> Text {
+  if not @trips.is_empty() { return "ERR busy" }
+  @entries = copy entries
+  @flush()
+}
+
+pub fn Model.linens(self) -> Text { listing(@entries.map(entry => entry.line())) }
+
+// Each piece after the first lies on the last `overlap` millimeters of the one before.
+pub fn Model.feed(edit self, lane: Int, load: [Cloth], overlap: Int) -> Text {
+  var last_lane = lane, start = 0, extent = 0
+  for cloth in load {
+    while (last_lane - lane + 1) * 800 < cloth.width { last_lane += 1 }
+
+    extent = max(extent, start + cloth.length + cloth.skew)
+    start += cloth.length - overlap
+  }
+
+  if last_lane > 4 { return "ERR range" }
+  var enters = @now
+  for ahead in @trips {
+    if ahead.last_lane < lane or last_lane < ahead.first_lane { continue }
+    tail_enters = ahead.leaves - 10_000
+    enters = max(enters, if last_lane > lane { ahead.leaves } else { tail_enters + 200 })
+  }
+
+  pieces = List.filled_by(load.size, i => @fed + 1 + i)
+  leaves = enters + 10_000 + extent
+  @fed += load.size
+  @trips.push(Trip { pieces, cloth: load[0], first_lane: lane, last_lane, enters, leaves })
+  "OK pieces={commas(pieces)} lanes={lane}-{last_lane} enters={enters} leaves={leaves}"
+}
+
+pub fn Model.advance(edit self, ms: Int) -> Text {
+  until = @now + ms
+  for trip in @trips.filter(each => each.leaves <= until).sorted_by(each => each.leaves) {
+    @now = trip.leaves
+    @arrive(trip)
+  }
+
+  @trips.retain(trip => trip.leaves > until)
+  @now = until
+  "OK time={@now} fed={@fed} in_transit={@trips.sum(trip => trip.pieces.size)}"
+    + " stacked={@stacked} rejected={@rejected}"
+}
+
+pub fn Model.flush(edit self) -> Text {
+  while not @piles.is_empty() { @finish(0, "flushed") }
+
+  "OK"
+}
+
+pub fn Model.poll(self, seen: Size) -> Text {
+  if seen > @reports.size { "ERR range" } else { listing(@reports[seen..].first_items(100)) }
+}
+
+fn Model.arrive(edit self, trip: Trip) {
+  if trip.pieces.size > 1 { return @reject(trip, "overlap") }
+  seen = Cloth { ..trip.cloth, width: (trip.cloth.width + 5) / 10 * 10 }
+  measured = "measured={seen.width}x{seen.length} skew={seen.skew}"
+  if seen.skew > seen.width / 20 { return @reject(trip, "skewed {measured}") }
+
+  fitting = @entries.filter(entry => entry.fits(seen)).sorted_by(entry => entry.distance(seen))
+  best = fitting.first() else return @reject(trip, "unknown {measured}")
+  if fitting.get(1) is some(rival) and rival.distance(seen) - best.distance(seen) <= 10 {
+    return @reject(trip, "ambiguous {measured} between={best.name},{rival.name}")
+  }
+
+  stacker = @stack(trip.pieces[0], best.name)
+  @report(
+    "FOLDED",
+    "piece={trip.pieces[0]} linen={best.name} {measured} {best.folding(seen, trip.enters)} stacker={stacker}",
+  )
+  if @piles.last()?.pieces.size == best.height { @finish(@piles.size - 1, "full") }
+}
+
+// Returns the stacker.
+fn Model.stack(edit self, piece: Int, linen: Str) -> Int {
+  if not @piles.any(pile => pile.linen == linen) {
+    if @piles.size == 4 { @finish(0, "displaced") }
+    var stacker = 1
+    while @piles.any(pile => pile.stacker == stacker) { stacker += 1 }
+
+    @piles.push(Pile { linen, stacker, pieces: [] })
+  }
+
+  @piles.sort_by(pile => pile.linen == linen)
+  @piles[@piles.size - 1].pieces.push(piece)
+  @stacked += 1
+  @piles[@piles.size - 1].stacker
+}
+
+fn Model.finish(edit self, at: Size, cause: Str) {
+  Pile { linen, stacker, pieces } = @piles.remove(at)
+  @report(
+    "STACK",
+    "stacker={stacker} linen={linen} cause={cause} count={pieces.size} pieces={commas(pieces)}",
+  )
+}
+
+fn Model.reject(edit self, trip: Trip, reason: Str) {
+  @rejected += trip.pieces.size
+  for piece in trip.pieces { @report("REJECT", "piece={piece} reason={reason}") }
+}
+
+fn Model.report(edit self, kind: Str, fields: Str) {
+  @reports.push("{@reports.size + 1} {kind} time={@now} {fields}")
+}
+
+fn Entry.after(self, percent: Int) -> (Int, Int) {
+  (@width * (100 - percent) / 100, @length * (100 - percent) / 100)
+}
+
+fn Entry.fits(self, seen: Cloth) -> Bool {
+  (width, length) = @after(@shrink)
+  width - 10 <= seen.width <= @width + 10 and length - 10 <= seen.length <= @length + 10
+}
+
+fn Entry.distance(self, seen: Cloth) -> Int {
+  List
+    .filled_by(@shrink + 1, percent => @after(percent))
+    .map(((width, length)) => (width - seen.width).abs() + (length - seen.length).abs())
+    .sorted()[0]
+}
+
+// README.md doesn't say where the blades stand, so those numbers are from folds.stet.
+fn Entry.folding(self, seen: Cloth, enters: Int) -> Text {
+  width = min(@packet.0, seen.width)
+  length = min(@packet.1, seen.length + seen.skew)
+  along = fold_list(seen.length + seen.skew, length, (blade, position) => {
+    enters + [4500, 6700, 7800, 8400][blade] + position
+  })
+
+  across = fold_list(seen.width, width, (blade, _) => enters + 9000 + 300 * blade + length)
+  "length_folds={along} cross_folds={across} packet={width}x{length}"
+}
+
+// Unfolds the packet until it's as long as the side.
+fn fold_list(side: Int, packet: Int, time: fn(Size, Int) -> Int) -> Text {
+  var positions = List<Int>(), unfolded = packet
+  while unfolded < side {
+    positions.insert(0, unfolded)
+    unfolded *= 2
+  }
+
+  if positions.is_empty() { return "none" }
+  List.filled_by(positions.size, i => "{positions[i]}@{time(i, positions[i])}").join(",")
+}
+
+fn commas(numbers: [Int]) -> Text { numbers.map(number => "{number}").join(",") }
+
+fn listing(lines: [Text]) -> Text { "OK {lines.size}" + lines.map(line => "\n{line}").join("") }
