@@ -235,6 +235,51 @@ test "sheets that are fed at once each get their own number and turn" with scena
   })
 }
 
+// Feeds two towels and two rags, and polls after each. Returns the lines that it was told.
+fn feed_and_follow(connection: Str) -> List<Text> {
+  var heard = List<Text>()
+  for size in ["500x1000", "300x300", "500x1000", "300x300"] {
+    expect send(connection, "FEED 1 {size}\n").starts_with("OK")
+    expect send(connection, "ADVANCE 60000\n").starts_with("OK")
+    heard.append(reports_after(connection, heard.size))
+  }
+
+  heard
+}
+
+fn reports_after(connection: Str, seen: Int) -> List<Text> {
+  send(connection, "POLL {seen}\n").lines()[1..].map(line => "{line}")
+}
+
+test "clients that feed and poll at once each hear every report, once" with scenarios {
+  with_server(() => {
+    _ = send("a", "CATALOG 1\n{towel}")
+    heard = simulate(only: [], () => tasks.map_index(3, i => feed_and_follow("c{i}")))
+    all = reports_after("a", 0)
+    expect ["FOLDED", "STACK", "REJECT"].map(kind => all.count(line => line.contains(kind)))
+      == [6, 2, 6]
+    for piece in 1..=12 {
+      expect all.count(line => line.contains(" piece={piece} ")) == 1
+    }
+
+    for lines in heard {
+      expect lines.size >= 4 and lines + reports_after("a", lines.size) == all
+    }
+  })
+}
+
+// Each of these first brings the machine up to date, and then that's undone with the rest.
+test "a report that falls due during a refused request is made once" with scenarios {
+  scenarios.run(main, settings: ["--listen", "127.0.0.1:8090"], () => {
+    _ = send("a", "FEED 1 500x1000\nFEED 1 3200x4000\n")
+    wait(12s)
+    expect send("a", each("FEED 4 900x1000\n", "CATALOG 0\n", "POLL 2\n")).starts_with("ERR")
+    reports = reports_after("a", 0)
+    expect reports.size == 1 and reports[0].contains(" piece=1 reason=unknown ")
+    expect send("a", "STATUS\n").ends_with(" fed=2 in_transit=1 stacked=0 rejected=1\n")
+  })
+}
+
 test "a line that isn't a command closes the connection" with scenarios {
   with_server(() => {
     reply = write_bytes("a", "IRON 1\nLINENS\n", 1s)

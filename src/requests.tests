@@ -30,6 +30,21 @@ test "a catalog entry that the machine couldn't handle is refused" {
   expect parse_linen(line) fails Refusal { code: :range, .. }
 }
 
+test "a command with too few or too many words is refused" {
+  line = each(
+    "CATALOG",
+    "CATALOG 1 2",
+    "ADVANCE",
+    "ADVANCE 1 2",
+    "POLL",
+    "POLL 1 2",
+    "FLUSH 1",
+    "STATUS 1",
+  )
+  expect parse_opening(line) fails Refusal { code: :syntax, .. }
+}
+
+expect parse_opening("POLL -1") fails Refusal { code: :range, .. }
 expect parse_opening("CATALOG 500") is :catalog(500)
 expect parse_opening("CATALOG 501") fails Refusal { code: :range, .. }
 expect parse_opening("LINENS please") fails Refusal { code: :syntax, .. }
