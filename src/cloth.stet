@@ -27,6 +27,14 @@ pub type CannotOverlap = too_many_pieces | beyond_the_piece
 
 // Lays a piece on the last `overlap` millimeters of the load's last piece.
 pub fn Load.lay_on_tail(edit self, piece: Piece, overlap: Int) {
+  claim if succeeds {
+    @layers.size == (old @layers).size + 1
+      and @layers[..@layers.size - 1] == old @layers
+      and @layers[..] is [.., under, top]
+      and top.piece == piece
+      and under.offset + under.piece.length - top.offset == overlap
+  }
+
   if @layers.size == max_load_size { fail CannotOverlap.too_many_pieces }
   below = @layers[@layers.size - 1]
   if not (1 <= overlap <= below.piece.length) { fail CannotOverlap.beyond_the_piece }

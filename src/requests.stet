@@ -54,12 +54,20 @@ pub fn parse_opening(line: [u8]) -> Opening {
 
 // Adds one of the lines that follow CATALOG.
 pub fn add_entry(edit linens: Catalog, line: [u8]) {
+  claim if succeeds {
+    linens.linens.last() is some(added)
+      and linens.linens == old linens.linens + [added]
+      and is_entry_of(line.utf8_lossy().words().list(), added)
+  }
+
   linens.add(parse_linen(line.utf8_lossy())) catch catalog.DuplicateName { name } {
     refuse(:duplicate, "{name} is listed twice")
   }
 }
 
 fn parse_linen(line: Str) -> Linen {
+  claim if succeeds { is_entry_of(line.words().list(), result) }
+
   [name_word, size_word, shrink_word, packet_word, stack_word] = line.words().list()
     else refuse(:syntax, "expected name WxL shrink=percent packet=WxL stack=count")
   name = Name.of(name_word) else refuse(:syntax, "a name is 1 to 32 of a-z, 0-9, - and _")
@@ -157,7 +165,19 @@ fn parse_number(word: Str, what: Str, low: Int, high: Int) -> Int {
   refuse(:range, "{what} must be from {low} to {high}")
 }
 
-// ## What a FEED's words mean, as README.md has it
+// ## What a request's words mean, as README.md has it
+
+spec fn is_entry_of(words: [Str], linen: Linen) -> Bool {
+  [name, size, shrink, packet, stack] = words else return false
+  name == linen.name
+    and size_in(size) == (linen.size.width, linen.size.length)
+    and shrink.starts_with("shrink=")
+    and parsed_int(shrink[7..]) == linen.max_shrinkage
+    and packet.starts_with("packet=")
+    and size_in(packet[7..]) == (linen.packet.width, linen.packet.length)
+    and stack.starts_with("stack=")
+    and parsed_int(stack[6..]) == linen.stack_height
+}
 
 // Overlapping pieces are all rejected, so this says only that there are several.
 spec fn is_load_of(words: [Str], load: Load) -> Bool {

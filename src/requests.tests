@@ -1,6 +1,7 @@
 test "a catalog entry's numbers may be at their limits" {
   expect parse_linen("a 3200x4000 shrink=50 packet=400x500 stack=100").stack_height == 100
   expect parse_linen("bed-pad_2 50x50 shrink=0 packet=50x50 stack=1").name == "bed-pad_2"
+  expect parse_linen("{"a".repeat(32)} 50x50 shrink=0 packet=50x50 stack=1").name.size == 32
 }
 
 test "a catalog entry in the wrong form is refused" {
@@ -9,6 +10,8 @@ test "a catalog entry in the wrong form is refused" {
     "towel 500x1000 shrink=5 packet=250x300",
     "towel 500x1000 packet=250x300 shrink=5 stack=3",
     "Towel 500x1000 shrink=5 packet=250x300 stack=3",
+    "a".repeat(33) + " 500x1000 shrink=5 packet=250x300 stack=3",
+    "towel 500x1000 shrink=+5 packet=250x300 stack=3",
     "towel 500 shrink=5 packet=250x300 stack=3",
     "towel 500x shrink=5 packet=250x300 stack=3",
     "towel 500x1000 shrink=2.5 packet=250x300 stack=3",
@@ -23,8 +26,11 @@ test "a catalog entry that the machine couldn't handle is refused" {
     "towel 500x1000 shrink=51 packet=250x300 stack=3",
     "towel 500x1000 shrink=-1 packet=250x300 stack=3",
     "towel 500x1000 shrink=5 packet=501x300 stack=3",
+    "towel 500x1000 shrink=5 packet=250x1001 stack=3",
+    "towel 500x1000 shrink=5 packet=62x300 stack=3",
     "towel 500x1000 shrink=5 packet=250x124 stack=3",
     "towel 500x1000 shrink=5 packet=250x300 stack=0",
+    "towel 500x1000 shrink=5 packet=250x300 stack=101",
     "towel 500x1000 shrink=5 packet=250x300 stack=99999999999999999999",
   )
   expect parse_linen(line) fails Refusal { code: :range, .. }
@@ -73,6 +79,7 @@ test "a feed in the wrong form is refused" {
     "1 500x1000 OVERLAP 5 OVERLAP 5 500x1000",
     "1 500x1000 500x1000",
     "1 500x1000 skew=1 skew=2",
+    "1 500x1000 shrink=1 shrink=2",
     "1 500x1000 skew",
   )
   expect parse_opening("FEED {rest}") fails Refusal { code: :syntax, .. }
@@ -84,6 +91,7 @@ test "a feed that couldn't happen is refused" {
     "5 500x1000",
     "1 49x1000",
     "1 500x50 shrink=1",
+    "1 50x500 shrink=1",
     "1 500x1000 skew=1001",
     "1 500x1000 OVERLAP 0 500x1000",
     "1 500x1000 shrink=10 OVERLAP 901 500x1000",
