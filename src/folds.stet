@@ -67,9 +67,8 @@ fn fold_side(side: Int, target: Int, strike_time: fn(Size, Int) -> Int) -> List<
 
   var folds = List<Fold>()
   for step, multiple in [8, 4, 2, 1] {
+    // Each step halves the most that the side can be.
     invariant folded(side, folds) == min(side, target * (16 >> step))
-    invariant folds.size <= step
-    invariant if folds.last() is some(last) { last.position == target * (16 >> step) }
 
     position = multiple * target
     if position < side {

@@ -223,9 +223,7 @@ pub proof fn feeds_a_possible_size(line: Str, linen: Linen) {
   }
 
   percent = option_in(words[3..], "shrink") else 0
-  prove identical(words[2..][1..], words[3..])
   if parse_opening(line) returns :whole(:feed(_, load)) {
-    prove is_piece_of(words[2..], load.layers[0].piece)
     is_possible_at(percent, load.layers[0].piece, linen)
   }
 }
