@@ -55,7 +55,8 @@ pub type Machine {
     }
   }
 
-  // No piece is on another linen's stack, and every report is true to what was fed.
+  // No piece is on another linen's stack, no open stack is full, and every report is true to what
+  // was fed.
   claim every stack in @stackers.open { audit.is_of_one_kind(stack, @origins) }
   claim every stack in @stackers.open { audit.may_stay_open(stack, @origins, @catalog) }
   claim every report in @reported { audit.is_true(report, @origins) }
@@ -176,6 +177,8 @@ fn fold_and_stack(
   origins: ProofOnly<List<Origin>>,
 ) -> List<Report> {
   proved require identify.accepts(linen, measured) and folds.is_straight_enough(measured)
+
+  // The piece has earned this name, so the stacks stay right and the reports are true.
   proved require origins.get(run.first_piece - 1) is some(origin)
     and identical(origin.run, run)
     and origin.catalog.linens.has(linen)
@@ -189,6 +192,8 @@ fn fold_and_stack(
   }
 
   claim every report in result { audit.is_true(report, origins) }
+
+  // It's folded once, and lands on one stack. No other piece is gained or lost.
   claim piles.held() + packets_in(result) == old piles.held() + 1 and rejects_in(result) == 0
   claim every number: Int {
     piles.times_held(number) + times_delivered(result, number)

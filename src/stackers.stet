@@ -97,10 +97,11 @@ pub fn Stackers.place(edit self, take packet: Packet, height: StackHeight) -> Pl
   }
 
   // The other stacks stay as they were, in their order.
-  claim @open
-    == (old @open)[Int(result.displaced is not none)..].filter(
-      stack => stack.linen != (old packet).linen
-    ) + if result.filled is none { [@topped(result)] } else { [] }
+  claim {
+    staying = if result.displaced is none { old @open } else { (old @open).without(0) }
+    others = staying.filter(stack => stack.linen != (old packet).linen)
+    @open == if result.filled is none { others + [@topped(result)] } else { others }
+  }
 
   var displaced: Finished? = none
   stack = if @open.find_where(each => each.linen == packet.linen) is some(at) {

@@ -16,6 +16,7 @@ pub type State {
 }
   // Every report that the machine makes reaches the journal, once and in order.
   claim @journal.recorded == @machine.reported
+  claim @journal.capacity == 100_000
 
   // No report is overdue.
   claim every run in @machine.conveyor.runs { run.leaves > @machine.conveyor.now }
@@ -36,9 +37,11 @@ pub fn State.run(edit self, command: Command, now: MonotonicTime) -> Text {
         and result == replies.page(page)
         and journal.is_page_after(seen, page, @machine.reported)
     } else {
-      not (@machine.reported.size - @journal.capacity <= seen <= @machine.reported.size) or seen < 0
+      seen < max(@machine.reported.size - 100_000, 0) or seen > @machine.reported.size
     }
   }
+
+  claim if command is :flush { @machine.stackers.open.is_empty() }
 
   // The machine is given just the catalog or the load that was sent.
   claim if succeeds and command is :load_catalog(sent) {
