@@ -64,12 +64,25 @@ A FOLDED report gives each fold as `position@time`, measured from the piece's fi
 A refused request changes nothing. The codes are `syntax`, `range`, `duplicate` (a name in the catalog), `busy` (CATALOG while pieces are in transit), `full` (1,000 loads are in transit) and `expired` (the reports are gone). The server closes the connection after `command` (the line isn't one), `too_long` and `overloaded`, and after a minute of silence.
 
 ## What's proved
-These hold for the machine's functions, on every input for which they return.
-- Pieces fed equal pieces in transit, stacked and rejected. The machine makes as many reject reports as it rejects pieces, and its stack reports add up to the packets that left the stackers.
-- All the packets in a stack were identified as the stack's linen. That a packet carries the name of the entry that won is only tested.
-- Whatever the catalog, a piece whose true size is one of an entry's possible sizes is accepted as that entry or rejected, and never accepted as another. That FEED's `shrink=` gives such a size is only tested.
-- A piece is accepted exactly when it's by itself, is straight enough, and has a clear winner in the catalog. Going by its true size, it's never taken for one entry when it's as close or closer to another, and is between that one's fully shrunken and new sizes. The limit on skew is only tested.
-- A wide load enters only when everything ahead in its lanes has left. No load waits longer than its own lanes require.
-- The folds give the catalog's packet from the measured size, apart from a side that's already shorter. A measurement is as accurate as stated above.
+These hold for every catalog and every sequence of commands. They're about calls that return, and they end at the values that a reply is worded from.
 
-The rest is only tested: that each piece's number is reported just once, the reason given for a reject, the times of folds, the heights of stacks and choice of stacker, that polls skip nothing, the clock, reading requests and wording replies, and callers that act at once.
+- **No piece is lost or counted twice.** Pieces fed equal pieces in transit, stacked and rejected. Each piece's number is in just one place: in transit, on an open stack, in one STACK report or in one REJECT report. A piece that has reached a stack has one FOLDED report, and no other piece has any. Nothing stays in transit past the end of the belt.
+- **A stack holds one kind of linen.** Every piece on a stack, open or reported, was fed by itself and was straight enough. The stack has the name of the entry that clearly won it, in the catalog of its time. A piece fed at an entry's size, with a `shrink=` that the entry allows, is never on another linen's stack.
+- **Ties are rejected.** A piece is accepted exactly when it's by itself, its skew is at most a twentieth of its measured width, and it has a clear winner. Going by its true size, it's never taken for one entry when it's as close or closer to another, and is between that one's fully shrunken and new sizes. A measurement is as accurate as stated above.
+- **A REJECT gives the first reason that applies** to what was fed, with the right measurements and, for a tie, the right two names.
+- **A wide load waits.** It enters only when everything ahead in its lanes has left. No load waits longer than its own lanes require, and the machine takes any load that fits on the belt while it has room.
+- **Folds.** A FOLDED report's folds give the winning entry's packet from the measured size, apart from a side that's already shorter. The blades strike one at a time, after the piece is measured and before it leaves, each when the cloth is in place. Where the blades stand is taken from the code, and only tested.
+- **Stackers.** No two open stacks are on one stacker, and no linen has two. A new stack takes the lowest free stacker, and only a fifth linen displaces a stack, which is the one that was added to longest ago. No stack is taller than its entry allows, and it's reported `full` exactly when it's that tall. FLUSH and a new catalog leave none open.
+- **A poll skips nothing.** It gets the machine's very next reports, in order and with their numbers: 100 of them, or all that there are. It's refused only if they're older than the latest 100,000, or if it asks past the latest.
+- **The clock** moves by just the real time that it's told has passed, and by ADVANCE. A FOLDED or REJECT report has the time that its piece left.
+- **Requests.** If a catalog entry's line or a FEED of one piece is accepted, it's read as the values that it spells. A FEED with OVERLAP is never read as one piece.
+
+## What's only tested
+Generated sessions compare each reply with a plain version of the server (src/model.tests), and test/run.stet runs the built server at its limits.
+
+- The wording of replies, and the connection: reading lines, gathering a catalog's entries, timeouts and shutdown.
+- Which requests are refused as `syntax` or `range`, and reading ADVANCE, POLL and the pieces of an overlapping load.
+- That the stacker in a FOLDED report is the one that took the packet, the time in a STACK report, whether a short stack is called `flushed` or `displaced`, and that reports come in order of time.
+- That a refused request changes nothing, callers that act at once, and reading the real clock.
+
+Indexes and arithmetic that the compiler can't prove safe are checked as the server runs. If one failed during a request, it would end that connection and undo the request.
