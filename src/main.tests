@@ -36,6 +36,19 @@ test "a catalog that's refused or cut off leaves the old one in place" with scen
   })
 }
 
+fn numbered_towels(count: Size) -> List<Text> {
+  List.filled_by(count, i => towel.replace("towel", "towel-{i}"))
+}
+
+test "a catalog of 501 entries is refused once, and the connection carries on" with scenarios {
+  with_server(() => {
+    expect send("a", "CATALOG 1\n{towel}") == "OK\n"
+    reply = send("a", "CATALOG 501\n{numbered_towels(501).join("")}")
+    expect reply.starts_with("ERR range ") and reply.count("\n") == 1
+    expect send("a", "LINENS\n") == "OK 1\n{towel}"
+  })
+}
+
 test "pieces are fed, and counted at every stage" with scenarios {
   with_server(() => {
     expect send("a", "CATALOG 2\n{towel}{sheet}") == "OK\n"
