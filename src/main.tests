@@ -49,6 +49,38 @@ test "a catalog of 501 entries is refused once, and the connection carries on" w
   })
 }
 
+// What may stand in place of one of a catalog's entries.
+table Intruder | line: Str {
+  entry        | towel
+  repeat       | "towel-0 500x1000 shrink=5 packet=250x300 stack=3\n"
+  too_wide     | "tarp 3201x1000 shrink=5 packet=500x300 stack=3\n"
+  blank        | "\n"
+  feed         | "FEED 1 500x1000\n"
+  advance      | "ADVANCE 60000\n"
+  catalog      | "CATALOG 2\n"
+}
+
+type Intruders = List<(u16, Intruder)> where it.size <= 3
+
+test "CATALOG n and any n lines get one reply, and none of the lines is run" (intruders: Intruders)
+    with scenarios {
+  var lines = numbered_towels(each(1, 3, 500, 501, 1200))
+  for (at, intruder) in intruders { lines[Int(at) % lines.size] = intruder.line }
+
+  with_server(() => {
+    expect send("a", "CATALOG 1\n{sheet}") == "OK\n"
+    reply = send("a", "CATALOG {lines.size}\n{lines.join("")}")
+    if reply == "OK\n" {
+      expect send("a", "LINENS\n") == "OK {lines.size}\n{lines.join("")}"
+    } else {
+      expect reply.starts_with("ERR ") and reply.count("\n") == 1
+      expect send("a", "LINENS\n") == "OK 1\n{sheet}"
+    }
+
+    expect send("a", "STATUS\n") == "OK time=0 fed=0 in_transit=0 stacked=0 rejected=0\n"
+  })
+}
+
 test "pieces are fed, and counted at every stage" with scenarios {
   with_server(() => {
     expect send("a", "CATALOG 2\n{towel}{sheet}") == "OK\n"
