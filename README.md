@@ -61,7 +61,7 @@ A FOLDED report gives each fold as `position@time`, measured from the piece's fi
 | `unknown` | It fits no entry. |
 | `ambiguous` | No entry that it fits leads by more than 10 mm. `between=` names the closest two, closer first, and in catalog order where they're equal. |
 
-A refused request changes nothing. The codes are `syntax`, `range`, `duplicate` (a name in the catalog), `busy` (CATALOG while pieces are in transit), `full` (1,000 loads are in transit) and `expired` (the reports are gone). The server closes the connection after `command` (the line isn't one), `too_long` and `overloaded`, and after a minute of silence.
+A refused request changes nothing. A catalog's n lines are all read before it's refused, even if there are too many. The codes are `syntax`, `range`, `duplicate` (a name in the catalog), `busy` (CATALOG while pieces are in transit), `full` (1,000 loads are in transit) and `expired` (the reports are gone). The server closes the connection after `command` (the line isn't one), `too_long` and `overloaded`, and after a minute of silence.
 
 ## What's proved
 These hold for every catalog and every sequence of commands. They're about calls that return, and they end at the values that a reply is worded from.

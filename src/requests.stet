@@ -34,7 +34,8 @@ pub fn parse_opening(line: [u8]) -> Opening {
   text = line.utf8() else return :not_a_command
   words = text.words().list()
   match words {
-    ["CATALOG", count] => :catalog(parse_number(count, "the count", 0, catalog.max_linens))
+    // Too many lines still have to be read, so it's add_entry that limits a catalog's size.
+    ["CATALOG", count] => :catalog(parse_number(count, "the number of lines", 0, Int.max_value()))
     ["CATALOG", ..] => refuse(:syntax, "expected CATALOG count")
     ["FEED", lane, _, ..] => {
       :whole(:feed(parse_number(lane, "the lane", 1, sizes.lane_count), parse_load(words[2..])))
@@ -58,6 +59,10 @@ pub fn add_entry(edit linens: Catalog, line: [u8]) {
     linens.linens.last() is some(added)
       and linens.linens == old linens.linens + [added]
       and is_entry_of(line.utf8_lossy().words().list(), added)
+  }
+
+  if linens.linens.size >= catalog.max_linens {
+    refuse(:range, "a catalog may have {catalog.max_linens} entries")
   }
 
   linens.add(parse_linen(line.utf8_lossy())) catch catalog.DuplicateName { name } {

@@ -52,7 +52,8 @@ test "a command with too few or too many words is refused" {
 
 expect parse_opening("POLL -1") fails Refusal { code: :range, .. }
 expect parse_opening("CATALOG 500") is :catalog(500)
-expect parse_opening("CATALOG 501") fails Refusal { code: :range, .. }
+expect parse_opening("CATALOG 501") is :catalog(501)
+expect parse_opening("CATALOG -1") fails Refusal { code: :range, .. }
 expect parse_opening("LINENS please") fails Refusal { code: :syntax, .. }
 expect parse_opening([255]) is :not_a_command
 
