@@ -70,12 +70,12 @@ These hold for every catalog and every sequence of commands. They're about calls
 - **A stack holds one kind of linen.** Every piece on a stack, open or reported, was fed by itself and was straight enough. The stack has the name of the entry that clearly won it, in the catalog of its time. A piece fed at an entry's size, with a `shrink=` that the entry allows, is never on another linen's stack.
 - **Ties are rejected.** A piece is accepted exactly when it's by itself, its skew is at most a twentieth of its measured width, and it has a clear winner. Going by its true size, it's never taken for one entry when it's as close or closer to another, and is between that one's fully shrunken and new sizes. A measurement is as accurate as stated above.
 - **A REJECT gives the first reason that applies** to what was fed, with the right measurements and, for a tie, the right two names.
-- **A wide load waits.** It enters only when everything ahead in its lanes has left. No load waits longer than its own lanes require, and the machine takes any load that fits on the belt while it has room.
+- **A wide load waits.** It enters only when everything ahead in its lanes has left. No load waits longer than its own lanes require.
 - **Folds.** A FOLDED report's folds give the winning entry's packet from the measured size, apart from a side that's already shorter. The blades strike one at a time, after the piece is measured and before it leaves, each when the cloth is in place. Where the blades stand is taken from the code, and only tested.
 - **Stackers.** No two open stacks are on one stacker, and no linen has two. A new stack takes the lowest free stacker, and only a fifth linen displaces a stack, which is the one that was added to longest ago. No stack is taller than its entry allows, and it's reported `full` exactly when it's that tall. FLUSH and a new catalog leave none open.
 - **A poll skips nothing.** It gets the machine's very next reports, in order and with their numbers: 100 of them, or all that there are. It's refused only if they're older than the latest 100,000, or if it asks past the latest.
 - **The clock** moves by just the real time that it's told has passed, and by ADVANCE. A FOLDED or REJECT report has the time that its piece left.
-- **Requests.** If a catalog entry's line or a FEED of one piece is accepted, it's read as the values that it spells. A FEED with OVERLAP is never read as one piece.
+- **Requests.** If a catalog entry's line or a FEED of one piece is accepted, it's read as the values that it spells. A FEED with OVERLAP is never read as one piece. Once it's been read, a FEED is refused only if it hangs off the belt or 1,000 loads are in transit, a CATALOG only if pieces are in transit, and LINENS, STATUS, ADVANCE and FLUSH never.
 
 ## What's only tested
 Generated sessions compare each reply with a plain version of the server (src/model.tests), and test/run.stet runs the built server at its limits.

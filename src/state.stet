@@ -41,6 +41,17 @@ pub fn State.run(edit self, command: Command, now: MonotonicTime) -> Text {
     }
   }
 
+  // No other command is refused without cause.
+  claim if fails {
+    loads = @machine.conveyor.runs.size
+    match command {
+      :feed(lane, load) => loads >= 1000 or (lane - 1) * 800 + load.width() > 3200
+      :load_catalog(_) => loads > 0
+      :poll(_) => true
+      :list_linens | :advance(_) | :flush | :status => false
+    }
+  }
+
   claim if command is :flush { @machine.stackers.open.is_empty() }
 
   // The machine is given just the catalog or the load that was sent.
