@@ -34,8 +34,8 @@ Sizes are `WxL` in millimeters: 50 to 3200 across the belt, by 50 to 4000 along 
 - **Lanes.** The belt has four lanes of 800 mm, is 10 m long, and runs at 1 m/s. A piece lies against the left edge of the lane it's fed into. A narrow one follows the one ahead by 200 mm. One that covers several lanes waits until they're all empty.
 - **Beams** are 10 mm apart, so a width is measured to within 5 mm. Length and skew are exact. Skew is how far the right corner trails the left.
 - **Identifying.** A piece fits an entry if each measured side is between the entry's fully shrunken size and its new size, give or take 10 mm. An entry's possible sizes are its new size shrunk by each whole percent from 0 to its `shrink`, both sides alike, rounded down. A piece's distance from it is the difference in measured width plus the difference in length, to the nearest of those. Of the entries that fit, the closest wins if it leads every other by more than 10 mm. So where one linen shrinks to another's size, pieces of that size are rejected, even new ones.
-- **Uneven shrinkage.** Size can't settle what an unevenly shrunken piece really is. It follows the same rule, and so can land on another linen's stack: a 1780x2290 bath blanket that has lost 100 mm of width and no length is taken for a 1680x2290 blanket.
-- **Folds.** The first fold on a side takes up the shrinkage and skew, and each later one halves the piece. A side that's no longer than the packet's isn't folded.
+- **Uneven shrinkage.** Size can't settle what an unevenly shrunken piece really is. It follows the same rule, and so can land on another linen's stack: a 1780x2290 bath blanket that has lost 100 mm of width and no length is taken for a 1680x2290 blanket. A piece that has shrunk more than its entry allows, or that isn't in the catalog, can be taken for another linen too.
+- **Folds.** The first fold on a side takes up the shrinkage and skew, and each later one halves the piece. A side that's no longer than the packet's isn't folded. Folds go by the measured width, and by the length plus the skew, so a packet's true width can be up to 5 mm from the one that's reported.
 - **Stackers.** There are four, and a stack is finished when it's `full`, when it's `flushed`, or when it's `displaced` because a fifth linen needs a stacker.
 
 ## The protocol
@@ -64,14 +64,14 @@ A FOLDED report gives each fold as `position@time`, measured from the piece's fi
 A refused request changes nothing. A catalog's n lines are all read before it's refused, even if there are too many. The codes are `syntax`, `range`, `duplicate` (a name in the catalog), `busy` (CATALOG while pieces are in transit), `full` (1,000 loads are in transit) and `expired` (the reports are gone). The server closes the connection after `command` (the line isn't one), `too_long` and `overloaded`, and after a minute of silence.
 
 ## What's proved
-These hold for every catalog and every sequence of commands. They're about calls that return, and they end at the values that a reply is worded from.
+These hold for every catalog and every sequence of commands, within one run of the server. They're about calls that return, and they end at the values that a reply is worded from.
 
 - **No piece is lost or counted twice.** Pieces fed equal pieces in transit, stacked and rejected. Each piece's number is in just one place: in transit, on an open stack, in one STACK report or in one REJECT report. A piece that has reached a stack has one FOLDED report, and no other piece has any. Nothing stays in transit past the end of the belt.
 - **A stack holds one kind of linen.** Every piece on a stack, open or reported, was fed by itself and was straight enough. The stack has the name of the entry that clearly won it, in the catalog of its time. A piece fed at an entry's size, with a `shrink=` that the entry allows, is never on another linen's stack.
 - **Ties are rejected.** A piece is accepted exactly when it's by itself, its skew is at most a twentieth of its measured width, and it has a clear winner. Going by its true size, it's never taken for one entry when it's as close or closer to another, and is between that one's fully shrunken and new sizes. A measurement is as accurate as stated above.
 - **A REJECT gives the first reason that applies** to what was fed, with the right measurements and, for a tie, the right two names.
 - **A wide load waits.** It enters only when everything ahead in its lanes has left. No load waits longer than its own lanes require.
-- **Folds.** A FOLDED report's folds give the winning entry's packet from the measured size, apart from a side that's already shorter. The blades strike one at a time, after the piece is measured and before it leaves, each when the cloth is in place. Where the blades stand is taken from the code, and only tested.
+- **Folds.** A FOLDED report's folds give the winning entry's packet from the measured size, apart from a side that's already shorter. A piece's folds are made one at a time, after it's measured and before it leaves, each when the cloth is at its blade. Where the blades stand is taken from the code, and only tested.
 - **Stackers.** No two open stacks are on one stacker, and no linen has two. A new stack takes the lowest free stacker, and only a fifth linen displaces a stack, which is the one that was added to longest ago. No stack is taller than its entry allows, and it's reported `full` exactly when it's that tall. FLUSH and a new catalog leave none open.
 - **A poll skips nothing.** It gets the machine's very next reports, in order and with their numbers: 100 of them, or all that there are. It's refused only if they're older than the latest 100,000, or if it asks past the latest.
 - **The clock** moves by just the real time that it's told has passed, and by ADVANCE. A FOLDED or REJECT report has the time that its piece left.
@@ -82,7 +82,7 @@ Generated sessions compare each reply with a plain version of the server (src/mo
 
 - The wording of replies, and the connection: reading lines, gathering a catalog's entries, timeouts and shutdown.
 - Which requests are refused as `syntax` or `range`, and reading ADVANCE, POLL and the pieces of an overlapping load.
-- That the stacker in a FOLDED report is the one that took the packet, the time in a STACK report, whether a short stack is called `flushed` or `displaced`, and that reports come in order of time.
+- That the stacker in a FOLDED report is the one that took the packet, the time in a STACK report, whether a short stack is called `flushed` or `displaced`, that no other command flushes the stacks, and that reports come in order of time.
 - That a refused request changes nothing, callers that act at once, and reading the real clock.
 
 Indexes and arithmetic that the compiler can't prove safe are checked as the server runs. If one failed during a request, it would end that connection and undo the request.
