@@ -1,7 +1,7 @@
 // These tests run the real main on a simulated network and clock, so a wait takes no time and a
 // race can be repeated.
 import tasks
-import server/scenarios { checkpoint, close, send_sigterm, wait, write_bytes }
+import server/scenarios { checkpoint, close, send_sigterm, start, wait, write_bytes }
 import ./model { Cloth, Entry, Model }
 
 const towel = "towel 500x1000 shrink=5 packet=250x300 stack=3\n"
@@ -350,6 +350,38 @@ test "a shutdown doesn't wait for an idle client" with scenarios {
     expect since.exit_codes() == [0]
     elapsed_ms = checkpoint().at - since.at
     expect elapsed_ms < 1000
+  })
+}
+
+// ## Runs and restarts
+
+// With no catalog, each piece is rejected.
+fn make_reports(connection: Str, count: Size) {
+  _ = send(connection, "FEED 1 500x1000\n".repeat(count) + "ADVANCE 60000\n")
+}
+
+fn run_name(connection: Str) -> Text {
+  reply = send(connection, "REPORTS\n")
+  expect reply.starts_with("OK run=")
+  reply.trim_prefix("OK run=").cut(' ').0
+}
+
+test "a caller that polls on after a restart is told of it" with scenarios {
+  with_server(() => {
+    make_reports("a", 3)
+    first = run_name("a")
+    start([])
+    make_reports("b", 5)
+    for seen in [3, 9] {
+      expect send("b", "POLL {seen} run={first}\n").starts_with("ERR restarted ")
+    }
+
+    second = run_name("b")
+    expect second != first
+    expect send("b", "REPORTS\n") == "OK run={second} gone=0 latest=5\n"
+    all = reports_after("b", 0)
+    expect send("b", "POLL 0 run={second}\n") == "OK 5\n{all.join("\n")}\n"
+    expect reports_after("b", 3) == all[3..]  // A plain poll can't tell.
   })
 }
 
