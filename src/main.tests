@@ -1,7 +1,7 @@
 // These tests run the real main on a simulated network and clock, so a wait takes no time and a
 // race can be repeated.
 import tasks
-import server/scenarios { checkpoint, close, send_sigterm, start, wait, write_bytes }
+import server/scenarios { checkpoint, close, kill, send_sigterm, start, wait, write_bytes }
 import ./model { Cloth, Entry, Model }
 
 const towel = "towel 500x1000 shrink=5 packet=250x300 stack=3\n"
@@ -382,6 +382,61 @@ test "a caller that polls on after a restart is told of it" with scenarios {
     all = reports_after("b", 0)
     expect send("b", "POLL 0 run={second}\n") == "OK 5\n{all.join("\n")}\n"
     expect reports_after("b", 3) == all[3..]  // A plain poll can't tell.
+  })
+}
+
+type Batch = Int where 1 <= it <= 5
+type Incident = rejects(Batch) | restart | crash | poll
+type Incidents = List<Incident> where it.size <= 12
+
+// `starts` is how often the server had started when the caller joined. Only the test knows that.
+data Follower { run: Text, starts: Int, seen: Size = 0 }
+
+// `made` has the end of each report of the current run. A caller that's refused joins again.
+fn Follower.poll(edit self, starts: Int, made: [Text]) {
+  reply = send("c{starts}", "POLL {@seen} run={@run}\n").lines()
+  if @starts != starts {
+    expect reply.size == 1 and reply[0].starts_with("ERR restarted ")
+    self = Follower { run: run_name("c{starts}"), starts }
+    return
+  }
+
+  expect reply[0] == "OK {made.size - @seen}" and reply.size == 1 + made.size - @seen
+  for line in reply[1..] {
+    expect line.starts_with("{@seen + 1} REJECT ") and line.ends_with(made[@seen])
+    @seen += 1
+  }
+}
+
+test "a caller that names its run gets that run's next reports, or is told of a restart" (
+  incidents: Incidents,
+  is_manual: Bool,
+) with scenarios {
+  settings: List<Str> = ["--listen", "127.0.0.1:8090", "--manual-clock"]
+  scenarios.run(main, settings: settings.first_items(if is_manual { 3 } else { 2 }), () => {
+    var starts = 1, made = List<Text>()
+    var follower = Follower { run: run_name("c{starts}"), starts }
+    for incident in incidents {
+      match incident {
+        :rejects(count) => {
+          size = "500x{1000 + starts}"  // So no two runs have the same reports.
+          _ = send("c{starts}", "FEED 1 {size}\n".repeat(count) + "ADVANCE 60000\n")
+          for _ in 0..count {
+            made.push("piece={made.size + 1} reason=unknown measured={size} skew=0")
+          }
+        }
+        :restart | :crash => {
+          if incident is :crash { kill() }
+          start([])
+          starts += 1
+          made.clear()
+        }
+        :poll => follower.poll(starts, made)
+      }
+    }
+
+    for _ in 0..2 { follower.poll(starts, made) }
+    expect follower.seen == made.size
   })
 }
 
