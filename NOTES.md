@@ -4,7 +4,6 @@
 - **Should a piece that has shrunk just past its limit be kept off other stacks?** With `bath-towel 560x1120 shrink=10` and `small-towel 510x1020 shrink=10`, a bath towel fed with `shrink=11` is stacked as a small towel, since it no longer fits its own entry. Letting an entry that nearly fits count as a rival would reject it, along with more good small towels.
 - **Is it a tie if the beams' error takes a piece out of one entry's fit?** With entries of 495x1000 and 515x1000 and `shrink=0`, a 505x1000 piece is 10 mm from each. It measures 510 wide, fits only the second, and is stacked as that. Counting an entry as a rival for another 5 mm of width would reject it.
 - **Should a poll notice a restart?** A client that had seen 3 reports and sends `POLL 3` to a restarted server that has made 5 misses the first three, with no warning. Rule 7 holds only within one run. An id for the run, sent with each poll, would close that, but changes the protocol.
-- **How should a client join late?** After 100,000 reports, `POLL 0` is `expired`, and only the wording of that error says where to start. STATUS could give the oldest and latest numbers.
 - **Should a FEED be safe to send again?** After a lost reply, it feeds a second piece. An id chosen by the caller would prevent that.
 - **Do cross folds have to be made with the whole packet on the belt?** The cross blades stand 9 to 9.9 m along, and strike as the packet's tail reaches them. So the front of a packet that's over a meter long is already past the end. Moving the blades would change the reported times.
 

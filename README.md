@@ -50,6 +50,7 @@ A request is a line of words, of up to 1,024 bytes. A reply is `OK …` or `ERR 
 | `STATUS` | Gives the time and the counts of pieces. Those that wait for a lane are in transit, and those on an unfinished stack are stacked. |
 | `ADVANCE ms` | Skips ahead by up to a day, and replies as STATUS does. |
 | `FLUSH` | Finishes every open stack. |
+| `REPORTS` | Replies `OK run=R gone=G latest=N`. R names this run of the server, in 1 to 32 of `a-z 0-9`, and is new at each start. G is how many reports are no longer kept, and N is the latest report's number, or 0. |
 | `POLL n` | Lists up to 100 reports after number n. Start with 0, and then pass the last number that you got. The latest 100,000 are kept. |
 
 A FOLDED report gives each fold as `position@time`, measured from the piece's first corner or its left edge. A STACK lists its pieces from the bottom up. A REJECT has the first of these reasons that applies:

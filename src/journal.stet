@@ -5,12 +5,17 @@ import ./refusal { Refusal, refuse }
 import ./reports { Report }
 
 const page_size = 100
+const run_characters = ascii_set("abcdefghijklmnopqrstuvwxyz0123456789")
+
+// Names one run of the server, since each run numbers its reports from 1 again.
+pub type RunName = Text where 1 <= it.size <= 32 and it.bytes.all(c => run_characters.has(c))
 
 pub type Journal {
+  pub readonly run_name: RunName,
   pub readonly capacity: Size = 100_000,
   kept: Table<Int, Report> = Table(),  // by number
-  dropped: Int = 0,
-  latest: Int = 0,  // This is 0 until there has been a report.
+  pub readonly dropped: Int = 0,
+  pub readonly latest: Int = 0,  // This is 0 until there has been a report.
   pub readonly recorded: ProofOnly<List<Report>> = proof_only([]),  // even those that are gone
 }
   // It keeps as many of the latest reports as it has room for, and nothing else.
@@ -23,10 +28,10 @@ pub type Journal {
 
 pub data Entry { number: Int, report: Report }
 
-pub fn Journal.new() -> Journal {
-  claim result.capacity == 100_000 and result.recorded.is_empty()
+pub fn Journal.new(run_name: RunName) -> Journal {
+  claim result.run_name == run_name and result.capacity == 100_000 and result.recorded.is_empty()
 
-  Journal {}
+  Journal { run_name }
 }
 
 pub fn Journal.visit_tables(edit self, edit visitor: Visitor) { @kept.visit(edit visitor) }

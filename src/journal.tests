@@ -7,7 +7,7 @@ fn Journal.add_numbered(edit self, count: Int) {
 }
 
 test "a poll gets the very next reports, or is told that it can't" {
-  var journal = Journal { capacity: 3 }
+  var journal = Journal { run_name: "a", capacity: 3 }
   total = each(0..8)
   journal.add_numbered(total / 2)
   journal.add_numbered(total - total / 2)
@@ -24,7 +24,7 @@ test "a poll gets the very next reports, or is told that it can't" {
 }
 
 test "a long backlog comes a hundred at a time" {
-  var journal = Journal.new()
+  var journal = Journal.new("a")
   journal.add_numbered(250)
   expect journal.page_after(0).last()?.report.at == 100
   expect journal.page_after(200).size == 50

@@ -3,6 +3,7 @@
 // A simulated folding machine for a laundry. README.md lists its commands.
 
 import cli
+import codec
 import net
 import tasks
 import server/listener
@@ -18,7 +19,10 @@ data Options is cli.Cli {
 fn main() {
   Options { listen: address, manual_clock } = cli.read<Options>("folder")
   started = if manual_clock { none } else { Clock.monotonic() }
-  with Shared = state.new(started) {
+
+  // Nothing is saved and a clock can repeat itself, so only chance can keep two runs' names apart.
+  run_name = codec.hex(Random.bytes(16))
+  with Shared = state.new(run_name, started) {
     has_listened = listener.serve(
       address.host,
       address.port,

@@ -366,6 +366,26 @@ fn run_name(connection: Str) -> Text {
   reply.trim_prefix("OK run=").cut(' ').0
 }
 
+test "every caller is told the same run, even after a new catalog" with scenarios {
+  with_server(() => {
+    run = run_name("a")
+    expect send("a", "REPORTS\n") == "OK run={run} gone=0 latest=0\n"
+    make_reports("a", 3)
+    expect send("b", "REPORTS\n") == "OK run={run} gone=0 latest=3\n"
+    expect send("b", "CATALOG 0\nREPORTS\n") == "OK\nOK run={run} gone=0 latest=3\n"
+  })
+}
+
+test "REPORTS counts a report that has fallen due in real time" with scenarios {
+  scenarios.run(main, settings: ["--listen", "127.0.0.1:8090"], () => {
+    _ = send("a", "FEED 1 500x1000\n")
+    wait(10s)
+    expect send("a", "REPORTS\n").ends_with(" gone=0 latest=0\n")
+    wait(1s)
+    expect send("a", "REPORTS\n").ends_with(" gone=0 latest=1\n")
+  })
+}
+
 test "a caller that polls on after a restart is told of it" with scenarios {
   with_server(() => {
     make_reports("a", 3)
@@ -534,11 +554,12 @@ fn step_both(edit plain: Model, step: Step) {
 
 test "every reply is the plain version's" (steps: Steps) with scenarios {
   with_server(() => {
-    var plain = Model.new()
+    var plain = Model.new(run_name("a"))
     step_both(edit plain, :load_catalog(:first))
     for step in steps {
       step_both(edit plain, step)
       expect_reply("STATUS", plain.advance(0))
+      expect_reply("REPORTS", plain.extent())
     }
 
     step_both(edit plain, :run_every_kind(0))

@@ -16,6 +16,7 @@ data Trip {
 data Pile { linen: Text, stacker: Int, pieces: List<Int> }
 
 pub type Model {
+  pub readonly run: Text,
   entries: List<Entry> = [],
   trips: List<Trip> = [],
   piles: List<Pile> = [],  // The one that was added to last comes last.
@@ -26,7 +27,7 @@ pub type Model {
   rejected: Int = 0,
 }
 
-pub fn Model.new() -> Model { Model {} }
+pub fn Model.new(run: Str) -> Model { Model { run } }
 
 pub fn Entry.line(self) -> Text {
   "{@name} {@width}x{@length} shrink={@shrink} packet={@packet.0}x{@packet.1} stack={@height}"
@@ -83,6 +84,9 @@ pub fn Model.flush(edit self) -> Text {
 
   "OK"
 }
+
+// No session is long enough for a report to expire.
+pub fn Model.extent(self) -> Text { "OK run={@run} gone=0 latest={@reports.size}" }
 
 pub fn Model.poll(self, seen: Size) -> Text {
   if seen > @reports.size { "ERR range" } else { listing(@reports[seen..].first_items(100)) }

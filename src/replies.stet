@@ -3,7 +3,7 @@ import ./beams { Measurement }
 import ./catalog { Catalog, Linen }
 import ./conveyor { Run }
 import ./folds { Fold }
-import ./journal { Entry }
+import ./journal { Entry, Journal }
 import ./machine { Machine }
 import ./refusal { Refusal }
 import ./reports { Folded, Reason }
@@ -23,6 +23,10 @@ pub fn fed(run: Run) -> Text {
 pub fn status(folder: Machine) -> Text {
   "OK time={folder.conveyor.now} fed={folder.fed} in_transit={folder.in_transit()}"
     + " stacked={folder.stacked} rejected={folder.rejected}"
+}
+
+pub fn extent(log: Journal) -> Text {
+  "OK run={log.run_name} gone={log.dropped} latest={log.latest}"
 }
 
 pub fn page(entries: [Entry]) -> Text { listing(entries.map(entry => report_line(entry))) }

@@ -15,6 +15,7 @@ pub type Command =
   | advance(ms: Size)
   | flush
   | poll(seen: Int)
+  | reports
   | status
 
 // What a request's first line holds.
@@ -47,8 +48,10 @@ pub fn parse_opening(line: [u8]) -> Opening {
     ["POLL", ..] => refuse(:syntax, "expected POLL number")
     ["FLUSH"] => :whole(:flush)
     ["LINENS"] => :whole(:list_linens)
+    ["REPORTS"] => :whole(:reports)
     ["STATUS"] => :whole(:status)
-    ["FLUSH" | "LINENS" | "STATUS", ..] => refuse(:syntax, "expected nothing after the command")
+    ["FLUSH" | "LINENS" | "REPORTS" | "STATUS", ..] =>
+      refuse(:syntax, "expected nothing after the command")
     else => :not_a_command
   }
 }

@@ -45,6 +45,7 @@ test "a command with too few or too many words is refused" {
     "POLL",
     "POLL 1 2",
     "FLUSH 1",
+    "REPORTS 1",
     "STATUS 1",
   )
   expect parse_opening(line) fails Refusal { code: :syntax, .. }

@@ -1,7 +1,7 @@
 // The state that all connections share, and what each command does to it. A command runs on a
 // draft, so if it's refused or panics, the state stays as it was.
 import shared_state { SharedState, Visitor }
-import ./journal { Journal }
+import ./journal { Journal, RunName }
 import ./machine { Machine }
 import ./replies
 import ./requests { Command }
@@ -10,7 +10,7 @@ pub shared port Shared = SharedState<State>
 
 pub type State {
   machine: Machine = Machine.new(),
-  journal: Journal = Journal.new(),
+  journal: Journal,
   started: MonotonicTime?,  // This is none if the machine ignores real time.
   real_ms_run: Int = 0,     // How much of the real time since then the machine has been run for.
 }
@@ -21,10 +21,13 @@ pub type State {
   // No report is overdue.
   claim every run in @machine.conveyor.runs { run.leaves > @machine.conveyor.now }
 
+  // The run keeps its name until the server stops.
+  claim every method { @journal.run_name == old @journal.run_name }
+
 fn State.visit_tables(edit self, edit visitor: Visitor) { @journal.visit_tables(edit visitor) }
 
-pub fn new(started: MonotonicTime?) -> SharedState<State> {
-  shared_state.new(State { started }, State.visit_tables)
+pub fn new(run_name: RunName, started: MonotonicTime?) -> SharedState<State> {
+  shared_state.new(State { journal: Journal.new(run_name), started }, State.visit_tables)
 }
 
 // Returns the reply. Nobody can see the machine between commands, so it needs no timer: each
@@ -48,9 +51,12 @@ pub fn State.run(edit self, command: Command, now: MonotonicTime) -> Text {
       :feed(lane, load) => loads >= 1000 or (lane - 1) * 800 + load.width() > 3200
       :load_catalog(_) => loads > 0
       :poll(_) => true
-      :list_linens | :advance(_) | :flush | :status => false
+      :list_linens | :advance(_) | :flush | :reports | :status => false
     }
   }
+
+  // REPORTS counts all the reports that are due.
+  claim if command is :reports { succeeds and result == replies.extent(@journal) }
 
   claim if command is :flush { @machine.stackers.open.is_empty() }
 
@@ -93,6 +99,7 @@ pub fn State.run(edit self, command: Command, now: MonotonicTime) -> Text {
       "OK"
     }
     :poll(seen) => replies.page(@journal.page_after(seen))
+    :reports => replies.extent(@journal)
     :status => replies.status(@machine)
   }
 }
