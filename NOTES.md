@@ -3,7 +3,6 @@
 ## Open questions about the spec
 - **Should a piece that has shrunk just past its limit be kept off other stacks?** With `bath-towel 560x1120 shrink=10` and `small-towel 510x1020 shrink=10`, a bath towel fed with `shrink=11` is stacked as a small towel, since it no longer fits its own entry. Letting an entry that nearly fits count as a rival would reject it, along with more good small towels.
 - **Is it a tie if the beams' error takes a piece out of one entry's fit?** With entries of 495x1000 and 515x1000 and `shrink=0`, a 505x1000 piece is 10 mm from each. It measures 510 wide, fits only the second, and is stacked as that. Counting an entry as a rival for another 5 mm of width would reject it.
-- **Should a poll notice a restart?** A client that had seen 3 reports and sends `POLL 3` to a restarted server that has made 5 misses the first three, with no warning. Rule 7 holds only within one run. An id for the run, sent with each poll, would close that, but changes the protocol.
 - **Should a FEED be safe to send again?** After a lost reply, it feeds a second piece. An id chosen by the caller would prevent that.
 - **Do cross folds have to be made with the whole packet on the belt?** The cross blades stand 9 to 9.9 m along, and strike as the packet's tail reaches them. So the front of a packet that's over a meter long is already past the end. Moving the blades would change the reported times.
 
@@ -14,7 +13,8 @@
 4. A wide sheet waits until every lane it covers is clear, which means empty. Narrow pieces run side by side.
 5. Every packet suits its shelf: the folds give the packet size in the catalog, and a side that's already below it stays unfolded.
 6. Pieces that overlap are never stacked, even if together they're the size of some other linen.
-7. A poll never silently skips a finished stack or a reject.
+7. Within a run, a poll never silently skips a finished stack or a reject.
+8. A caller that polls with its run's name gets the very next reports of that run, or is refused. It never gets another run's.
 
 ## Other rules that a user would notice
 - In each lane, loads go in the order that they were fed. So a narrow piece never passes a waiting sheet, even if its own lane is empty.
@@ -27,5 +27,6 @@
 - A catalog may have entries that the beams can't tell apart. Their pieces are rejected as ambiguous.
 - Shrunken sizes are rounded down, and a feed that would shrink a side below 50 mm is refused.
 - Numbers of pieces and reports start again at 1 when the server restarts. A poll past the latest report is refused.
+- A poll's number is read before its run, so one that's negative or over 2^63 - 1 is `range`, whatever run it names.
 - A CATALOG line whose count can't be read is refused by itself, and the lines after it are read as commands.
 - A FEED that's sent again after a lost reply feeds another piece.

@@ -51,7 +51,8 @@ A request is a line of words, of up to 1,024 bytes. A reply is `OK …` or `ERR 
 | `ADVANCE ms` | Skips ahead by up to a day, and replies as STATUS does. |
 | `FLUSH` | Finishes every open stack. |
 | `REPORTS` | Replies `OK run=R gone=G latest=N`. R names this run of the server, in 1 to 32 of `a-z 0-9`, and is new at each start. G is how many reports are no longer kept, and N is the latest report's number, or 0. |
-| `POLL n` | Lists up to 100 reports after number n. Start with 0, and then pass the last number that you got. The latest 100,000 are kept. |
+| `POLL n` | Lists up to 100 reports after number n. Start with 0, and then pass the last number that you got. The latest 100,000 are kept. It can't notice a restart. |
+| `POLL n run=R` | Answers as `POLL n` does if R is this run's name. Otherwise it's refused as `restarted`, even if n is expired or past the latest. |
 
 A FOLDED report gives each fold as `position@time`, measured from the piece's first corner or its left edge. A STACK lists its pieces from the bottom up. A REJECT has the first of these reasons that applies:
 
@@ -62,7 +63,18 @@ A FOLDED report gives each fold as `position@time`, measured from the piece's fi
 | `unknown` | It fits no entry. |
 | `ambiguous` | No entry that it fits leads by more than 10 mm. `between=` names the closest two, closer first, and in catalog order where they're equal. |
 
-A refused request changes nothing. A catalog's n lines are all read before it's refused, even if there are too many. The codes are `syntax`, `range`, `duplicate` (a name in the catalog), `busy` (CATALOG while pieces are in transit), `full` (1,000 loads are in transit) and `expired` (the reports are gone). The server closes the connection after `command` (the line isn't one), `too_long` and `overloaded`, and after a minute of silence.
+A refused request changes nothing. A catalog's n lines are all read before it's refused, even if there are too many. The codes are `syntax`, `range`, `duplicate` (a name in the catalog), `busy` (CATALOG while pieces are in transit), `full` (1,000 loads are in transit), `expired` (the reports are gone) and `restarted` (a poll names another run). The server closes the connection after `command` (the line isn't one), `too_long` and `overloaded`, and after a minute of silence.
+
+### Polling safely
+Reports are numbered from 1 again after a restart, so a plain `POLL 3` would miss the new run's first three without warning. Instead, send `REPORTS` once, start with `POLL G run=R`, and then pass the last number that you got. Keep the same R when you reconnect. If a poll is refused as `restarted` or `expired`, any reports that you were due next are gone, so begin again with `REPORTS`.
+
+    > POLL 3 run=5be0c1f7a2d94e6380b1c47d9f3a6e25
+    ERR restarted that isn't this run's name
+    > REPORTS
+    OK run=c83d1a90e47b4f52a6d0397be1f8c264 gone=0 latest=1
+    > POLL 0 run=c83d1a90e47b4f52a6d0397be1f8c264
+    OK 1
+    1 REJECT time=11000 piece=1 reason=unknown measured=500x1000 skew=0
 
 ## What's proved
 These hold for every catalog and every sequence of commands, within one run of the server. They're about calls that return, and they end at the values that a reply is worded from.
@@ -74,15 +86,16 @@ These hold for every catalog and every sequence of commands, within one run of t
 - **A wide load waits.** It enters only when everything ahead in its lanes has left. No load waits longer than its own lanes require.
 - **Folds.** A FOLDED report's folds give the winning entry's packet from the measured size, apart from a side that's already shorter. A piece's folds are made one at a time, after it's measured and before it leaves, each when the cloth is at its blade. Where the blades stand is taken from the code, and only tested.
 - **Stackers.** No two open stacks are on one stacker, and no linen has two. A new stack takes the lowest free stacker, and only a fifth linen displaces a stack, which is the one that was added to longest ago. No stack is taller than its entry allows, and it's reported `full` exactly when it's that tall. FLUSH and a new catalog leave none open.
-- **A poll skips nothing.** It gets the machine's very next reports, in order and with their numbers: 100 of them, or all that there are. It's refused only if they're older than the latest 100,000, or if it asks past the latest.
+- **A poll skips nothing.** It gets the machine's very next reports, in order and with their numbers: 100 of them, or all that there are. It's refused if it names another run, and otherwise only if they're older than the latest 100,000, or if it asks past the latest. A run's name never changes, and REPORTS gives that name and the right counts.
 - **The clock** moves by just the real time that it's told has passed, and by ADVANCE. A FOLDED or REJECT report has the time that its piece left.
-- **Requests.** If a catalog entry's line or a FEED of one piece is accepted, it's read as the values that it spells. A FEED with OVERLAP is never read as one piece. Once it's been read, a FEED is refused only if it hangs off the belt or 1,000 loads are in transit, a CATALOG only if pieces are in transit, and LINENS, STATUS, ADVANCE and FLUSH never.
+- **Requests.** If a catalog entry's line, a POLL or a FEED of one piece is accepted, it's read as the values that it spells. A FEED with OVERLAP is never read as one piece. Once it's been read, a FEED is refused only if it hangs off the belt or 1,000 loads are in transit, a CATALOG only if pieces are in transit, and LINENS, REPORTS, STATUS, ADVANCE and FLUSH never.
 
 ## What's only tested
 Generated sessions compare each reply with a plain version of the server (src/model.tests), and test/run.stet runs the built server at its limits.
 
 - The wording of replies, and the connection: reading lines, gathering a catalog's entries, timeouts and shutdown.
-- Which requests are refused as `syntax` or `range`, and reading ADVANCE, POLL and the pieces of an overlapping load.
+- Which requests are refused as `syntax` or `range`, and reading ADVANCE and the pieces of an overlapping load.
+- That each start has a new name. It's 128 random bits, so a repeat is too unlikely to matter.
 - That the stacker in a FOLDED report is the one that took the packet, the time in a STACK report, whether a short stack is called `flushed` or `displaced`, that no other command flushes the stacks, and that reports come in order of time.
 - That a refused request changes nothing, callers that act at once, and reading the real clock.
 

@@ -58,11 +58,13 @@ fn Journal.add(edit self, take report: Report) {
   }
 }
 
-// Returns the reports that come next after number `seen`. If any of those is gone, it refuses, so
-// that a client never skips one without knowing.
-pub fn Journal.page_after(self, seen: Int) -> List<Entry> {
+// Returns the reports that come next after number `seen`. If any of those is gone, or `run` says
+// that the number is another run's, it refuses, so that a client never skips one without knowing.
+pub fn Journal.page_after(self, seen: Int, run: RunName?) -> List<Entry> {
   claim if succeeds { is_page_after(seen, result, @recorded) }
-  claim if seen > @recorded.size {
+  claim if run is some(name) and name != @run_name {
+    fails Refusal { code: :restarted, .. }
+  } else if seen > @recorded.size {
     fails Refusal { code: :range, .. }
   } else if seen < 0 or @recorded.size - seen > @capacity {
     fails Refusal { code: :expired, .. }
@@ -70,6 +72,7 @@ pub fn Journal.page_after(self, seen: Int) -> List<Entry> {
     succeeds
   }
 
+  if run is some(name) and name != @run_name { refuse(:restarted, "that isn't this run's name") }
   if seen < @dropped { refuse(:expired, "{@dropped} and earlier reports are gone") }
   if seen > @latest { refuse(:range, "the latest report is {@latest}") }
   List.filled_by(min(@latest - seen, page_size), i => {

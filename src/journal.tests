@@ -13,12 +13,15 @@ test "a poll gets the very next reports, or is told that it can't" {
   journal.add_numbered(total - total / 2)
 
   seen = each(0..9)
-  if seen > total {
-    expect journal.page_after(seen) fails Refusal { code: :range, .. }
+  run: RunName? = each(none, "a", "ab")
+  if run == "ab" {
+    expect journal.page_after(seen, run) fails Refusal { code: :restarted, .. }
+  } else if seen > total {
+    expect journal.page_after(seen, run) fails Refusal { code: :range, .. }
   } else if total - seen > 3 {
-    expect journal.page_after(seen) fails Refusal { code: :expired, .. }
+    expect journal.page_after(seen, run) fails Refusal { code: :expired, .. }
   } else {
-    expect journal.page_after(seen).map(entry => (entry.number, entry.report.at))
+    expect journal.page_after(seen, run).map(entry => (entry.number, entry.report.at))
       == List.filled_by(total - seen, i => (seen + i + 1, seen + i + 1))
   }
 }
@@ -26,6 +29,6 @@ test "a poll gets the very next reports, or is told that it can't" {
 test "a long backlog comes a hundred at a time" {
   var journal = Journal.new("a")
   journal.add_numbered(250)
-  expect journal.page_after(0).last()?.report.at == 100
-  expect journal.page_after(200).size == 50
+  expect journal.page_after(0, none).last()?.report.at == 100
+  expect journal.page_after(200, none).size == 50
 }

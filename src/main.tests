@@ -376,6 +376,18 @@ test "every caller is told the same run, even after a new catalog" with scenario
   })
 }
 
+test "a poll that names this run is answered as a plain one is" with scenarios {
+  with_server(() => {
+    run = run_name("a")
+    make_reports("a", 3)
+    expect send("b", "POLL 0 run={run}\n") == "OK 3\n{reports_after("b", 0).join("\n")}\n"
+    expect send("b", "POLL 4 run={run}\n") == "ERR range the latest report is 3\n"
+    for request in ["POLL 0 run=", "POLL 0 run=a-b", "REPORTS 1"] {
+      expect send("b", "{request}\n").starts_with("ERR syntax ")
+    }
+  })
+}
+
 test "REPORTS counts a report that has fallen due in real time" with scenarios {
   scenarios.run(main, settings: ["--listen", "127.0.0.1:8090"], () => {
     _ = send("a", "FEED 1 500x1000\n")
@@ -500,6 +512,7 @@ type Step =
   | advance(Pause)
   | flush
   | poll(seen: u8)
+  | poll_run(seen: u8, is_this_run: Bool)
 
 type Steps = List<Step> where it.size <= 30
 
@@ -549,6 +562,10 @@ fn step_both(edit plain: Model, step: Step) {
     :advance(ms) => expect_reply("ADVANCE {ms}", plain.advance(ms))
     :flush => expect_reply("FLUSH", plain.flush())
     :poll(seen) => expect_reply("POLL {seen}", plain.poll(seen))
+    :poll_run(seen, is_this_run) => {
+      run = if is_this_run { plain.run[..] } else { plain.run[1..] }
+      expect_reply("POLL {seen} run={run}", plain.poll_run(seen, run))
+    }
   }
 }
 

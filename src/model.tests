@@ -92,6 +92,10 @@ pub fn Model.poll(self, seen: Size) -> Text {
   if seen > @reports.size { "ERR range" } else { listing(@reports[seen..].first_items(100)) }
 }
 
+pub fn Model.poll_run(self, seen: Size, run: Str) -> Text {
+  if run == @run { @poll(seen) } else { "ERR restarted" }
+}
+
 fn Model.arrive(edit self, trip: Trip) {
   if trip.pieces.size > 1 { return @reject(trip, "overlap") }
   seen = Cloth { ..trip.cloth, width: (trip.cloth.width + 5) / 10 * 10 }

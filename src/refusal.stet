@@ -7,6 +7,7 @@ pub type Code =
   | busy       // The catalog can't change while pieces are in transit.
   | full       // No more loads can wait.
   | expired    // The reports that a poll asks for are no longer kept.
+  | restarted  // A poll names some other run of the server.
 
 // Programs act on the code, and the message is for people. It never quotes unchecked input.
 pub data Refusal { code: Code, message: Text }

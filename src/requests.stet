@@ -2,6 +2,7 @@
 import ./catalog { Catalog, Linen, Name, StackHeight }
 import ./cloth { Load, Piece }
 import ./conveyor { Lane }
+import ./journal { RunName }
 import ./refusal { Refusal, refuse }
 import ./sizes { Rectangle, Shrinkage }
 import ./verdict { could_be }
@@ -14,7 +15,7 @@ pub type Command =
   | feed(Lane, Load)
   | advance(ms: Size)
   | flush
-  | poll(seen: Int)
+  | poll(seen: Int, run: RunName?)
   | reports
   | status
 
@@ -32,6 +33,13 @@ pub fn parse_opening(line: [u8]) -> Opening {
       and is_load_of(text.words().list()[2..], load)
   }
 
+  // A POLL is read as the number and the run that it gives. Its run is never ignored.
+  claim if succeeds and line.utf8() is some(text) and text.words().list() is ["POLL", number, ..] {
+    result is :whole(:poll(seen, run))
+      and parsed_int(number) == seen
+      and is_run_of(text.words().list()[2..], run)
+  }
+
   text = line.utf8() else return :not_a_command
   words = text.words().list()
   match words {
@@ -44,7 +52,10 @@ pub fn parse_opening(line: [u8]) -> Opening {
     ["FEED", ..] => refuse(:syntax, "expected FEED lane WxL")
     ["ADVANCE", ms] => :whole(:advance(parse_number(ms, "the time", 0, max_advance)))
     ["ADVANCE", ..] => refuse(:syntax, "expected ADVANCE milliseconds")
-    ["POLL", seen] => :whole(:poll(parse_number(seen, "a report's number", 0, Int.max_value())))
+    ["POLL", seen] => :whole(:poll(parse_report_number(seen), none))
+    ["POLL", seen, run] if run.starts_with("run=") => {
+      :whole(:poll(parse_report_number(seen), parse_run_name(value_of(run, "run"))))
+    }
     ["POLL", ..] => refuse(:syntax, "expected POLL number")
     ["FLUSH"] => :whole(:flush)
     ["LINENS"] => :whole(:list_linens)
@@ -161,6 +172,14 @@ fn parse_rectangle(word: Str) -> Rectangle {
 
 fn parse_shrinkage(word: Str) -> Shrinkage { parse_number(word, "shrink", 0, sizes.max_shrinkage) }
 
+fn parse_report_number(word: Str) -> Int {
+  parse_number(word, "a report's number", 0, Int.max_value())
+}
+
+fn parse_run_name(word: Str) -> RunName {
+  RunName.of(word) else refuse(:syntax, "a run's name is 1 to 32 of a-z and 0-9")
+}
+
 fn parse_number(word: Str, what: Str, low: Int, high: Int) -> Int {
   claim if succeeds { low <= result <= high and parsed_int(word) == result }
 
@@ -200,6 +219,11 @@ spec fn is_piece_of(words: [Str], piece: Piece) -> Bool {
   piece.width == width * kept / 100
     and piece.length == length * kept / 100
     and piece.skew == (option_in(words[1..], "skew") else 0)
+}
+
+spec fn is_run_of(words: [Str], run: RunName?) -> Bool {
+  name = run else return words.is_empty()
+  words is [word] and word.starts_with("run=") and word[4..] == name
 }
 
 spec fn size_in(word: [u8]) -> (Int, Int)? {

@@ -51,6 +51,16 @@ test "a command with too few or too many words is refused" {
   expect parse_opening(line) fails Refusal { code: :syntax, .. }
 }
 
+test "a poll may name its run" {
+  name = each("0", "z", "a9".repeat(16))
+  expect parse_opening("POLL 7 run={name}") is :whole(:poll(7, some(run))) and run == name
+}
+
+test "a poll with a malformed run is refused" {
+  rest = each("run=", "run=a-b", "run=a_b", "run=A", "run=" + "a".repeat(33), "a", "run=a run=a")
+  expect parse_opening("POLL 0 {rest}") fails Refusal { code: :syntax, .. }
+}
+
 expect parse_opening("POLL -1") fails Refusal { code: :range, .. }
 expect parse_opening("CATALOG 500") is :catalog(500)
 expect parse_opening("CATALOG 501") is :catalog(501)

@@ -3,6 +3,7 @@
 import shared_state { SharedState, Visitor }
 import ./journal { Journal, RunName }
 import ./machine { Machine }
+import ./refusal { Refusal }
 import ./replies
 import ./requests { Command }
 
@@ -34,9 +35,12 @@ pub fn new(run_name: RunName, started: MonotonicTime?) -> SharedState<State> {
 // command first brings it up to date.
 pub fn State.run(edit self, command: Command, now: MonotonicTime) -> Text {
   // A poll is answered with the machine's very next reports, unless they're gone or yet to come.
-  claim if command is :poll(seen) {
-    if succeeds {
-      @journal.page_after(seen) returns page
+  // One that names another run gets none.
+  claim if command is :poll(seen, run) {
+    if run is some(name) and name != @journal.run_name {
+      fails Refusal { code: :restarted, .. }
+    } else if succeeds {
+      @journal.page_after(seen, run) returns page
         and result == replies.page(page)
         and journal.is_page_after(seen, page, @machine.reported)
     } else {
@@ -50,7 +54,7 @@ pub fn State.run(edit self, command: Command, now: MonotonicTime) -> Text {
     match command {
       :feed(lane, load) => loads >= 1000 or (lane - 1) * 800 + load.width() > 3200
       :load_catalog(_) => loads > 0
-      :poll(_) => true
+      :poll(_, _) => true
       :list_linens | :advance(_) | :flush | :reports | :status => false
     }
   }
@@ -98,7 +102,7 @@ pub fn State.run(edit self, command: Command, now: MonotonicTime) -> Text {
       @journal.record(@machine.flush())
       "OK"
     }
-    :poll(seen) => replies.page(@journal.page_after(seen))
+    :poll(seen, run) => replies.page(@journal.page_after(seen, run))
     :reports => replies.extent(@journal)
     :status => replies.status(@machine)
   }
