@@ -1,5 +1,6 @@
 // Runs the built server on real sockets, with many clients and with the largest input that each
 // command allows. Tests of behavior and races are in src/main.tests.
+import error
 import exec
 import net
 import settings
@@ -65,7 +66,14 @@ fn poll_pages(client: net.Conn, seen: Int, pages: Int) -> List<Text> {
   reports
 }
 
-fn main() {
+fn run_name(client: net.Conn) -> Text {
+  reply = ask(client, "REPORTS\n", 1)[0]
+  rest = reply.strip_prefix("OK run=") else panic("expected a run's name, but got {reply}")
+  rest.cut(' ').0
+}
+
+// Starts the server, gives `work` a hundred connections to it, and stops it.
+fn with_server(work: fn([net.Conn]) fails error.Error) {
   program = Env.get("PROGRAM") else panic("PROGRAM isn't set")
   port = settings.port("PORT") else panic("PORT isn't set")
   command = exec.any_program(program, ["--listen", "127.0.0.1:{port}", "--manual-clock"])
@@ -75,6 +83,16 @@ fn main() {
 
   var clients = List<net.Conn>()
   for _ in 0..100 { clients.push(net.connect("127.0.0.1", port)) }
+  work(clients)
+
+  // On Windows, :term is a kill.
+  stopped = exec.stop(server, :term, 10s)
+  if stopped is not :exited(0) and Process.system() is not :windows {
+    panic("the server didn't stop cleanly")
+  }
+}
+
+fn work_at_the_limits(clients: [net.Conn]) {
   load_largest_catalog(clients[0])
 
   // Each of these rounds makes 1,000 FOLDED reports and 10 STACK reports.
@@ -99,10 +117,32 @@ fn main() {
   if not poll_pages(clients[0], 106_100, 10).all(report => report.contains(first_linen)) {
     panic("a shrunken piece was taken for another linen")
   }
+}
 
-  // On Windows, :term is a kill.
-  stopped = exec.stop(server, :term, 10s)
-  if stopped is not :exited(0) and Process.system() is not :windows {
-    panic("the server didn't stop cleanly")
+fn join_late(clients: [net.Conn], earlier_run: Str) {
+  for _ in 0..13 {
+    fill_and_run(clients, "500x1000" + " OVERLAP 100 500x1000".repeat(7))
   }
+
+  run = run_name(clients[0])
+  expect_reply(clients[1], "REPORTS", "OK run={run} gone=4000 latest=104000")
+  if ask(clients[0], "POLL 4000 run={run}\n", 101)[1..] != poll_pages(clients[0], 4000, 1) {
+    panic("naming the run changed a poll's answer")
+  }
+
+  expect_reply(clients[0], "POLL 3999 run={run}", "ERR expired 4000 and earlier reports are gone")
+  for seen in [3999, 4000] {
+    request = "POLL {seen} run={earlier_run}"
+    expect_reply(clients[0], request, "ERR restarted that isn't this run's name")
+  }
+}
+
+fn main() {
+  var first_run = ""
+  with_server(clients => {
+    first_run = run_name(clients[0])
+    work_at_the_limits(clients)
+  })
+
+  with_server(clients => join_late(clients, first_run))
 }
