@@ -241,6 +241,25 @@ test "a piece that has shrunk in length alone is the one entry that it fits" wit
   )
 }
 
+// Feeds one piece to a fresh server, whose entries don't shrink. Its report has to say `expected`.
+fn expect_fate(linens: [Str], piece: Str, expected: Str) {
+  with_server(() => {
+    lines = linens.map(linen => "{linen} shrink=0 packet=250x250 stack=2\n")
+    expect send("a", "CATALOG {lines.size}\n{lines.join("")}") == "OK\n"
+    _ = send("a", "FEED 1 {piece}\nADVANCE 60000\n")
+    fields = send("a", "POLL 0\n")
+      .words()
+      .filter(word => word.cut('=').0 is "linen" | "reason" | "measured" | "between")
+      .join(" ")
+    expect fields == expected
+  })
+}
+
+test "a piece that's halfway between two entries is rejected" with scenarios {
+  linens: List<Str> = ["narrow 495x1000", "wide 515x1000"]
+  expect_fate(linens, "505x1000", "reason=ambiguous measured=510x1000 between=wide,narrow")
+}
+
 test "a stack is reported once, when clients flush and load a catalog at once" with scenarios {
   with_server(() => {
     _ = send("a", "CATALOG 1\n{towel}FEED 1 500x1000\nADVANCE 11000\n")
