@@ -56,11 +56,17 @@ pub spec fn may_stay_open(stack: Stack, origins: [Origin], in_use: Catalog) -> B
     }
 }
 
-// The name is that of the entry that won, and the piece's true size isn't possible for any other.
+// The name is that of the entry that won. The piece's true size isn't possible for any other, and
+// doesn't fit any other as well.
 pub spec fn deserves_name(origin: Origin, name: Name) -> Bool {
+  piece = origin.run.load.layers[0].piece
   (any measured: Measurement { is_won_by(name, origin, measured) })
-    and every linen in origin.catalog.linens {
-      if could_be(origin.run.load.layers[0].piece, linen) { linen.name == name }
+    and every entry, linen in origin.catalog.linens {
+      if linen.name == name {
+        identify.is_truly_closest(origin.catalog.linens, entry, piece)
+      } else {
+        not could_be(piece, linen)
+      }
     }
 }
 

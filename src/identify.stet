@@ -1,7 +1,7 @@
 // Works out which catalog entry a measured piece is.
 import ./beams { Measurement }
 import ./catalog { Linen }
-import ./cloth { Load, Piece }
+import ./cloth { Piece }
 import ./sizes { shrunk }
 
 // How far a side may measure outside an entry's range, for uneven hems and the beams' error.
@@ -146,20 +146,29 @@ pub spec fn is_closest(closest: Size, linens: [Linen], measured: Measurement, sk
     }
 }
 
-// Going by a piece's true size, and not by what the beams make of it: it's never taken for one
-// entry when it fits another as well or better.
-pub proof fn never_guesses(linens: [Linen], piece: Piece, chosen: Size, other: Size) {
-  require chosen < linens.size, other < linens.size, chosen != other
-  require is_in_range(linens[other], piece.width, piece.length, 0)
-  require distance(linens[other], piece.width, piece.length)
-    <= distance(linens[chosen], piece.width, piece.length)
-  claim if beams.measure(Load.of(piece)) is :single(measured) {
-    identify(linens, measured) != :known(chosen)
+// Going by a piece's true size, and not by what the beams make of it: any other entry that it fits
+// is further away than the chosen one.
+pub spec fn is_truly_closest(linens: [Linen], chosen: Int, piece: Piece) -> Bool {
+  0 <= chosen < linens.size and every at, other in linens {
+    if at != chosen and is_in_range(other, piece.width, piece.length, 10) {
+      distance(other, piece.width, piece.length)
+        > distance(linens[chosen], piece.width, piece.length)
+    }
   }
+}
 
-  if beams.measure(Load.of(piece)) is :single(measured) {
-    error_is_not_magnified(linens[chosen], linens[chosen].max_shrinkage, piece, measured.width)
-    error_is_not_magnified(linens[other], linens[other].max_shrinkage, piece, measured.width)
+// However the beams err, they never make a winner of an entry that only ties.
+pub proof fn never_guesses(linens: [Linen], winner: Int, piece: Piece, measured: Measurement) {
+  require (measured.width - piece.width).abs() <= 5, measured.length == piece.length
+  require wins(linens, winner, measured)
+  claim is_truly_closest(linens, winner, piece)
+
+  prove every linen in linens {
+    (
+      distance(linen, measured.width, piece.length) - distance(linen, piece.width, piece.length)
+    ).abs() <= 5
+  } by {
+    error_is_not_magnified(linen, linen.max_shrinkage, piece, measured.width)
   }
 }
 

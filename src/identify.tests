@@ -1,3 +1,4 @@
+import ./cloth { Load }
 import ./samples { linen }
 import ./sizes { Length, Width }
 

@@ -31,6 +31,11 @@ pub fn judge(linens: [Linen], load: Load) -> Verdict {
     }
   }
 
+  // Nor is a piece accepted as one entry when its true size fits another as well or better.
+  claim if result is :accept(entry, _) {
+    identify.is_truly_closest(linens, entry, load.layers[0].piece)
+  }
+
   claim if result is :reject(reason) { is_first_reason(reason, linens, load) }
 
   // Nobody is told that a linen is missing from the catalog when it's there.
@@ -41,7 +46,10 @@ pub fn judge(linens: [Linen], load: Load) -> Verdict {
   :single(measured) = beams.measure(load) else return :reject(:overlap)
   if not folds.is_straight_enough(measured) { return :reject(:skewed(measured)) }
   match identify.identify(linens, measured) {
-    :known(entry) => :accept(entry, measured)
+    :known(entry) => {
+      proof identify.never_guesses(linens, entry, load.layers[0].piece, measured)
+      :accept(entry, measured)
+    }
     :unknown => :reject(:unknown(measured))
     :ambiguous(closest, rival) => {
       :reject(:ambiguous(measured, linens[closest].name, linens[rival].name))
