@@ -33,7 +33,7 @@ Sizes are `WxL` in millimeters: 50 to 3200 across the belt, by 50 to 4000 along 
 
 - **Lanes.** The belt has four lanes of 800 mm, is 10 m long, and runs at 1 m/s. A piece lies against the left edge of the lane it's fed into. A narrow one follows the one ahead by 200 mm. One that covers several lanes waits until they're all empty.
 - **Beams** are 10 mm apart, so a width is measured to within 5 mm. Length and skew are exact. Skew is how far the right corner trails the left.
-- **Identifying.** A piece fits an entry if each measured side is between the entry's fully shrunken size and its new size, give or take 10 mm. An entry's possible sizes are its new size shrunk by each whole percent from 0 to its `shrink`, both sides alike, rounded down. A piece's distance from it is the difference in measured width plus the difference in length, to the nearest of those. Of the entries that fit, the closest wins if it leads every other by more than 10 mm. So where one linen shrinks to another's size, pieces of that size are rejected, even new ones.
+- **Identifying.** A piece fits an entry if each measured side is between the entry's fully shrunken size and its new size, give or take 10 mm. An entry's possible sizes are its new size shrunk by each whole percent from 0 to its `shrink`, both sides alike, rounded down. A piece's distance from it is the difference in measured width plus the difference in length, to the nearest of those. Of the entries that fit, the closest wins if it leads every rival by more than 10 mm. Its rivals are all the other entries that would fit if the measured width were allowed 15 mm either way, with the length still allowed 10. So where one linen shrinks to another's size, pieces of that size are rejected, even new ones.
 - **Uneven shrinkage.** Size can't settle what an unevenly shrunken piece really is. It follows the same rule, and so can land on another linen's stack: a 1780x2290 bath blanket that has lost 100 mm of width and no length is taken for a 1680x2290 blanket. A piece that has shrunk more than its entry allows, or that isn't in the catalog, can be taken for another linen too.
 - **Folds.** The first fold on a side takes up the shrinkage and skew, and each later one halves the piece. A side that's no longer than the packet's isn't folded. Folds go by the measured width, and by the length plus the skew, so a packet's true width can be up to 5 mm from the one that's reported.
 - **Stackers.** There are four, and a stack is finished when it's `full`, when it's `flushed`, or when it's `displaced` because a fifth linen needs a stacker.
@@ -61,7 +61,7 @@ A FOLDED report gives each fold as `position@time`, measured from the piece's fi
 | `overlap` | The beams saw two layers. Every piece in the load is rejected. |
 | `skewed` | Its skew is over a twentieth of its width. |
 | `unknown` | It fits no entry. |
-| `ambiguous` | No entry that it fits leads by more than 10 mm. `between=` names the closest two, closer first, and in catalog order where they're equal. |
+| `ambiguous` | The closest entry that it fits doesn't lead every rival by more than 10 mm. `between=` names that entry and its closest rival, closer first. Catalog order settles equal distances throughout. |
 
 A refused request changes nothing. A catalog's n lines are all read before it's refused, even if there are too many. The codes are `syntax`, `range`, `duplicate` (a name in the catalog), `busy` (CATALOG while pieces are in transit), `full` (1,000 loads are in transit), `expired` (the reports are gone) and `restarted` (a poll names another run). The server closes the connection after `command` (the line isn't one), `too_long` and `overloaded`, and after a minute of silence.
 
@@ -81,7 +81,7 @@ These hold for every catalog and every sequence of commands, within one run of t
 
 - **No piece is lost or counted twice.** Pieces fed equal pieces in transit, stacked and rejected. Each piece's number is in just one place: in transit, on an open stack, in one STACK report or in one REJECT report. A piece that has reached a stack has one FOLDED report, and no other piece has any. Nothing stays in transit past the end of the belt.
 - **A stack holds one kind of linen.** Every piece on a stack, open or reported, was fed by itself and was straight enough. The stack has the name of the entry that clearly won it, in the catalog of its time. A piece fed at an entry's size, with a `shrink=` that the entry allows, is never on another linen's stack.
-- **Ties are rejected.** A piece is accepted exactly when it's by itself, its skew is at most a twentieth of its measured width, and it has a clear winner. Going by its true size, it's never taken for one entry when it's as close or closer to another, and is between that one's fully shrunken and new sizes. A measurement is as accurate as stated above.
+- **Ties are rejected.** A piece is accepted exactly when it's by itself, its skew is at most a twentieth of its measured width, and it has a clear winner. Going by its true size, it's never stacked as one entry when it fits another, give or take 10 mm, and is as close or closer to that one. A measurement is as accurate as stated above.
 - **A REJECT gives the first reason that applies** to what was fed, with the right measurements and, for a tie, the right two names.
 - **A wide load waits.** It enters only when everything ahead in its lanes has left. No load waits longer than its own lanes require.
 - **Folds.** A FOLDED report's folds give the winning entry's packet from the measured size, apart from a side that's already shorter. A piece's folds are made one at a time, after it's measured and before it leaves, each when the cloth is at its blade. Where the blades stand is taken from the code, and only tested.

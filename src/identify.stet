@@ -7,12 +7,15 @@ import ./sizes { shrunk }
 // How far a side may measure outside an entry's range, for uneven hems and the beams' error.
 pub const slack = 10
 
+// The beams' error can take a piece out of an entry's fit, and that entry still has to be beaten.
+const rival_width_slack = slack + beams.width_error
+
 // An error in the width can favor one entry by as much as it harms another, so a true tie can look
 // like a lead of twice the error.
 const tie_margin = 2 * beams.width_error
 
 // The numbers are positions in the catalog.
-pub type Identity = known(Size) | ambiguous(closest: Size, rival: Size) | unknown
+pub type Identity = known(Size) | ambiguous(closer: Size, further: Size) | unknown
 
 pub fn identify(linens: [Linen], measured: Measurement) -> Identity {
   // A piece is given an entry exactly when that one is the clear winner.
@@ -23,22 +26,28 @@ pub fn identify(linens: [Linen], measured: Measurement) -> Identity {
 
   claim (result is :unknown) == every linen in linens { not accepts(linen, measured) }
 
-  // A near tie names the closest two, closer first, and in catalog order where they're equal.
-  claim if result is :ambiguous(closest, rival) {
-    is_closest(closest, linens, measured, skip: none)
-      and is_closest(rival, linens, measured, skip: closest)
+  claim if result is :ambiguous(closer, further) {
+    are_contenders(closer, further, linens, measured)
   }
 
   misfits = linens.map(linen => misfit(linen, measured))
-  closest = find_closest(misfits, skip: none) else return :unknown
+  fitting = List.filled_by(linens.size, at => {
+    if fits(linens[at], measured, width_slack: slack) { misfits[at] } else { none }
+  })
+
+  closest = find_closest(fitting, skip: none) else return :unknown
   rival = find_closest(misfits, skip: closest.at) else return :known(closest.at)
   lead = rival.misfit - closest.misfit
-  if lead > tie_margin { :known(closest.at) } else { :ambiguous(closest.at, rival.at) }
+  if lead > tie_margin { return :known(closest.at) }
+
+  // A rival that doesn't quite fit can be the closer of the two.
+  is_ahead = lead > 0 or (lead == 0 and closest.at < rival.at)
+  if is_ahead { :ambiguous(closest.at, rival.at) } else { :ambiguous(rival.at, closest.at) }
 }
 
 data Candidate { at: Size, misfit: Int }
 
-// Of the entries that fit, apart from `skip`, finds the first with the least misfit.
+// Of the entries that have a misfit, apart from `skip`, finds the first with the least.
 fn find_closest(misfits: [Int?], skip: Size?) -> Candidate? {
   claim is_first_least(result, misfits, skip)
 
@@ -67,21 +76,27 @@ spec fn is_first_least(found: Candidate?, misfits: [Int?], skip: Size?) -> Bool 
     }
 }
 
-fn fits(linen: Linen, measured: Measurement) -> Bool {
-  side_fits(measured.width, linen.size.width, linen.max_shrinkage)
-    and side_fits(measured.length, linen.size.length, linen.max_shrinkage)
+fn fits(linen: Linen, measured: Measurement, width_slack: Int) -> Bool {
+  side_fits(measured.width, linen.size.width, linen.max_shrinkage, width_slack)
+    and side_fits(measured.length, linen.size.length, linen.max_shrinkage, slack)
 }
 
-fn side_fits(side: sizes.Length, when_new: sizes.Length, max_shrinkage: sizes.Shrinkage) -> Bool {
-  shrunk(when_new, max_shrinkage) - slack <= side <= when_new + slack
+fn side_fits(
+  side: sizes.Length,
+  when_new: sizes.Length,
+  max_shrinkage: sizes.Shrinkage,
+  margin: Int,
+) -> Bool {
+  shrunk(when_new, max_shrinkage) - margin <= side <= when_new + margin
 }
 
-// How far a piece is from the nearest size that the linen can have, or none if it doesn't fit.
+// How far a piece is from the nearest size that the linen can have, or none if the linen
+// can't even be a rival.
 fn misfit(linen: Linen, measured: Measurement) -> Int? {
-  claim (result is not none) == accepts(linen, measured)
+  claim (result is not none) == can_rival(linen, measured)
   claim if result is some(amount) { amount == distance(linen, measured.width, measured.length) }
 
-  if not fits(linen, measured) { return none }
+  if not fits(linen, measured, width_slack: rival_width_slack) { return none }
   var least = misfit_after(linen, 0, measured)
   for percent in 1..linen.max_shrinkage + 1 {
     least = min(least, misfit_after(linen, percent, measured))
@@ -97,11 +112,12 @@ fn misfit_after(linen: Linen, shrinkage: sizes.Shrinkage, measured: Measurement)
 
 // ## The rules, as README.md words them
 
-// Whether a size is between the linen's most shrunken size and its new one, give or take `margin`.
+// Whether a size is between the linen's most shrunken size and its new one, give or take `margin`
+// in width and 10 mm in length.
 spec fn is_in_range(linen: Linen, width: Int, length: Int, margin: Int) -> Bool {
   kept = 100 - linen.max_shrinkage
   linen.size.width * kept / 100 - margin <= width <= linen.size.width + margin
-    and linen.size.length * kept / 100 - margin <= length <= linen.size.length + margin
+    and linen.size.length * kept / 100 - 10 <= length <= linen.size.length + 10
 }
 
 // The difference in width plus the difference in length, to the nearest of the possible sizes.
@@ -126,24 +142,56 @@ pub spec fn accepts(linen: Linen, measured: Measurement) -> Bool {
   is_in_range(linen, measured.width, measured.length, 10)
 }
 
+spec fn can_rival(linen: Linen, measured: Measurement) -> Bool {
+  is_in_range(linen, measured.width, measured.length, 15)
+}
+
 pub spec fn wins(linens: [Linen], winner: Int, measured: Measurement) -> Bool {
   0 <= winner < linens.size and accepts(linens[winner], measured) and every at, other in linens {
-    if at != winner and accepts(other, measured) {
+    if at != winner and can_rival(other, measured) {
       distance(other, measured.width, measured.length)
         > distance(linens[winner], measured.width, measured.length) + 10
     }
   }
 }
 
-pub spec fn is_closest(closest: Size, linens: [Linen], measured: Measurement, skip: Size?) -> Bool {
-  closest < linens.size
-    and skip != closest
-    and accepts(linens[closest], measured)
+// Whether these are the closest entry that fits and its closest rival, with the closer first.
+pub spec fn are_contenders(
+  first: Int,
+  second: Int,
+  linens: [Linen],
+  measured: Measurement,
+) -> Bool {
+  is_no_further(first, second, linens, measured)
+    and (is_closest_with_rival(first, second, linens, measured)
+      or is_closest_with_rival(second, first, linens, measured))
+}
+
+spec fn is_closest_with_rival(
+  closest: Int,
+  rival: Int,
+  linens: [Linen],
+  measured: Measurement,
+) -> Bool {
+  closest_linen = linens.get(closest) else return false
+  rival_linen = linens.get(rival) else return false
+  closest != rival
+    and accepts(closest_linen, measured)
+    and can_rival(rival_linen, measured)
     and every at, other in linens {
-      lead = distance(other, measured.width, measured.length)
-        - distance(linens[closest], measured.width, measured.length)
-      if skip != at and accepts(other, measured) { lead > 0 or (lead == 0 and closest <= at) }
+      if accepts(other, measured) { is_no_further(closest, at, linens, measured) }
     }
+    and every at, other in linens {
+      if at != closest and can_rival(other, measured) { is_no_further(rival, at, linens, measured) }
+    }
+}
+
+// Catalog order settles equal distances.
+spec fn is_no_further(one: Int, other: Int, linens: [Linen], measured: Measurement) -> Bool {
+  if not (0 <= one < linens.size and 0 <= other < linens.size) { return false }
+  lead = distance(linens[other], measured.width, measured.length)
+    - distance(linens[one], measured.width, measured.length)
+  lead > 0 or (lead == 0 and one <= other)
 }
 
 // Going by a piece's true size, and not by what the beams make of it: any other entry that it fits

@@ -62,9 +62,33 @@ test "a true tie is rejected even though the beams round the width toward one en
   expect identify([linen("a", 500, 1000), linen("b", 510, 1000)], measured) == :ambiguous(1, 0)
 }
 
-test "which entries a piece fits goes by its measured width" {
+test "an entry is still a rival when the beams' error takes a piece out of its fit" {
   // It's 8 mm from each, but measures 510, which is past the narrow one's slack.
   :single(measured) =
     beams.measure(Load.of(Piece { width: 505, length: 1000 })) else panic("it's one piece")
-  expect identify([linen("narrow", 497, 1000), linen("wide", 513, 1000)], measured) == :known(1)
+  expect identify([linen("narrow", 497, 1000), linen("wide", 513, 1000)], measured)
+    == :ambiguous(1, 0)
+}
+
+// What a 510x1000 piece is taken for, among entries of these sizes that don't shrink.
+fn identity_among(entries: [(Width, Length)]) -> Identity {
+  linens = entries.map(((width, length)) => Linen { ..linen("a", width, length), max_shrinkage: 0 })
+  identity(linens, 510, 1000)
+}
+
+test "a rival may be 15 mm off in width, but only 10 mm in length" {
+  rival: (Width, Length) = each((495, 1000), (525, 1000), (495, 990), (525, 1010))
+  expect identity_among([(520, 1010), rival]) is :ambiguous(_, _)
+  outsider: (Width, Length) = each((494, 1000), (526, 1000), (510, 989), (510, 1011))
+  expect identity_among([(520, 1010), outsider]) == :known(0)
+}
+
+test "catalog order settles equal distances, even for a rival that doesn't fit" {
+  expect identity_among([(495, 1000), (520, 1005)]) == :ambiguous(0, 1)
+  expect identity_among([(520, 1005), (495, 1000)]) == :ambiguous(0, 1)
+  expect identity_among([(495, 1000), (525, 1000), (520, 1005), (500, 995)]) == :ambiguous(0, 2)
+}
+
+test "a tie names the entry that fits, even if two rivals are closer" {
+  expect identity_among([(520, 1010), (495, 1000), (522, 1000)]) == :ambiguous(2, 0)
 }

@@ -260,6 +260,32 @@ test "a piece that's halfway between two entries is rejected" with scenarios {
   expect_fate(linens, "505x1000", "reason=ambiguous measured=510x1000 between=wide,narrow")
 }
 
+test "a piece of an entry's own size has to lead a rival that it doesn't fit" with scenarios {
+  (piece, fate) = each(
+    ("495x1000", "reason=ambiguous measured=500x1000 between=narrow,wide"),
+    ("515x1000", "linen=wide measured=520x1000"),
+  )
+  expect_fate(["narrow 495x1000", "wide 515x1000"], piece, fate)
+}
+
+test "an entry that's 16 mm too narrow is no rival" with scenarios {
+  expect_fate(["narrow 494x1000", "wide 516x1000"], "510x1000", "linen=wide measured=510x1000")
+}
+
+test "a piece that only nearly fits is unknown" with scenarios {
+  expect_fate(["narrow 495x1000"], "505x1000", "reason=unknown measured=510x1000")
+}
+
+test "a tie names the closer of the entry and its rival first" with scenarios {
+  (wide, piece, names) =
+    each(("wide 520x1010", "510x1000", "narrow,wide"), ("wide 520x1020", "510x1010", "wide,narrow"))
+  expect_fate(["narrow 495x1000", wide], piece, "reason=ambiguous measured={piece} between={names}")
+}
+
+test "an entry that's 11 mm too short is no rival" with scenarios {
+  expect_fate(["narrow 495x1000", "wide 520x1020"], "510x1011", "linen=wide measured=510x1011")
+}
+
 test "a stack is reported once, when clients flush and load a catalog at once" with scenarios {
   with_server(() => {
     _ = send("a", "CATALOG 1\n{towel}FEED 1 500x1000\nADVANCE 11000\n")

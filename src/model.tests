@@ -102,10 +102,13 @@ fn Model.arrive(edit self, trip: Trip) {
   measured = "measured={seen.width}x{seen.length} skew={seen.skew}"
   if seen.skew > seen.width / 20 { return @reject(trip, "skewed {measured}") }
 
-  fitting = @entries.filter(entry => entry.fits(seen)).sorted_by(entry => entry.distance(seen))
-  best = fitting.first() else return @reject(trip, "unknown {measured}")
-  if fitting.get(1) is some(rival) and rival.distance(seen) - best.distance(seen) <= 10 {
-    return @reject(trip, "ambiguous {measured} between={best.name},{rival.name}")
+  ranked = @entries.sorted_by(entry => entry.distance(seen))
+  best = ranked.first_where(entry => entry.fits(seen, 10))
+    else return @reject(trip, "unknown {measured}")
+  rivals = ranked.filter(entry => entry != best and entry.fits(seen, 15))
+  if rivals.any(rival => rival.distance(seen) - best.distance(seen) <= 10) {
+    names = ranked.filter(entry => entry == best or entry == rivals[0]).map(entry => entry.name)
+    return @reject(trip, "ambiguous {measured} between={names.join(",")}")
   }
 
   stacker = @stack(trip.pieces[0], best.name)
@@ -153,9 +156,9 @@ fn Entry.after(self, percent: Int) -> (Int, Int) {
   (@width * (100 - percent) / 100, @length * (100 - percent) / 100)
 }
 
-fn Entry.fits(self, seen: Cloth) -> Bool {
+fn Entry.fits(self, seen: Cloth, across: Int) -> Bool {
   (width, length) = @after(@shrink)
-  width - 10 <= seen.width <= @width + 10 and length - 10 <= seen.length <= @length + 10
+  width - across <= seen.width <= @width + across and length - 10 <= seen.length <= @length + 10
 }
 
 fn Entry.distance(self, seen: Cloth) -> Int {

@@ -75,8 +75,8 @@ fn reason_fields(reason: Reason) -> Text {
     :overlap => "reason=overlap"
     :skewed(measured) => "reason=skewed {measurement_fields(measured)}"
     :unknown(measured) => "reason=unknown {measurement_fields(measured)}"
-    :ambiguous(measured, closest, rival) => {
-      "reason=ambiguous {measurement_fields(measured)} between={closest},{rival}"
+    :ambiguous(measured, closer, further) => {
+      "reason=ambiguous {measurement_fields(measured)} between={closer},{further}"
     }
   }
 }

@@ -8,7 +8,7 @@ pub type Reason =
   | overlap
   | skewed(Measurement)
   | unknown(Measurement)
-  | ambiguous(Measurement, closest: Name, rival: Name)
+  | ambiguous(Measurement, closer: Name, further: Name)
 
 pub data Folded { piece: PieceId, linen: Name, measured: Measurement, plan: Plan, stacker: Int }
 

@@ -51,8 +51,8 @@ pub fn judge(linens: [Linen], load: Load) -> Verdict {
       :accept(entry, measured)
     }
     :unknown => :reject(:unknown(measured))
-    :ambiguous(closest, rival) => {
-      :reject(:ambiguous(measured, linens[closest].name, linens[rival].name))
+    :ambiguous(closer, further) => {
+      :reject(:ambiguous(measured, linens[closer].name, linens[further].name))
     }
   }
 }
@@ -69,10 +69,10 @@ pub spec fn is_first_reason(reason: Reason, linens: [Linen], load: Load) -> Bool
         and not is_skewed(measured)
         and every linen in linens { not identify.accepts(linen, measured) }
     }
-    :ambiguous(measured, closest, rival) => {
+    :ambiguous(measured, closer, further) => {
       is_measured(load, measured)
         and not is_skewed(measured)
-        and is_tie_between(closest, rival, linens, measured)
+        and is_tie_between(closer, further, linens, measured)
     }
   }
 }
@@ -88,15 +88,17 @@ pub spec fn is_measured(load: Load, measured: Measurement) -> Bool {
 
 pub spec fn is_skewed(measured: Measurement) -> Bool { measured.skew > measured.width / 20 }
 
-spec fn is_tie_between(closest: Name, rival: Name, linens: [Linen], measured: Measurement) -> Bool {
+spec fn is_tie_between(
+  closer: Name,
+  further: Name,
+  linens: [Linen],
+  measured: Measurement,
+) -> Bool {
   (every entry in 0..linens.size { not identify.wins(linens, entry, measured) })
     and any first in 0..linens.size {
-      linens[first].name == closest
-        and identify.is_closest(first, linens, measured, skip: none)
-        and any second in 0..linens.size {
-          linens[second].name == rival
-            and identify.is_closest(second, linens, measured, skip: first)
-        }
+      linens[first].name == closer and any second in 0..linens.size {
+        linens[second].name == further and identify.are_contenders(first, second, linens, measured)
+      }
     }
 }
 
