@@ -1,13 +1,11 @@
 # Notes
 
 ## Open questions about the spec
-- **Should a piece that has shrunk just past its limit be kept off other stacks?** With `bath-towel 560x1120 shrink=10` and `small-towel 510x1020 shrink=10`, a bath towel fed with `shrink=11` is stacked as a small towel, since it no longer fits its own entry. Letting an entry that nearly fits count as a rival would reject it, along with more good small towels.
-- **Should a FEED be safe to send again?** After a lost reply, it feeds a second piece. An id chosen by the caller would prevent that.
-- **Do cross folds have to be made with the whole packet on the belt?** The cross blades stand 9 to 9.9 m along, and strike as the packet's tail reaches them. So the front of a packet that's over a meter long is already past the end. Moving the blades would change the reported times.
+None.
 
 ## Rules that must always hold
 1. No piece is lost or counted twice: pieces fed equal pieces in transit, stacked and rejected.
-2. A stack holds only one kind of linen. Whatever the catalog, a piece fed at an entry's size, with any `shrink=` that the entry allows, is stacked as that entry or rejected. README.md gives the limit for uneven shrinkage.
+2. A stack holds only one kind of linen. Whatever the catalog, a piece fed at an entry's size, with any `shrink=` that the entry allows, is stacked as that entry or rejected. README.md gives the limit for a piece that has shrunk unevenly, or more than its entry allows.
 3. A piece that fits two catalog entries equally well is rejected. A lead of 10 mm or less over any rival is a tie.
 4. A wide sheet waits until every lane it covers is clear, which means empty. Narrow pieces run side by side.
 5. Every packet suits its shelf: the folds give the packet size in the catalog, and a side that's already below it stays unfolded.

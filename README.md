@@ -36,6 +36,7 @@ Sizes are `WxL` in millimeters: 50 to 3200 across the belt, by 50 to 4000 along 
 - **Identifying.** A piece fits an entry if each measured side is between the entry's fully shrunken size and its new size, give or take 10 mm. An entry's possible sizes are its new size shrunk by each whole percent from 0 to its `shrink`, both sides alike, rounded down. A piece's distance from it is the difference in measured width plus the difference in length, to the nearest of those. Of the entries that fit, the closest wins if it leads every rival by more than 10 mm. Its rivals are all the other entries that would fit if the measured width were allowed 15 mm either way, with the length still allowed 10. So where one linen shrinks to another's size, pieces of that size are rejected, even new ones.
 - **Uneven shrinkage.** Size can't settle what an unevenly shrunken piece really is. It follows the same rule, and so can land on another linen's stack: a 1780x2290 bath blanket that has lost 100 mm of width and no length is taken for a 1680x2290 blanket. A piece that has shrunk more than its entry allows, or that isn't in the catalog, can be taken for another linen too.
 - **Folds.** The first fold on a side takes up the shrinkage and skew, and each later one halves the piece. A side that's no longer than the packet's isn't folded. Folds go by the measured width, and by the length plus the skew, so a packet's true width can be up to 5 mm from the one that's reported.
+- **Blades.** The length blades stand 4500, 6700, 7800 and 8400 mm along the belt, and the cross blades at 9000, 9300, 9600 and 9900. A side's first fold is made by its first blade, and so on. A length blade strikes as the fold's line reaches it, at the piece's `enters` time plus the blade's place plus the fold's position, since the belt moves a millimeter a millisecond. A cross blade strikes as the packet's tail reaches it, at `enters` plus the blade's place plus the packet's length. So the first towel above is folded at 4500 + 600, 6700 + 300 and 9000 + 300. A long packet may overhang the belt's end while it's cross-folded.
 - **Stackers.** There are four, and a stack is finished when it's `full`, when it's `flushed`, or when it's `displaced` because a fifth linen needs a stacker.
 
 ## The protocol
@@ -84,7 +85,7 @@ These hold for every catalog and every sequence of commands, within one run of t
 - **Ties are rejected.** A piece is accepted exactly when it's by itself, its skew is at most a twentieth of its measured width, and it has a clear winner. Going by its true size, it's never stacked as one entry when it fits another, give or take 10 mm, and is as close or closer to that one. A measurement is as accurate as stated above.
 - **A REJECT gives the first reason that applies** to what was fed, with the right measurements and, for a tie, the right two names.
 - **A wide load waits.** It enters only when everything ahead in its lanes has left. No load waits longer than its own lanes require.
-- **Folds.** A FOLDED report's folds give the winning entry's packet from the measured size, apart from a side that's already shorter. A piece's folds are made one at a time, after it's measured and before it leaves, each when the cloth is at its blade. Where the blades stand is taken from the code, and only tested.
+- **Folds.** A FOLDED report's folds give the winning entry's packet from the measured size, apart from a side that's already shorter. A piece's folds are made one at a time, after it's measured and before it leaves, each when the cloth is at its blade, in the places given above.
 - **Stackers.** No two open stacks are on one stacker, and no linen has two. A new stack takes the lowest free stacker, and only a fifth linen displaces a stack, which is the one that was added to longest ago. No stack is taller than its entry allows, and it's reported `full` exactly when it's that tall. FLUSH and a new catalog leave none open.
 - **A poll skips nothing.** It gets the machine's very next reports, in order and with their numbers: 100 of them, or all that there are. It's refused if it names another run, and otherwise only if they're older than the latest 100,000, or if it asks past the latest. A run's name never changes, and REPORTS gives that name and the right counts.
 - **The clock** moves by just the real time that it's told has passed, and by ADVANCE. A FOLDED or REJECT report has the time that its piece left.

@@ -91,15 +91,15 @@ pub spec fn suits_the_shelf(folding: Plan, linen: Linen, measured: Measurement) 
 }
 
 // At a millimeter a millisecond, a length fold's line is under its blade when that strikes, and the
-// packet's tail is under a cross blade.
+// packet's tail is under a cross blade. The places are README.md's.
 pub spec fn meets_the_blades(folding: Plan, entered: Int) -> Bool {
-  folding.length_folds.size <= length_blades.size
-    and folding.cross_folds.size <= cross_blades.size
+  folding.length_folds.size <= 4
+    and folding.cross_folds.size <= 4
     and every blade, fold in folding.length_folds {
-      fold.at - entered - fold.position == length_blades[blade]
+      fold.at - entered - fold.position == [4500, 6700, 7800, 8400][blade]
     }
     and every blade, fold in folding.cross_folds {
-      fold.at - entered - folding.packet.length == cross_blades[blade]
+      fold.at - entered - folding.packet.length == [9000, 9300, 9600, 9900][blade]
     }
 }
 

@@ -168,7 +168,6 @@ fn Entry.distance(self, seen: Cloth) -> Int {
     .sorted()[0]
 }
 
-// README.md doesn't say where the blades stand, so those numbers are from folds.stet.
 fn Entry.folding(self, seen: Cloth, enters: Int) -> Text {
   width = min(@packet.0, seen.width)
   length = min(@packet.1, seen.length + seen.skew)
