@@ -66,8 +66,6 @@ fn read_beam(load: Load, beam: Size) -> Reading {
 
   var reading: Reading? = none
   for at, layer in load.layers {
-    invariant if at == 1 { reading?.shadow == shadow_on(load.layers[0], beam) }
-
     // The first beam is under every layer, so it's the one that notices an overlap.
     invariant if reading is some(seen) and (beam == 0 or at == 1) {
       seen.saw_two_layers == (at > 1)

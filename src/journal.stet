@@ -39,11 +39,7 @@ pub fn Journal.visit_tables(edit self, edit visitor: Visitor) { @kept.visit(edit
 pub fn Journal.record(edit self, take happened: List<Report>) {
   claim @recorded == old @recorded + old happened and @capacity == old @capacity
 
-  for at, report in take happened {
-    invariant @recorded == old @recorded + (old happened)[..at]
-
-    @add(report)
-  }
+  for report in take happened { @add(report) }
 }
 
 fn Journal.add(edit self, take report: Report) {
