@@ -13,6 +13,9 @@ None.
 7. Within a run, a poll never silently skips a finished stack or a reject.
 8. A caller that polls with its run's name gets the very next reports of that run, or is refused. It never gets another run's.
 9. A piece is never stacked as one entry when its true size fits another, give or take the usual 10 mm, and is as close or closer to that one.
+10. With an outfeed, each finished stack waits until it's taken, and is taken at most once. No more wait than there are places.
+11. The belt is stopped exactly while the piece that's due to leave lacks room for the stacks that it would finish.
+12. A stop loses no piece, and changes no piece's identity, fold positions or spacing on the belt.
 
 ## Other rules that a user would notice
 - In each lane, loads go in the order that they were fed. So a narrow piece never passes a waiting sheet, even if its own lane is empty.
@@ -25,6 +28,8 @@ None.
 - A catalog may have entries that the beams can't tell apart. Their pieces are rejected as ambiguous.
 - Shrunken sizes are rounded down, and a feed that would shrink a side below 50 mm is refused.
 - Numbers of pieces and reports start again at 1 when the server restarts. A poll past the latest report is refused.
-- A poll's number is read before its run, so one that's negative or over 2^63 - 1 is `range`, whatever run it names.
+- A POLL's or a TAKE's number is read before its run, so one that's negative or over 2^63 - 1 is `range`, whatever run it names.
 - A CATALOG line whose count can't be read is refused by itself, and the lines after it are read as commands.
-- A FEED that's sent again after a lost reply feeds another piece.
+- A FEED that's sent again after a lost reply feeds another piece. A TAKE that's sent again is `absent`, just as if another caller had taken the stack.
+- OUTFEED's number is read first, so a bad one is `range` even when the machine is busy. A good one is `busy` then, even if it's the present number of places.
+- `OUTFEED 0` takes the outfeed away again. No OUTFEED resets the downtime.
