@@ -81,8 +81,8 @@ pub spec fn is_won_by(name: Name, origin: Origin, measured: Measurement) -> Bool
 pub spec fn is_folded_right(folded: Folded, origin: Origin) -> Bool {
   is_won_by(folded.linen, origin, folded.measured)
     and deserves_name(origin, folded.linen)
-    and folds.meets_the_blades(folded.plan, origin.run.enters)
-    and folds.strikes_in_turn(folded.plan, folded.measured, origin.run.enters)
+    and folds.meets_the_blades(folded.plan, origin.run.enters, [])
+    and folds.strikes_in_turn(folded.plan, folded.measured, origin.run.enters, [])
     and every linen in origin.catalog.linens {
       if linen.name == folded.linen { folds.suits_the_shelf(folded.plan, linen, folded.measured) }
     }

@@ -1,15 +1,16 @@
-// The loads that are in transit, and when each has its turn on the lanes. The belt never stops, so
-// a load's whole journey is known as soon as it's fed.
+// The loads that are in transit, and when each has its turn on the lanes. In belt time, a load's
+// whole journey is known as soon as it's fed.
 import ./cloth { Load }
 import ./sizes { lane_count, lane_width, travel_time }
 import ./stackers { PieceId }
+import ./timeline { Timeline }
 
 // The beams need this much empty belt between loads.
 const gap = 200
 
 pub type Lane = Int where 1 <= it <= lane_count
 
-// One load's journey. Its pieces are numbered up from `first_piece`.
+// One load's journey, in belt time. Its pieces are numbered up from `first_piece`.
 pub type Run {
   pub readonly first_piece: PieceId,
   pub readonly load: Load,
@@ -27,12 +28,18 @@ pub spec fn Run.carries(self, piece: Int) -> Bool {
 }
 
 // The runs are in the order that they were fed.
-pub type Conveyor { pub readonly now: Int = 0, pub readonly runs: List<Run> = [] }
+pub type Conveyor {
+  pub readonly clock: Timeline = Timeline.new(),
+  pub readonly runs: List<Run> = [],
+}
   claim every later in 0..@runs.size {
     every earlier in 0..later {
       is_safe_behind(@runs[earlier], @runs[later], @runs[later].enters)
     }
   }
+
+  // No load is carried past the end of the belt.
+  claim every run in @runs { run.leaves >= @clock.belt_time }
 
 // Whether `run` may enter at this time, given one that was fed before it. In a lane that they
 // share, a wide load waits until the other has left, and a narrow one until it's 200 mm behind.
@@ -62,8 +69,8 @@ pub fn Conveyor.add(edit self, first_piece: PieceId, take load: Load, lane: Lane
 
   // It enters as soon as it safely can, so loads in other lanes never hold it up.
   claim if succeeds {
-    result.enters == @now
-      or (result.enters > @now
+    result.enters == @clock.belt_time
+      or (result.enters > @clock.belt_time
         and any ahead in old @runs { not is_safe_behind(ahead, result, result.enters - 1) })
   }
 
@@ -77,7 +84,7 @@ pub fn Conveyor.add(edit self, first_piece: PieceId, take load: Load, lane: Lane
 
 fn Conveyor.earliest_entry(self, first_lane: Lane, last_lane: Lane) -> Int {
   is_wide = last_lane > first_lane
-  var time = @now
+  var time = @clock.belt_time
   for ahead in @runs {
     if ahead.first_lane <= last_lane and first_lane <= ahead.last_lane {
       time = max(time, ahead.frees_lanes_at(is_wide))
@@ -91,37 +98,61 @@ fn Run.frees_lanes_at(self, is_for_wide_load: Bool) -> Int {
   if is_for_wide_load { @leaves } else { @leaves - travel_time(sizes.belt_length - gap) }
 }
 
-pub fn Conveyor.set_time(edit self, now: Int) {
-  proved require now >= @now
-
-  @now = now
+// Whether this load is at the end of the belt, and none that was fed before it is.
+pub spec fn Conveyor.is_due(self, at: Int) -> Bool {
+  0 <= at < @runs.size
+    and @runs[at].leaves == @clock.belt_time
+    and every earlier in 0..at { @runs[earlier].leaves > @clock.belt_time }
 }
 
-// Takes off the first load to have reached the end. In a tie, that's the one that was fed first.
-pub fn Conveyor.take_arrival(edit self) -> Run? {
-  // No load gives up its lanes early, and none that has arrived is left behind.
-  claim if result is some(run) { run.leaves <= @now } else { @runs.all(run => run.leaves > @now) }
-  claim @pieces() + (result?.load.layers.size else 0) == old @pieces()
+// Lets time pass until `now`, or just until a load is due to leave, and then returns its position.
+// In a tie, that's the one that was fed first.
+pub fn Conveyor.run_to_arrival(edit self, now: Int) -> Size? {
+  proved require now >= @clock.now
 
-  // The others stay as they were. None of them arrived sooner, or as soon after an earlier feed.
-  claim if result is some(run) {
-    any at in 0..(old @runs).size {
-      identical(run, (old @runs)[at])
-        and identical(@runs, (old @runs).without(at))
-        and every other_at, other in old @runs {
-          run.leaves < other.leaves or (run.leaves == other.leaves and at <= other_at)
-        }
-    }
+  // No load gives up its lanes early, and only a stop keeps one that has arrived from leaving.
+  claim if result is some(at) {
+    @is_due(at) and not @clock.is_stopped() and old @clock.now <= @clock.now <= now
   } else {
-    identical(@runs, old @runs)
+    @clock.now == now and (@clock.is_stopped() or @runs.all(run => run.leaves > @clock.belt_time))
   }
 
+  if not @clock.is_stopped() and @next_to_leave() is some(first) {
+    arrives = @clock.forecast(@runs[first].leaves)
+    if arrives <= now {
+      @clock.set_time(arrives)
+      return first
+    }
+  }
+
+  @clock.set_time(now)
+  none
+}
+
+pub fn Conveyor.next_to_leave(self) -> Size? { @runs.find_min_by(run => run.leaves) }
+
+pub fn Conveyor.take_arrival(edit self, at: Size) -> Run {
+  proved require @is_due(at) and not @clock.is_stopped()
+  claim @pieces() + result.load.layers.size == old @pieces()
+
+  // The others stay as they were.
+  claim identical(result, (old @runs)[at]) and identical(@runs, (old @runs).without(at))
   claim every piece: Int {
-    @times_carried(piece) + Int(result is some(run) and run.carries(piece))
-      == old @times_carried(piece)
+    @times_carried(piece) + Int(result.carries(piece)) == old @times_carried(piece)
   }
 
-  first = try @runs.find_min_by(run => run.leaves)
-  if @runs[first].leaves > @now { return none }
-  @runs.remove(first)
+  @runs.remove(at)
+}
+
+pub fn Conveyor.stop(edit self) {
+  proved require not @clock.is_stopped()
+
+  @clock.stop()
+}
+
+// Returns the stop's length.
+pub fn Conveyor.resume(edit self) -> Int {
+  proved require @clock.is_stopped()
+
+  @clock.resume()
 }

@@ -6,6 +6,11 @@ fn Conveyor.feed(edit self, lane: Lane, width: Width, length: Length = 1000) -> 
   @add(@runs.size + 1, Load.of(Piece { width, length }), lane).enters
 }
 
+fn Conveyor.next_piece(edit self, now: Int) -> Int? {
+  at = try @run_to_arrival(now)
+  @take_arrival(at).first_piece
+}
+
 test "narrow pieces run side by side, and follow each other after a gap" {
   var conveyor = Conveyor.new()
   for lane in 1..=4 { expect conveyor.feed(lane, 800) == 0 }
@@ -39,10 +44,21 @@ test "loads come off in the order that they arrive, and not before" {
   var conveyor = Conveyor.new()
   for lane, length in [2000, 1000, 1000] { _ = conveyor.feed(lane + 1, 500, length) }
 
-  conveyor.set_time(10_999)
-  expect conveyor.take_arrival() is none
-  conveyor.set_time(12_000)
-  for piece in [2, 3, 1] { expect conveyor.take_arrival()?.first_piece == piece }
+  expect conveyor.next_piece(10_999) is none
+  for piece in [2, 3, 1] { expect conveyor.next_piece(12_000) == piece }
 
   expect conveyor.feed(1, 3200) == 12_000
+}
+
+test "nothing comes off during a stop, and the loads keep their spacing" {
+  var conveyor = Conveyor.new()
+  for _ in 0..2 { _ = conveyor.feed(1, 500) }
+
+  expect conveyor.run_to_arrival(50_000) == 0 and conveyor.clock.now == 11_000
+  conveyor.stop()
+  expect conveyor.next_piece(50_000) is none
+  expect conveyor.resume() == 39_000
+  expect conveyor.next_piece(50_000) == 1
+  expect conveyor.next_piece(51_199) is none
+  expect conveyor.next_piece(51_200) == 2
 }

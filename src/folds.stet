@@ -6,6 +6,7 @@ import ./beams { Measurement }
 import ./catalog { Linen }
 import ./identify
 import ./sizes { Rectangle, travel_time }
+import ./timeline { Stop, Timeline, delayed }
 
 // How far each blade is from the beams. The first is further than the longest piece reaches, so a
 // piece has been measured before it's folded. A side's first fold is made by the first blade, and
@@ -26,12 +27,14 @@ pub fn is_straight_enough(measured: Measurement) -> Bool {
   20 * measured.skew <= measured.width
 }
 
-// `entered` is when the piece's first corner reached the beams.
-pub fn plan(linen: Linen, measured: Measurement, entered: Int) -> Plan {
+// `entered` is the belt time when the piece's first corner reached the beams.
+pub fn plan(linen: Linen, measured: Measurement, entered: Int, clock: Timeline) -> Plan {
   proved require identify.accepts(linen, measured) and is_straight_enough(measured)
+  proved require not clock.is_stopped()
+  proved require clock.belt_time <= entered + 10_000 + measured.length + measured.skew
   claim suits_the_shelf(result, linen, measured)
-  claim meets_the_blades(result, entered)
-  claim strikes_in_turn(result, measured, entered)
+  claim meets_the_blades(result, entered, clock.stops)
+  claim strikes_in_turn(result, measured, entered, clock.stops)
 
   outline = measured.length + measured.skew
   packet = Rectangle {
@@ -42,11 +45,11 @@ pub fn plan(linen: Linen, measured: Measurement, entered: Int) -> Plan {
   // A length blade strikes as the fold's line passes it, and a cross blade once the whole packet
   // has reached it.
   length_folds = fold_side(outline, packet.length, (blade, position) => {
-    entered + travel_time(length_blades[blade] + position)
+    clock.time_of(entered + travel_time(length_blades[blade] + position))
   })
 
   cross_folds = fold_side(measured.width, packet.width, (blade, _) => {
-    entered + travel_time(cross_blades[blade] + packet.length)
+    clock.time_of(entered + travel_time(cross_blades[blade] + packet.length))
   })
 
   Plan { length_folds, cross_folds, packet }
@@ -92,24 +95,30 @@ pub spec fn suits_the_shelf(folding: Plan, linen: Linen, measured: Measurement) 
 
 // At a millimeter a millisecond, a length fold's line is under its blade when that strikes, and the
 // packet's tail is under a cross blade. The places are README.md's.
-pub spec fn meets_the_blades(folding: Plan, entered: Int) -> Bool {
+pub spec fn meets_the_blades(folding: Plan, entered: Int, stops: [Stop]) -> Bool {
   folding.length_folds.size <= 4
     and folding.cross_folds.size <= 4
     and every blade, fold in folding.length_folds {
-      fold.at - entered - fold.position == [4500, 6700, 7800, 8400][blade]
+      fold.at == delayed(entered + [4500, 6700, 7800, 8400][blade] + fold.position, stops)
     }
     and every blade, fold in folding.cross_folds {
-      fold.at - entered - folding.packet.length == [9000, 9300, 9600, 9900][blade]
+      fold.at == delayed(entered + [9000, 9300, 9600, 9900][blade] + folding.packet.length, stops)
     }
 }
 
 // Wherever the blades stand, they strike one at a time in the order that's reported, after the
 // whole piece has passed the beams and before it has left the belt.
-pub spec fn strikes_in_turn(folding: Plan, measured: Measurement, entered: Int) -> Bool {
+pub spec fn strikes_in_turn(
+  folding: Plan,
+  measured: Measurement,
+  entered: Int,
+  stops: [Stop],
+) -> Bool {
   strikes = folding.length_folds + folding.cross_folds
   passed_beams = entered + measured.length + measured.skew
   every i, fold in strikes {
-    passed_beams < fold.at < passed_beams + 10_000 and (i == 0 or strikes[i - 1].at < fold.at)
+    delayed(passed_beams, stops) < fold.at < delayed(passed_beams + 10_000, stops)
+      and (i == 0 or strikes[i - 1].at < fold.at)
   }
 }
 

@@ -11,6 +11,7 @@ import ./reports {
   Folded, Reason, Report, packets_in, rejects_in, times_delivered, times_folded, times_rejected,
 }
 import ./stackers { Finished, Packet, Stackers }
+import ./timeline { Timeline }
 import ./verdict
 
 // Each command copies the loads in transit, which takes about 20 microseconds at this limit.
@@ -68,6 +69,8 @@ pub type Machine {
 
 pub fn Machine.new() -> Machine { Machine {} }
 
+pub fn Machine.now(self) -> Int { @conveyor.clock.now }
+
 pub fn Machine.in_transit(self) -> Int {
   claim @fed == result + @stacked + @rejected
 
@@ -76,6 +79,10 @@ pub fn Machine.in_transit(self) -> Int {
 
 // The pieces that have left the stackers.
 spec fn Machine.delivered(self) -> Int { @stacked - @stackers.held() }
+
+pub spec fn Machine.is_up_to_date(self) -> Bool {
+  every run in @conveyor.runs { run.leaves > @conveyor.clock.belt_time }
+}
 
 // A name may mean something else in the new catalog, so this finishes the open stacks.
 pub fn Machine.load_catalog(edit self, take linens: Catalog) -> List<Report> {
@@ -121,7 +128,7 @@ pub fn Machine.flush(edit self) -> List<Report> {
   claim @stackers.open.is_empty() and @delivered() == old @delivered() + packets_in(result)
   claim @reported == old @reported + result
 
-  at = @conveyor.now
+  at = @now()
   happened = @stackers.flush()
     .map(stack => Report { at, event: :stack(Finished { stack, cause: :flushed }) })
   @reported = proof_only(@reported + happened)
@@ -130,7 +137,7 @@ pub fn Machine.flush(edit self) -> List<Report> {
 
 // Returns what happened on the way, in order.
 pub fn Machine.run_until(edit self, now: Int) -> List<Report> {
-  proved require now >= @conveyor.now
+  proved require now >= @now()
 
   // There's a report for each piece that's rejected, and for each that leaves the stackers.
   claim @rejected == old @rejected + rejects_in(result)
@@ -138,30 +145,38 @@ pub fn Machine.run_until(edit self, now: Int) -> List<Report> {
   claim @reported == old @reported + result
 
   // Nothing stays in transit once it has reached the end of the belt.
-  claim @conveyor.now == now and every run in @conveyor.runs { run.leaves > now }
+  claim @now() == now and @is_up_to_date()
 
-  @conveyor.set_time(now)
   var happened = List<Report>()
-  loop { happened.append(@finish_next_run() else return happened) }
+  loop { happened.append(@finish_next_run(now) else return happened) }
 }
 
-// Returns none if no load has reached the end of the belt.
-fn Machine.finish_next_run(edit self) -> List<Report>? {
+// Returns none if no load reaches the end of the belt by `now`.
+fn Machine.finish_next_run(edit self, now: Int) -> List<Report>? {
+  proved require now >= @now()
   claim @rejected == old @rejected + rejects_in(result else [])
   claim @delivered() == old @delivered() + packets_in(result else [])
   claim @reported == old @reported + (result else [])
-  claim @conveyor.now == old @conveyor.now
-  claim if result is none { @conveyor.runs.all(run => run.leaves > @conveyor.now) }
+  claim @now() <= now
+  claim if result is none { @now() == now and @is_up_to_date() }
 
-  run = try @conveyor.take_arrival()
+  due = try @conveyor.run_to_arrival(now)
+  run = @conveyor.take_arrival(due)
   happened = match verdict.judge(@catalog.linens, run.load) {
     :accept(entry, measured) => {
       @stacked += 1
-      fold_and_stack(edit @stackers, run, @catalog.linens[entry], measured, @origins)
+      fold_and_stack(
+        edit @stackers,
+        run,
+        @catalog.linens[entry],
+        measured,
+        @conveyor.clock,
+        @origins,
+      )
     }
     :reject(reason) => {
       @rejected += run.load.piece_count()
-      reject_all(run, reason)
+      reject_all(run, reason, @now())
     }
   }
 
@@ -174,9 +189,11 @@ fn fold_and_stack(
   run: Run,
   linen: Linen,
   measured: Measurement,
+  clock: Timeline,
   origins: ProofOnly<List<Origin>>,
 ) -> List<Report> {
   proved require identify.accepts(linen, measured) and folds.is_straight_enough(measured)
+  proved require not clock.is_stopped() and clock.belt_time == run.leaves
 
   // The piece has earned this name, so the stacks stay right and the reports are true.
   proved require origins.get(run.first_piece - 1) is some(origin)
@@ -203,11 +220,11 @@ fn fold_and_stack(
   }
 
   piece = run.first_piece
-  plan = folds.plan(linen, measured, run.enters)
+  plan = folds.plan(linen, measured, run.enters, clock)
   placement = piles.place(Packet { piece, linen: linen.name }, linen.stack_height)
   folded = Folded { piece, linen: linen.name, measured, plan, stacker: placement.stacker }
 
-  at = run.leaves
+  at = clock.now
   var happened = List<Report>()
   if placement.displaced is some(done) { happened.push(Report { at, event: :stack(done) }) }
   happened.push(Report { at, event: :folded(folded) })
@@ -215,9 +232,9 @@ fn fold_and_stack(
   happened
 }
 
-fn reject_all(run: Run, reason: Reason) -> List<Report> {
+fn reject_all(run: Run, reason: Reason, at: Int) -> List<Report> {
   claim every report in result {
-    report.at == run.leaves
+    report.at == at
       and report.event is :reject(piece, given)
       and run.carries(piece)
       and identical(given, reason)
@@ -238,7 +255,7 @@ fn reject_all(run: Run, reason: Reason) -> List<Report> {
         and times_delivered(happened, piece) == 0
     }
 
-    happened.push(Report { at: run.leaves, event: :reject(run.first_piece + layer, reason) })
+    happened.push(Report { at, event: :reject(run.first_piece + layer, reason) })
   }
 
   happened

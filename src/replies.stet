@@ -9,19 +9,20 @@ import ./refusal { Refusal }
 import ./reports { Folded, Reason }
 import ./sizes { Rectangle }
 import ./stackers { Finished }
+import ./timeline { Timeline }
 
 pub fn refused(refusal: Refusal) -> Text { "ERR {refusal.code.name} {refusal.message}" }
 
 pub fn linens(known: Catalog) -> Text { listing(known.linens.map(linen => linen_line(linen))) }
 
-pub fn fed(run: Run) -> Text {
+pub fn fed(run: Run, clock: Timeline) -> Text {
   pieces = List.filled_by(run.load.piece_count(), layer => "{run.first_piece + layer}").join(",")
   "OK pieces={pieces} lanes={run.first_lane}-{run.last_lane}"
-    + " enters={run.enters} leaves={run.leaves}"
+    + " enters={clock.forecast(run.enters)} leaves={clock.forecast(run.leaves)}"
 }
 
 pub fn status(folder: Machine) -> Text {
-  "OK time={folder.conveyor.now} fed={folder.fed} in_transit={folder.in_transit()}"
+  "OK time={folder.now()} fed={folder.fed} in_transit={folder.in_transit()}"
     + " stacked={folder.stacked} rejected={folder.rejected}"
 }
 

@@ -63,7 +63,7 @@ fn Shift.feed(edit self, kind: Kind, wanted: Lane, shrinkage: Shrinkage, flaw: F
   @bookings.push(Booking { first_lane, lanes, enters: run.enters, leaves: run.leaves })
 }
 
-fn Shift.wait(edit self, ms: Size) { @heard.append(@folder.run_until(@folder.conveyor.now + ms)) }
+fn Shift.wait(edit self, ms: Size) { @heard.append(@folder.run_until(@folder.now() + ms)) }
 
 // Each pause is taken in `parts` parts.
 fn work(steps: [Step], parts: Int) -> Shift {

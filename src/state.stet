@@ -20,7 +20,7 @@ pub type State {
   claim @journal.capacity == 100_000
 
   // No report is overdue.
-  claim every run in @machine.conveyor.runs { run.leaves > @machine.conveyor.now }
+  claim @machine.is_up_to_date()
 
   // The run keeps its name until the server stops.
   claim every method { @journal.run_name == old @journal.run_name }
@@ -75,7 +75,7 @@ pub fn State.run(edit self, command: Command, now: MonotonicTime) -> Text {
     @machine.conveyor.runs.last() is some(run)
       and run.load == load
       and run.first_lane == lane
-      and result == replies.fed(run)
+      and result == replies.fed(run, @machine.conveyor.clock)
       and @machine.fed == old @machine.fed + load.layers.size
   } else {
     @machine.fed == old @machine.fed
@@ -83,8 +83,8 @@ pub fn State.run(edit self, command: Command, now: MonotonicTime) -> Text {
 
   // Its clock moves by the real time that has passed, if it follows that, and by ADVANCE.
   claim @real_ms_run == if @started is some(start) { (now - start).ms() } else { old @real_ms_run }
-  claim @machine.conveyor.now - @real_ms_run
-    == old @machine.conveyor.now - old @real_ms_run + if command is :advance(ms) { ms } else { 0 }
+  claim @machine.now() - @real_ms_run
+    == old @machine.now() - old @real_ms_run + if command is :advance(ms) { ms } else { 0 }
 
   @catch_up(now)
   match command {
@@ -93,7 +93,10 @@ pub fn State.run(edit self, command: Command, now: MonotonicTime) -> Text {
       "OK"
     }
     :list_linens => replies.linens(@machine.catalog)
-    :feed(lane, load) => replies.fed(@machine.feed(load, lane))
+    :feed(lane, load) => {
+      run = @machine.feed(load, lane)
+      replies.fed(run, @machine.conveyor.clock)
+    }
     :advance(ms) => {
       @run_for(ms)
       replies.status(@machine)
@@ -114,6 +117,4 @@ fn State.catch_up(edit self, now: MonotonicTime) {
   @real_ms_run = real_ms
 }
 
-fn State.run_for(edit self, ms: Size) {
-  @journal.record(@machine.run_until(@machine.conveyor.now + ms))
-}
+fn State.run_for(edit self, ms: Size) { @journal.record(@machine.run_until(@machine.now() + ms)) }
