@@ -8,6 +8,7 @@ pub type Code =
   | full       // No more loads can wait.
   | expired    // The reports that a poll asks for are no longer kept.
   | restarted  // A poll names some other run of the server.
+  | absent     // That stack isn't waiting.
 
 // Programs act on the code, and the message is for people. It never quotes unchecked input.
 pub data Refusal { code: Code, message: Text }

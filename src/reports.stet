@@ -20,6 +20,10 @@ pub spec fn rejects_in(reports: [Report]) -> Int {
   reports.count(report => report.event is :reject(_, _))
 }
 
+pub spec fn stacks_in(reports: [Report]) -> Int {
+  reports.count(report => report.event is :stack(_))
+}
+
 // How many packets are in the reported stacks.
 pub spec fn packets_in(reports: [Report]) -> Int {
   reports.sum(report => if report.event is :stack(done) { done.stack.packets.size } else { 0 })
