@@ -6,24 +6,24 @@ import ./folds
 import ./identify
 import ./reports { Folded, Report }
 import ./stackers { Finished, Stack }
+import ./timeline { Stop }
 import ./verdict { could_be, is_first_reason, is_measured, is_skewed }
 
 // How a piece was fed, and the catalog at the time. In a list of these, piece 1's comes first.
 pub spec data Origin { run: Run, catalog: Catalog }
 
+// This leaves its times to are_on_time.
 pub spec fn is_true(report: Report, origins: [Origin]) -> Bool {
   match report.event {
     :folded(folded) => {
-      origins.get(folded.piece - 1) is some(origin)
-        and report.at == origin.run.leaves
-        and is_folded_right(folded, origin)
+      origins.get(folded.piece - 1) is some(origin) and is_folded_right(folded, origin)
     }
     :stack(done) => is_of_one_kind(done.stack, origins) and has_right_height(done, origins)
     :reject(piece, reason) => {
       origins.get(piece - 1) is some(origin)
-        and report.at == origin.run.leaves
         and is_first_reason(reason, origin.catalog.linens, origin.run.load)
     }
+    :stopped(_) | :resumed(_) => true
   }
 }
 
@@ -81,9 +81,55 @@ pub spec fn is_won_by(name: Name, origin: Origin, measured: Measurement) -> Bool
 pub spec fn is_folded_right(folded: Folded, origin: Origin) -> Bool {
   is_won_by(folded.linen, origin, folded.measured)
     and deserves_name(origin, folded.linen)
-    and folds.meets_the_blades(folded.plan, origin.run.enters, [])
-    and folds.strikes_in_turn(folded.plan, folded.measured, origin.run.enters, [])
     and every linen in origin.catalog.linens {
       if linen.name == folded.linen { folds.suits_the_shelf(folded.plan, linen, folded.measured) }
     }
+}
+
+// ## Times
+
+// The report after a STOPPED is always its RESUMED, which has the time between the two.
+pub spec fn are_on_time(all: [Report], origins: [Origin]) -> Bool {
+  every i, report in all {
+    is_on_time(report, origins, stops_in(all[..i]))
+      and if report.event is :resumed(length) {
+        stopped_at(all[..i]) is some(began) and report.at == began + length
+      } else {
+        stopped_at(all[..i]) is none
+      }
+  }
+}
+
+// `stops` are those that had ended before the report was made.
+pub spec fn is_on_time(report: Report, origins: [Origin], stops: [Stop]) -> Bool {
+  downtime = stops.sum(stop => stop.length)
+  match report.event {
+    :folded(folded) => {
+      origins.get(folded.piece - 1) is some(origin)
+        and report.at == origin.run.leaves + downtime
+        and folds.meets_the_blades(folded.plan, origin.run.enters, stops)
+        and folds.strikes_in_turn(folded.plan, folded.measured, origin.run.enters, stops)
+    }
+    :reject(piece, _) | :stopped(piece) => {
+      origins.get(piece - 1) is some(origin) and report.at == origin.run.leaves + downtime
+    }
+    :stack(_) | :resumed(_) => true
+  }
+}
+
+// The stops that these reports say have ended.
+pub spec fn stops_in(all: [Report]) -> [Stop] {
+  last = all.last() else return []
+  earlier = all[..all.size - 1]
+  if last.event is :resumed(length) and stopped_at(earlier) is some(began) {
+    stops_in(earlier) + [Stop { began, length }]
+  } else {
+    stops_in(earlier)
+  }
+}
+
+// When they say that the present stop began, if there is one.
+pub spec fn stopped_at(all: [Report]) -> Int? {
+  last = try all.last()
+  if last.event is :stopped(_) { last.at } else { none }
 }

@@ -6,13 +6,15 @@ import ./cloth { Load }
 import ./conveyor { Conveyor, Lane, Run }
 import ./folds
 import ./identify
-import ./refusal { refuse }
+import ./outfeed { Outfeed, Places }
+import ./refusal { Refusal, refuse }
 import ./reports {
-  Folded, Reason, Report, packets_in, rejects_in, times_delivered, times_folded, times_rejected,
+  Folded, Reason, Report, packets_in, rejects_in, stacks_in, times_delivered, times_folded,
+  times_rejected,
 }
 import ./stackers { Finished, Packet, Stackers }
 import ./timeline { Timeline }
-import ./verdict
+import ./verdict { Verdict }
 
 // Each command copies the loads in transit, which takes about 20 microseconds at this limit.
 const max_loads_in_transit = 1000
@@ -22,6 +24,7 @@ pub type Machine {
   pub readonly catalog: Frozen<Catalog> = Frozen.of(Catalog.empty()),
   pub readonly conveyor: Conveyor = Conveyor.new(),
   pub readonly stackers: Stackers = Stackers.new(),
+  pub readonly outfeed: Outfeed = Outfeed.new(),
   pub readonly fed: Int = 0,
   pub readonly stacked: Int = 0,
   pub readonly rejected: Int = 0,
@@ -62,6 +65,15 @@ pub type Machine {
   claim every stack in @stackers.open { audit.may_stay_open(stack, @origins, @catalog) }
   claim every report in @reported { audit.is_true(report, @origins) }
 
+  // Each report has the real times, going by the stops that were reported before it.
+  claim audit.are_on_time(@reported, @origins)
+  claim audit.stops_in(@reported) == @conveyor.clock.stops
+  claim audit.stopped_at(@reported) == @conveyor.clock.stopped_at
+
+  // The outfeed is told of every finished stack, and the belt stands only for lack of room there.
+  claim @outfeed.heard == @reported
+  claim if @is_stopped() { @is_held_up() }
+
   // The past is never rewritten to make those true.
   claim every method {
     (old @origins).is_prefix_of(@origins) and (old @reported).is_prefix_of(@reported)
@@ -80,13 +92,27 @@ pub fn Machine.in_transit(self) -> Int {
 // The pieces that have left the stackers.
 spec fn Machine.delivered(self) -> Int { @stacked - @stackers.held() }
 
+pub fn Machine.is_stopped(self) -> Bool { @conveyor.clock.is_stopped() }
+
+// Whether a piece is due to leave, and there's no room for the stacks that it would finish.
+pub spec fn Machine.is_held_up(self) -> Bool {
+  any at, run in @conveyor.runs {
+    @conveyor.is_due(at)
+      and verdict.judge(@catalog.linens, run.load) is :accept(entry, _)
+      and @catalog.linens.get(entry) is some(linen)
+      and not @outfeed.could_hold(@stackers.would_finish(linen.name, linen.stack_height))
+  }
+}
+
+pub spec fn Machine.can_flush(self) -> Bool { @outfeed.could_hold(@stackers.open.size) }
+
 pub spec fn Machine.is_up_to_date(self) -> Bool {
-  every run in @conveyor.runs { run.leaves > @conveyor.clock.belt_time }
+  @is_stopped() or every run in @conveyor.runs { run.leaves > @conveyor.clock.belt_time }
 }
 
 // A name may mean something else in the new catalog, so this finishes the open stacks.
 pub fn Machine.load_catalog(edit self, take linens: Catalog) -> List<Report> {
-  claim succeeds == (old @conveyor.runs).is_empty()
+  claim succeeds == ((old @conveyor.runs).is_empty() and old @can_flush())
   claim if succeeds { @catalog.linens == (old linens).linens }
   claim if succeeds { @reported == old @reported + result } else { identical(self, old self) }
   claim if succeeds {
@@ -97,6 +123,15 @@ pub fn Machine.load_catalog(edit self, take linens: Catalog) -> List<Report> {
   happened = @flush()
   @catalog = Frozen.of(linens)
   happened
+}
+
+pub fn Machine.set_outfeed(edit self, places: Places) {
+  claim succeeds == ((old @conveyor.runs).is_empty() and (old @outfeed.waiting).is_empty())
+  claim if succeeds { @outfeed.places == places } else { identical(self, old self) }
+
+  if not @conveyor.runs.is_empty() { refuse(:busy, "pieces are in transit") }
+  if not @outfeed.waiting.is_empty() { refuse(:busy, "stacks are waiting") }
+  @outfeed.set_places(places)
 }
 
 pub fn Machine.feed(edit self, take load: Load, lane: Lane) -> Run {
@@ -125,14 +160,46 @@ pub fn Machine.feed(edit self, take load: Load, lane: Lane) -> Run {
 
 // Finishes every open stack, however short.
 pub fn Machine.flush(edit self) -> List<Report> {
-  claim @stackers.open.is_empty() and @delivered() == old @delivered() + packets_in(result)
-  claim @reported == old @reported + result
+  claim succeeds == old @can_flush()
+  claim if succeeds { @reported == old @reported + result } else { identical(self, old self) }
+  claim if succeeds {
+    @stackers.open.is_empty() and @delivered() == old @delivered() + packets_in(result)
+  }
+
+  if not @outfeed.has_room_for(@stackers.open.size) {
+    refuse(:blocked, "the outfeed has no room for all the open stacks")
+  }
 
   at = @now()
   happened = @stackers.flush()
     .map(stack => Report { at, event: :stack(Finished { stack, cause: :flushed }) })
+  @outfeed.receive(happened)
   @reported = proof_only(@reported + happened)
   happened
+}
+
+// If that makes room for the piece that stopped the belt, the belt starts again at once.
+pub fn Machine.take_stack(edit self, number: Int) -> List<Report> {
+  claim if old @outfeed.is_waiting(number) {
+    succeeds and @outfeed.taken == old @outfeed.taken + [number]
+  } else {
+    fails Refusal { code: :absent, .. } and identical(self, old self)
+  }
+
+  claim if succeeds { @reported == old @reported + result }
+  claim @now() == old @now() and if old @is_up_to_date() { @is_up_to_date() }
+
+  @outfeed.take_stack(number)
+  if not @conveyor.clock.is_stopped() { return [] }
+  held = @conveyor.next_to_leave() else panic("a piece stopped the belt")
+  fate = verdict.judge(@catalog.linens, @conveyor.runs[held].load)
+  if not @outfeed.has_room_for(places_needed(fate, @catalog.linens, @stackers)) { return [] }
+
+  length = @conveyor.resume()
+  resumed: List<Report> = [Report { at: @conveyor.clock.now, event: :resumed(length) }]
+  @outfeed.receive(resumed)
+  @reported = proof_only(@reported + resumed)
+  resumed + @run_until(@now())
 }
 
 // Returns what happened on the way, in order.
@@ -144,7 +211,7 @@ pub fn Machine.run_until(edit self, now: Int) -> List<Report> {
   claim @delivered() == old @delivered() + packets_in(result)
   claim @reported == old @reported + result
 
-  // Nothing stays in transit once it has reached the end of the belt.
+  // Nothing stays in transit once it has reached the end of the belt, unless that has stopped.
   claim @now() == now and @is_up_to_date()
 
   var happened = List<Report>()
@@ -161,9 +228,15 @@ fn Machine.finish_next_run(edit self, now: Int) -> List<Report>? {
   claim if result is none { @now() == now and @is_up_to_date() }
 
   due = try @conveyor.run_to_arrival(now)
-  run = @conveyor.take_arrival(due)
-  happened = match verdict.judge(@catalog.linens, run.load) {
+  fate = verdict.judge(@catalog.linens, @conveyor.runs[due].load)
+  has_room = @outfeed.has_room_for(places_needed(fate, @catalog.linens, @stackers))
+  happened: List<Report> = match fate {
+    :accept(_, _) if not has_room => {
+      @conveyor.stop()
+      [Report { at: @conveyor.clock.now, event: :stopped(@conveyor.runs[due].first_piece) }]
+    }
     :accept(entry, measured) => {
+      run = @conveyor.take_arrival(due)
       @stacked += 1
       fold_and_stack(
         edit @stackers,
@@ -175,13 +248,20 @@ fn Machine.finish_next_run(edit self, now: Int) -> List<Report>? {
       )
     }
     :reject(reason) => {
+      run = @conveyor.take_arrival(due)
       @rejected += run.load.piece_count()
-      reject_all(run, reason, @now())
+      reject_all(run, reason, @conveyor.clock.now)
     }
   }
 
+  @outfeed.receive(happened)
   @reported = proof_only(@reported + happened)
   happened
+}
+
+fn places_needed(fate: Verdict, linens: [Linen], piles: Stackers) -> Int {
+  :accept(entry, _) = fate else return 0
+  piles.would_finish(linens[entry].name, linens[entry].stack_height)
 }
 
 fn fold_and_stack(
@@ -209,6 +289,11 @@ fn fold_and_stack(
   }
 
   claim every report in result { audit.is_true(report, origins) }
+  claim every report in result {
+    report.event is :folded(_) | :stack(_) and audit.is_on_time(report, origins, clock.stops)
+  }
+
+  claim stacks_in(result) == (old piles).would_finish(linen.name, linen.stack_height)
 
   // It's folded once, and lands on one stack. No other piece is gained or lost.
   claim piles.held() + packets_in(result) == old piles.held() + 1 and rejects_in(result) == 0

@@ -75,6 +75,39 @@ test "a piece that shrank as its entry allows is on that entry's stack, or is am
         expect done.stack.linen == fed_as[packet.piece - 1]
       }
       :reject(_, reason) => expect reason is :ambiguous(_, _, _)
+      :stopped(_) | :resumed(_) => panic("there's no outfeed")
     }
   }
+}
+
+// Twelve towels fill the four places. The next two finish no stack, and the fifteenth has to wait.
+fn stopped_machine() -> Machine {
+  var machine = loaded_machine()
+  machine.set_outfeed(4)
+  for _ in 0..15 { _ = machine.feed(Load.of(towel), 1) }
+
+  _ = machine.run_until(27_799)
+  expect machine.outfeed.waiting.size == 4 and not machine.is_stopped()
+  expect machine.run_until(27_800) == [Report { at: 27_800, event: :stopped(15) }]
+  machine
+}
+
+test "a piece with no room for its stack stays in transit until one is taken" {
+  var machine = stopped_machine()
+  length = each(0, 5000)
+  expect machine.run_until(27_800 + length).is_empty() and machine.counts() == (15, 1, 14, 0)
+
+  happened = machine.take_stack(8)
+  expect happened.map(report => report.event) is [:resumed(after), :folded(_), :stack(_)]
+    and after == length
+  expect happened.all(report => report.at == 27_800 + length)
+  expect machine.counts() == (15, 0, 15, 0) and not machine.is_stopped()
+}
+
+test "a stop can't be ended by a flush, a catalog or a larger outfeed" {
+  var machine = stopped_machine()
+  expect machine.flush() fails Refusal { code: :blocked, .. }
+  expect machine.load_catalog(Catalog.empty()) fails Refusal { code: :busy, .. }
+  expect machine.set_outfeed(100) fails Refusal { code: :busy, .. }
+  expect machine.is_stopped()
 }

@@ -4,11 +4,12 @@ pub type Code =
   | syntax     // The request isn't in its command's form.
   | range      // A number is outside its limits.
   | duplicate  // Two catalog entries have the same name.
-  | busy       // The catalog can't change while pieces are in transit.
+  | busy       // The catalog or the outfeed can't change while it's in use.
   | full       // No more loads can wait.
   | expired    // The reports that a poll asks for are no longer kept.
   | restarted  // A poll names some other run of the server.
   | absent     // That stack isn't waiting.
+  | blocked    // The outfeed has no room for all the open stacks.
 
 // Programs act on the code, and the message is for people. It never quotes unchecked input.
 pub data Refusal { code: Code, message: Text }

@@ -49,6 +49,8 @@ fn report_line(entry: Entry) -> Text {
     :folded(folded) => ("FOLDED", folded_fields(folded))
     :stack(finished) => ("STACK", stack_fields(finished))
     :reject(piece, reason) => ("REJECT", "piece={piece} {reason_fields(reason)}")
+    :stopped(piece) => ("STOPPED", "piece={piece}")
+    :resumed(length) => ("RESUMED", "after={length}")
   }
 
   "{entry.number} {kind} time={entry.report.at} {fields}"

@@ -12,7 +12,12 @@ pub type Reason =
 
 pub data Folded { piece: PieceId, linen: Name, measured: Measurement, plan: Plan, stacker: Int }
 
-pub type Event = folded(Folded) | stack(Finished) | reject(PieceId, Reason)
+pub type Event =
+  | folded(Folded)
+  | stack(Finished)
+  | reject(PieceId, Reason)
+  | stopped(PieceId)
+  | resumed(after: Int)
 
 pub data Report { at: Int, event: Event }
 

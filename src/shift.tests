@@ -107,6 +107,7 @@ test "every piece is reported once, on its own kind's stack or with the right re
         expect folded.plan.packet.width == kind.width / 4
         expect folded.plan.packet.length == kind.length / 4
       }
+      :stopped(_) | :resumed(_) => panic("there's no outfeed")
     }
   }
 

@@ -69,6 +69,15 @@ spec fn Stackers.is_busy(self, stacker: Int) -> Bool {
   any stack in @open { stack.stacker == stacker }
 }
 
+// How many stacks a packet of this linen would finish, by displacing one and by filling its own.
+pub fn Stackers.would_finish(self, linen: Name, height: StackHeight) -> Int {
+  if @open.first_where(stack => stack.linen == linen) is some(own) {
+    return Int(own.packets.size + 1 >= height)
+  }
+
+  Int(@open.size == stacker_count) + Int(height == 1)
+}
+
 pub fn Stackers.place(edit self, take packet: Packet, height: StackHeight) -> Placement {
   claim @held() + size_of(result.displaced) + size_of(result.filled) == old @held() + 1
   claim every piece: Int {
@@ -95,6 +104,9 @@ pub fn Stackers.place(edit self, take packet: Packet, height: StackHeight) -> Pl
   claim if result.displaced is some(done) {
     done.cause is :displaced and done.stack == (old @open)[0]
   }
+
+  claim Int(result.displaced is not none) + Int(result.filled is not none)
+    == (old self).would_finish((old packet).linen, height)
 
   // The other stacks stay as they were, in their order.
   claim {
