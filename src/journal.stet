@@ -54,6 +54,10 @@ fn Journal.add(edit self, take report: Report) {
   }
 }
 
+pub fn Journal.check_run(self, name: RunName) {
+  if name != @run_name { refuse(:restarted, "that isn't this run's name") }
+}
+
 // Returns the reports that come next after number `seen`. If any of those is gone, or `run` says
 // that the number is another run's, it refuses, so that a client never skips one without knowing.
 pub fn Journal.page_after(self, seen: Int, run: RunName?) -> List<Entry> {
@@ -68,7 +72,7 @@ pub fn Journal.page_after(self, seen: Int, run: RunName?) -> List<Entry> {
     succeeds
   }
 
-  if run is some(name) and name != @run_name { refuse(:restarted, "that isn't this run's name") }
+  if run is some(name) { @check_run(name) }
   if seen < @dropped { refuse(:expired, "{@dropped} and earlier reports are gone") }
   if seen > @latest { refuse(:range, "the latest report is {@latest}") }
   List.filled_by(min(@latest - seen, page_size), i => {

@@ -517,6 +517,164 @@ test "a caller that names its run gets that run's next reports, or is told of a 
   })
 }
 
+// ## The outfeed
+
+// Each towel fills a stack by itself.
+const five_linens = """
+  CATALOG 5
+  towel 500x1000 shrink=0 packet=250x250 stack=1
+  a 100x1000 shrink=0 packet=100x250 stack=5
+  b 200x1000 shrink=0 packet=100x250 stack=5
+  c 300x1000 shrink=0 packet=100x250 stack=5
+  d 400x1000 shrink=0 packet=100x250 stack=5
+  """
+
+fn with_four_places(scenario: fn()) {
+  with_server(() => {
+    expect_reply("{five_linens}\nOUTFEED 4", "OK\nOK")
+    scenario()
+  })
+}
+
+fn feed_towels(count: Size) { _ = send("a", "FEED 1 500x1000\n".repeat(count)) }
+
+fn take_request(number: Int) -> Text { "TAKE {number} run={run_name("a")}" }
+
+fn waiting_numbers(connection: Str) -> List<Int> {
+  send(connection, "WAITING\n").lines()[1..].map(line => {
+    line.cut(' ').0.to_int() else panic("a report starts with its number")
+  })
+}
+
+// These have to be all the reports after `seen`, though each may leave off its last fields.
+fn expect_latest(seen: Int, starts: [Str]) {
+  reports = reports_after("a", seen)
+  expect reports.size == starts.size
+  for at, report in reports { expect "{report} ".starts_with("{starts[at]} ") }
+}
+
+fn stop_at_the_fifth_towel() {
+  feed_towels(8)
+  expect_reply("ADVANCE 20000", "OK time=20000 fed=8 in_transit=4 stacked=4 rejected=0")
+}
+
+test "the server starts with no outfeed, and stacks vanish" with scenarios {
+  with_server(() => {
+    expect_reply(five_linens, "OK")
+    for places in [3, 101] { expect_reply("OUTFEED {places}", "ERR range") }
+    feed_towels(5)
+    expect_reply("ADVANCE 20000", "OK time=20000 fed=5 in_transit=0 stacked=5 rejected=0")
+    expect_reply("OUTFEED", "OK places=0 waiting=0 belt=running downtime=0")
+    expect_reply("WAITING", "OK 0")
+    expect_reply(take_request(2), "ERR absent")
+    for request in ["TAKE 2", "WAITING 1"] { expect_reply(request, "ERR syntax") }
+  })
+}
+
+test "stacks wait, and the belt stops for a piece that has no room" with scenarios {
+  with_four_places(() => {
+    stop_at_the_fifth_towel()
+    for number in [1, 99] { expect_reply(take_request(number), "ERR absent") }
+    for number in [2, 99] { expect_reply("TAKE {number} run=other", "ERR restarted") }
+    expect_reply("OUTFEED 8", "ERR busy")
+
+    expect_reply("POLL 8", "OK 1\n9 STOPPED time=15800 piece=5")
+    expect waiting_numbers("a") == [2, 4, 6, 8]
+    expect send("a", "WAITING\n")
+      .starts_with("OK 4\n2 STACK time=11000 stacker=1 linen=towel cause=full count=1 pieces=1\n")
+    expect_reply("OUTFEED", "OK places=4 waiting=4 belt=stopped downtime=4200")
+  })
+}
+
+test "taking a stack starts the belt, and what was still to happen is delayed" with scenarios {
+  with_four_places(() => {
+    stop_at_the_fifth_towel()
+    expect_reply(take_request(4), "OK")
+    expect_latest(9, [
+      "10 RESUMED time=20000 after=4200",
+      "11 FOLDED time=20000 piece=5",
+      "12 STACK time=20000",
+    ])
+    expect reports_after("a", 10)[0]
+      .contains(" length_folds=500@9800,250@11750 cross_folds=250@14050 ")
+    expect send("b", "{take_request(4)}\n").starts_with("ERR absent ")
+    expect waiting_numbers("b") == [2, 6, 8, 12]
+
+    for number in [2, 6, 8] { expect_reply(take_request(number), "OK") }
+    _ = send("a", "ADVANCE 10000\n")
+    later = reports_after("a", 12)
+    expect later[0].starts_with("13 FOLDED time=21200 piece=6 ")
+    expect later[2].starts_with("15 FOLDED time=22400 piece=7 ")
+    expect later[4].starts_with("17 FOLDED time=23600 piece=8 ")
+    expect later[4].contains(" length_folds=500@13400,250@15350 cross_folds=250@21850 ")
+    expect_reply("OUTFEED", "OK places=4 waiting=4 belt=running downtime=4200")
+  })
+}
+
+test "a feed during a stop is given a forecast" with scenarios {
+  with_four_places(() => {
+    stop_at_the_fifth_towel()
+    expect_reply("FEED 4 500x1000", "OK pieces=9 lanes=4-4 enters=20000 leaves=31000")
+    expect_reply("FEED 1 1800x2800", "OK pieces=10 lanes=1-3 enters=23600 leaves=36400")
+  })
+}
+
+test "loads that are due together leave in order, up to the one with no room" with scenarios {
+  with_four_places(() => {
+    for lane in 1..=4 { _ = send("a", "FEED {lane} 500x1000\n") }
+    _ = send("a", "ADVANCE 11000\n")
+    expect_reply("OUTFEED", "OK places=4 waiting=4 belt=running downtime=0")
+
+    for at, width in [700, 500, 700, 500] { _ = send("a", "FEED {at + 1} {width}x1000\n") }
+    expect_reply("ADVANCE 19000", "OK time=30000 fed=8 in_transit=3 stacked=4 rejected=1")
+    expect_latest(8, ["9 REJECT time=22000 piece=5", "10 STOPPED time=22000 piece=6"])
+    expect_reply(take_request(2), "OK")
+    expect_latest(10, [
+      "11 RESUMED time=30000 after=8000",
+      "12 FOLDED time=30000 piece=6",
+      "13 STACK time=30000",
+      "14 REJECT time=30000 piece=7",
+      "15 STOPPED time=30000 piece=8",
+    ])
+  })
+}
+
+test "a piece that displaces one stack and fills another needs two places" with scenarios {
+  with_four_places(() => {
+    feed_towels(4)
+    for width in 100..=500 by 100 { _ = send("a", "FEED 1 {width}x1000\n") }
+    _ = send("a", "ADVANCE 30000\n")
+    expect_latest(12, ["13 STOPPED time=20600 piece=9"])
+    expect_reply(take_request(2), "OK")
+    expect_latest(13, [])
+    expect_reply("OUTFEED", "OK places=4 waiting=3 belt=stopped downtime=9400")
+    expect_reply(take_request(4), "OK")
+    expect_latest(13, [
+      "14 RESUMED time=30000 after=9400",
+      "15 STACK time=30000 stacker=1 linen=a cause=displaced count=1 pieces=5",
+      "16 FOLDED time=30000 piece=9",
+      "17 STACK time=30000 stacker=1 linen=towel cause=full count=1 pieces=9",
+    ])
+  })
+}
+
+test "FLUSH and CATALOG need room for all the open stacks" with scenarios {
+  with_four_places(() => {
+    feed_towels(3)
+    _ = send("a", "FEED 1 100x1000\nFEED 1 200x1000\nADVANCE 30000\n")
+    for request in ["FLUSH", "CATALOG 0"] { expect_reply(request, "ERR blocked") }
+    expect_reply("CATALOG 1\ntowel", "ERR syntax")
+    expect send("a", "LINENS\n").starts_with("OK 5\n")
+    expect_reply("OUTFEED 0", "ERR busy")
+    expect waiting_numbers("a") == [2, 4, 6]
+
+    expect_reply(take_request(2), "OK")
+    expect_reply("CATALOG 0", "OK")
+    expect waiting_numbers("a") == [4, 6, 9, 10]
+    expect send("a", "WAITING\n").lines()[3..].all(line => line.contains(" cause=flushed "))
+  })
+}
+
 // ## Against the plain version
 
 // There are more kinds than stackers, and the two towels' sizes run into each other.

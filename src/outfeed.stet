@@ -4,8 +4,11 @@ import ./journal { Entry }
 import ./refusal { Refusal, refuse }
 import ./reports { Report, stacks_in }
 
+pub const min_places = 4
+pub const max_places = 100
+
 // With 0 there's no outfeed, and finished stacks vanish.
-pub type Places = Int where it == 0 or 4 <= it <= 100
+pub type Places = Int where it == 0 or min_places <= it <= max_places
 
 pub type Outfeed {
   pub readonly places: Places = 0,
@@ -38,7 +41,7 @@ pub spec fn Outfeed.is_waiting(self, number: Int) -> Bool {
   any entry in @waiting { entry.number == number }
 }
 
-spec fn Outfeed.has_received(self, number: Int) -> Bool {
+pub spec fn Outfeed.has_received(self, number: Int) -> Bool {
   @places > 0 and @set_after < number <= @heard.size and @heard[number - 1].event is :stack(_)
 }
 

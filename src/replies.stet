@@ -5,6 +5,7 @@ import ./conveyor { Run }
 import ./folds { Fold }
 import ./journal { Entry, Journal }
 import ./machine { Machine }
+import ./outfeed { Outfeed }
 import ./refusal { Refusal }
 import ./reports { Folded, Reason }
 import ./sizes { Rectangle }
@@ -24,6 +25,16 @@ pub fn fed(run: Run, clock: Timeline) -> Text {
 pub fn status(folder: Machine) -> Text {
   "OK time={folder.now()} fed={folder.fed} in_transit={folder.in_transit()}"
     + " stacked={folder.stacked} rejected={folder.rejected}"
+}
+
+pub fn outfeed_status(folder: Machine) -> Text {
+  belt = if folder.is_stopped() { "stopped" } else { "running" }
+  "OK places={folder.outfeed.places} waiting={folder.outfeed.waiting.size} belt={belt}"
+    + " downtime={folder.conveyor.clock.downtime()}"
+}
+
+pub fn waiting(stacks: Outfeed) -> Text {
+  listing(stacks.waiting.map(entry => report_line(entry.value)))
 }
 
 pub fn extent(log: Journal) -> Text {

@@ -3,6 +3,7 @@ import ./catalog { Catalog, Linen, Name, StackHeight }
 import ./cloth { Load, Piece }
 import ./conveyor { Lane }
 import ./journal { RunName }
+import ./outfeed { Places }
 import ./refusal { Refusal, refuse }
 import ./sizes { Rectangle, Shrinkage }
 import ./verdict { could_be }
@@ -18,6 +19,10 @@ pub type Command =
   | poll(seen: Int, run: RunName?)
   | reports
   | status
+  | set_outfeed(Places)
+  | outfeed_status
+  | list_waiting
+  | take_stack(number: Int, run: RunName)
 
 // What a request's first line holds.
 pub type Opening =
@@ -40,6 +45,17 @@ pub fn parse_opening(line: [u8]) -> Opening {
       and is_run_of(text.words().list()[2..], run)
   }
 
+  // So is a TAKE, which has to give one.
+  claim if succeeds and line.utf8() is some(text) and text.words().list() is ["TAKE", number, ..] {
+    result is :whole(:take_stack(stack, run))
+      and parsed_int(number) == stack
+      and is_run_of(text.words().list()[2..], run)
+  }
+
+  claim if succeeds and line.utf8() is some(text) and text.words().list() is ["OUTFEED", number] {
+    result is :whole(:set_outfeed(places)) and parsed_int(number) == places
+  }
+
   text = line.utf8() else return :not_a_command
   words = text.words().list()
   match words {
@@ -57,11 +73,19 @@ pub fn parse_opening(line: [u8]) -> Opening {
       :whole(:poll(parse_report_number(seen), parse_run_name(value_of(run, "run"))))
     }
     ["POLL", ..] => refuse(:syntax, "expected POLL number")
+    ["OUTFEED"] => :whole(:outfeed_status)
+    ["OUTFEED", places] => :whole(:set_outfeed(parse_places(places)))
+    ["OUTFEED", ..] => refuse(:syntax, "expected OUTFEED, or OUTFEED places")
+    ["TAKE", number, run] if run.starts_with("run=") => {
+      :whole(:take_stack(parse_report_number(number), parse_run_name(value_of(run, "run"))))
+    }
+    ["TAKE", ..] => refuse(:syntax, "expected TAKE number run=name")
     ["FLUSH"] => :whole(:flush)
     ["LINENS"] => :whole(:list_linens)
     ["REPORTS"] => :whole(:reports)
     ["STATUS"] => :whole(:status)
-    ["FLUSH" | "LINENS" | "REPORTS" | "STATUS", ..] =>
+    ["WAITING"] => :whole(:list_waiting)
+    ["FLUSH" | "LINENS" | "REPORTS" | "STATUS" | "WAITING", ..] =>
       refuse(:syntax, "expected nothing after the command")
     else => :not_a_command
   }
@@ -171,6 +195,11 @@ fn parse_rectangle(word: Str) -> Rectangle {
 }
 
 fn parse_shrinkage(word: Str) -> Shrinkage { parse_number(word, "shrink", 0, sizes.max_shrinkage) }
+
+fn parse_places(word: Str) -> Places {
+  Places.of(parse_number(word, "the number of places", 0, outfeed.max_places))
+    else refuse(:range, "an outfeed needs at least {outfeed.min_places} places")
+}
 
 fn parse_report_number(word: Str) -> Int {
   parse_number(word, "a report's number", 0, Int.max_value())

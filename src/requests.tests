@@ -47,6 +47,11 @@ test "a command with too few or too many words is refused" {
     "FLUSH 1",
     "REPORTS 1",
     "STATUS 1",
+    "OUTFEED 4 4",
+    "WAITING 1",
+    "TAKE",
+    "TAKE 2",
+    "TAKE run=a",
   )
   expect parse_opening(line) fails Refusal { code: :syntax, .. }
 }
@@ -56,11 +61,24 @@ test "a poll may name its run" {
   expect parse_opening("POLL 7 run={name}") is :whole(:poll(7, some(run))) and run == name
 }
 
-test "a poll with a malformed run is refused" {
+test "a poll or a TAKE with a malformed run is refused" {
   rest = each("run=", "run=a-b", "run=a_b", "run=A", "run=" + "a".repeat(33), "a", "run=a run=a")
-  expect parse_opening("POLL 0 {rest}") fails Refusal { code: :syntax, .. }
+  command = each("POLL", "TAKE")
+  expect parse_opening("{command} 0 {rest}") fails Refusal { code: :syntax, .. }
 }
 
+test "an outfeed has no places, or from 4 to 100" {
+  places = each(-1..=101)
+  if places is -1 | 1 | 2 | 3 | 101 {
+    expect parse_opening("OUTFEED {places}") fails Refusal { code: :range, .. }
+  } else {
+    expect parse_opening("OUTFEED {places}") is :whole(:set_outfeed(given)) and given == places
+  }
+}
+
+expect parse_opening("OUTFEED four") fails Refusal { code: :syntax, .. }
+expect parse_opening("TAKE -1 run=A") fails Refusal { code: :range, .. }
+expect parse_opening("TAKE 9223372036854775808 run=a") fails Refusal { code: :range, .. }
 expect parse_opening("POLL -1") fails Refusal { code: :range, .. }
 expect parse_opening("CATALOG 500") is :catalog(500)
 expect parse_opening("CATALOG 501") is :catalog(501)

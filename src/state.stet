@@ -22,6 +22,9 @@ pub type State {
   // No report is overdue.
   claim @machine.is_up_to_date()
 
+  // The belt is stopped exactly while the piece that's due to leave lacks room.
+  claim @machine.is_stopped() == @machine.is_held_up()
+
   // The run keeps its name until the server stops.
   claim every method { @journal.run_name == old @journal.run_name }
 
@@ -53,16 +56,39 @@ pub fn State.run(edit self, command: Command, now: MonotonicTime) -> Text {
     loads = @machine.conveyor.runs.size
     match command {
       :feed(lane, load) => loads >= 1000 or (lane - 1) * 800 + load.width() > 3200
-      :load_catalog(_) => loads > 0
+      :load_catalog(_) => loads > 0 or not @machine.can_flush()
+      :flush => not @machine.can_flush()
+      :set_outfeed(_) => loads > 0 or @machine.outfeed.waiting.size > 0
+      :take_stack(number, run) =>
+        run != @journal.run_name or not @machine.outfeed.is_waiting(number)
       :poll(_, _) => true
-      :list_linens | :advance(_) | :flush | :reports | :status => false
+      :list_linens | :advance(_) | :reports | :status | :outfeed_status | :list_waiting => false
     }
   }
 
   // REPORTS counts all the reports that are due.
   claim if command is :reports { succeeds and result == replies.extent(@journal) }
 
-  claim if command is :flush { @machine.stackers.open.is_empty() }
+  claim if succeeds and command is :flush { @machine.stackers.open.is_empty() }
+
+  // A stack is taken only by a TAKE that gives its number and this run's name.
+  claim if succeeds and command is :take_stack(number, run) {
+    run == @journal.run_name
+      and @machine.outfeed.has_received(number)
+      and @machine.outfeed.taken == old @machine.outfeed.taken + [number]
+  } else {
+    @machine.outfeed.taken == old @machine.outfeed.taken
+  }
+
+  // Only OUTFEED replaces the outfeed.
+  claim if succeeds and command is :set_outfeed(places) {
+    @machine.outfeed.places == places
+  } else {
+    @machine.outfeed.places == old @machine.outfeed.places
+      and @machine.outfeed.set_after == old @machine.outfeed.set_after
+  }
+
+  claim if command is :list_waiting { succeeds and result == replies.waiting(@machine.outfeed) }
 
   // The machine is given just the catalog or the load that was sent.
   claim if succeeds and command is :load_catalog(sent) {
@@ -108,6 +134,17 @@ pub fn State.run(edit self, command: Command, now: MonotonicTime) -> Text {
     :poll(seen, run) => replies.page(@journal.page_after(seen, run))
     :reports => replies.extent(@journal)
     :status => replies.status(@machine)
+    :set_outfeed(places) => {
+      @machine.set_outfeed(places)
+      "OK"
+    }
+    :outfeed_status => replies.outfeed_status(@machine)
+    :list_waiting => replies.waiting(@machine.outfeed)
+    :take_stack(number, run) => {
+      @journal.check_run(run)
+      @journal.record(@machine.take_stack(number))
+      "OK"
+    }
   }
 }
 
