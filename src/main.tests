@@ -706,6 +706,7 @@ fn entries(edition: Edition) -> List<Entry> {
 type Lane = Int where 1 <= it <= 4
 type Percent = Int where 0 <= it <= 14
 type Pause = Int where 0 <= it <= 30_000
+type Places = Int where 0 <= it <= 7
 type Flaw = straight | skewed_to_the_limit | skewed_past_it | under(Kind)
 
 type Step =
@@ -716,6 +717,10 @@ type Step =
   | flush
   | poll(seen: u8)
   | poll_run(seen: u8, is_this_run: Bool)
+  | set_outfeed(Places)
+  | feed_every_lane(Kind)
+  | take_waiting(position: u8)
+  | take_any(number: u8, is_this_run: Bool)
 
 type Steps = List<Step> where it.size <= 30
 
@@ -769,21 +774,60 @@ fn step_both(edit plain: Model, step: Step) {
       run = if is_this_run { plain.run[..] } else { plain.run[1..] }
       expect_reply("POLL {seen} run={run}", plain.poll_run(seen, run))
     }
+    :set_outfeed(places) => expect_reply("OUTFEED {places}", plain.set_outfeed(places))
+    :feed_every_lane(kind) => for lane in 1..=4 { feed_both(edit plain, kind, lane, 0, :straight) }
+    :take_waiting(position) => if not plain.waiting.is_empty() {
+      number = plain.waiting[Int(position) % plain.waiting.size]
+      expect_reply("TAKE {number} run={plain.run}", plain.take_stack(number, plain.run))
+    }
+    :take_any(number, is_this_run) => {
+      run: Text = if is_this_run { copy plain.run } else { "other" }
+      expect_reply("TAKE {number} run={run}", plain.take_stack(number, run))
+    }
   }
+}
+
+fn compare_steps(edit plain: Model, steps: [Step]) {
+  for step in steps {
+    step_both(edit plain, step)
+    expect_reply("STATUS", plain.advance(0))
+    expect_reply("REPORTS", plain.extent())
+    expect_reply("OUTFEED", plain.outfeed())
+    expect_reply("WAITING", plain.list_waiting())
+  }
+}
+
+fn compare_reports(plain: Model) {
+  for seen in 0..plain.reports.size by 100 { expect_reply("POLL {seen}", plain.poll(seen)) }
 }
 
 test "every reply is the plain version's" (steps: Steps) with scenarios {
   with_server(() => {
     var plain = Model.new(run_name("a"))
     step_both(edit plain, :load_catalog(:first))
-    for step in steps {
-      step_both(edit plain, step)
-      expect_reply("STATUS", plain.advance(0))
-      expect_reply("REPORTS", plain.extent())
+    compare_steps(edit plain, steps)
+    compare_steps(edit plain, [:run_every_kind(0), :flush])
+    compare_reports(plain)
+  })
+}
+
+test "every reply is the plain version's when packing has fallen behind" (steps: Steps, pace: Pause)
+    with scenarios {
+  with_server(() => {
+    var plain = Model.new(run_name("a"))
+    compare_steps(edit plain, [:load_catalog(:first), :set_outfeed(4), :feed_every_lane(:cloth)])
+    compare_steps(edit plain, steps)
+
+    // These stop the belt again and again, between one another's folds.
+    for kind in [Kind.cloth, :towel, :cloth, :bath_towel, :runner] {
+      step_both(edit plain, :feed_every_lane(kind))
     }
 
     step_both(edit plain, :run_every_kind(0))
-    step_both(edit plain, :flush)
-    for seen in 0..plain.reports.size by 100 { expect_reply("POLL {seen}", plain.poll(seen)) }
+    while not plain.waiting.is_empty() {
+      compare_steps(edit plain, [:take_waiting(0), :advance(pace)])
+    }
+
+    compare_reports(plain)
   })
 }

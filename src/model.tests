@@ -11,6 +11,17 @@ data Trip {
   last_lane: Int,
   enters: Int,
   leaves: Int,
+  delays: List<(Int, Int)> = [],  // each time that the belt has stood since the feed, and how long
+}
+
+// When something happens that was forecast, at the feed, for `ms` after the load enters.
+fn Trip.time_after(self, ms: Int) -> Int {
+  var time = @enters + ms
+  for (from, length) in @delays {
+    if time > from { time += length }
+  }
+
+  time
 }
 
 data Pile { linen: Text, stacker: Int, pieces: List<Int> }
@@ -21,6 +32,10 @@ pub type Model {
   trips: List<Trip> = [],
   piles: List<Pile> = [],  // The one that was added to last comes last.
   pub readonly reports: List<Text> = [],
+  places: Int = 0,
+  pub readonly waiting: List<Int> = [],
+  stopped_at: Int? = none,
+  downtime: Int = 0,
   now: Int = 0,
   fed: Int = 0,
   stacked: Int = 0,
@@ -35,8 +50,9 @@ pub fn Entry.line(self) -> Text {
 
 pub fn Model.load_catalog(edit self, entries: [Entry]) -> Text {
   if not @trips.is_empty() { return "ERR busy" }
-  @entries = copy entries
-  @flush()
+  reply = @flush()
+  if reply == "OK" { @entries = copy entries }
+  reply
 }
 
 pub fn Model.linens(self) -> Text { listing(@entries.map(entry => entry.line())) }
@@ -69,20 +85,70 @@ pub fn Model.feed(edit self, lane: Int, load: [Cloth], overlap: Int) -> Text {
 pub fn Model.advance(edit self, ms: Int) -> Text {
   until = @now + ms
   for trip in @trips.filter(each => each.leaves <= until).sorted_by(each => each.leaves) {
+    if @stopped_at is not none { break }
     @now = trip.leaves
-    @arrive(trip)
+    if @can_leave(trip) {
+      @arrive(trip)
+      @trips.retain(other => other.pieces != trip.pieces)
+    } else {
+      @stopped_at = @now
+      @report("STOPPED", "piece={trip.pieces[0]}")
+    }
   }
 
-  @trips.retain(trip => trip.leaves > until)
+  if @stopped_at is not none {
+    @downtime += until - @now
+    for edit trip in @trips {
+      trip.leaves += until - @now
+      trip.delays.push((@now, until - @now))
+    }
+  }
+
   @now = until
   "OK time={@now} fed={@fed} in_transit={@trips.sum(trip => trip.pieces.size)}"
     + " stacked={@stacked} rejected={@rejected}"
 }
 
 pub fn Model.flush(edit self) -> Text {
+  if not @has_room(@piles.size) { return "ERR blocked" }
   while not @piles.is_empty() { @finish(0, "flushed") }
 
   "OK"
+}
+
+pub fn Model.set_outfeed(edit self, places: Int) -> Text {
+  if places is not 0 | 4..=100 { return "ERR range" }
+  if not @trips.is_empty() or not @waiting.is_empty() { return "ERR busy" }
+  @places = places
+  "OK"
+}
+
+pub fn Model.outfeed(self) -> Text {
+  belt = if @stopped_at is none { "running" } else { "stopped" }
+  "OK places={@places} waiting={@waiting.size} belt={belt} downtime={@downtime}"
+}
+
+pub fn Model.list_waiting(self) -> Text { listing(@waiting.map(number => @reports[number - 1])) }
+
+pub fn Model.take_stack(edit self, number: Int, run: Str) -> Text {
+  if run != @run { return "ERR restarted" }
+  @waiting.remove(@waiting.find(number) else return "ERR absent")
+  if @stopped_at is some(began) and @can_leave(@trips.sorted_by(trip => trip.leaves)[0]) {
+    @stopped_at = none
+    @report("RESUMED", "after={@now - began}")
+    _ = @advance(0)
+  }
+
+  "OK"
+}
+
+fn Model.has_room(self, stacks: Int) -> Bool { @places == 0 or @waiting.size + stacks <= @places }
+
+// Tries it on a copy, to see whether the outfeed would overflow.
+fn Model.can_leave(self, trip: Trip) -> Bool {
+  var trial = Model { run: @run, entries: @entries, piles: @piles, places: @places }
+  trial.arrive(trip)
+  @has_room(trial.waiting.size)
 }
 
 // No session is long enough for a report to expire.
@@ -114,7 +180,7 @@ fn Model.arrive(edit self, trip: Trip) {
   stacker = @stack(trip.pieces[0], best.name)
   @report(
     "FOLDED",
-    "piece={trip.pieces[0]} linen={best.name} {measured} {best.folding(seen, trip.enters)} stacker={stacker}",
+    "piece={trip.pieces[0]} linen={best.name} {measured} {best.folding(seen, trip)} stacker={stacker}",
   )
   if @piles.last()?.pieces.size == best.height { @finish(@piles.size - 1, "full") }
 }
@@ -141,6 +207,7 @@ fn Model.finish(edit self, at: Size, cause: Str) {
     "STACK",
     "stacker={stacker} linen={linen} cause={cause} count={pieces.size} pieces={commas(pieces)}",
   )
+  if @places > 0 { @waiting.push(@reports.size) }
 }
 
 fn Model.reject(edit self, trip: Trip, reason: Str) {
@@ -168,14 +235,14 @@ fn Entry.distance(self, seen: Cloth) -> Int {
     .sorted()[0]
 }
 
-fn Entry.folding(self, seen: Cloth, enters: Int) -> Text {
+fn Entry.folding(self, seen: Cloth, trip: Trip) -> Text {
   width = min(@packet.0, seen.width)
   length = min(@packet.1, seen.length + seen.skew)
   along = fold_list(seen.length + seen.skew, length, (blade, position) => {
-    enters + [4500, 6700, 7800, 8400][blade] + position
+    trip.time_after([4500, 6700, 7800, 8400][blade] + position)
   })
 
-  across = fold_list(seen.width, width, (blade, _) => enters + 9000 + 300 * blade + length)
+  across = fold_list(seen.width, width, (blade, _) => trip.time_after(9000 + 300 * blade + length))
   "length_folds={along} cross_folds={across} packet={width}x{length}"
 }
 
