@@ -675,6 +675,72 @@ test "FLUSH and CATALOG need room for all the open stacks" with scenarios {
   })
 }
 
+test "open stacks and the downtime outlast a change of outfeed" with scenarios {
+  with_four_places(() => {
+    feed_towels(5)
+    _ = send("a", "FEED 1 100x1000\nADVANCE 20000\n{take_request(2)}\nADVANCE 10000\n")
+    for number in waiting_numbers("a") { expect_reply(take_request(number), "OK") }
+    expect_reply("OUTFEED 0\nFLUSH", "OK\nOK")
+    expect_latest(13, ["14 STACK time=30000 stacker=1 linen=a cause=flushed count=1 pieces=6"])
+    expect_reply("OUTFEED", "OK places=0 waiting=0 belt=running downtime=4200")
+    expect_reply("FEED 1 500x1000", "OK pieces=7 lanes=1-1 enters=30000 leaves=41000")
+  })
+}
+
+fn field(line: Str, key: Str) -> Int {
+  line.words().filter_map(word => word.strip_prefix("{key}=")?.to_int())[0]
+}
+
+test "in real time, a stop begins when its piece arrives, though nobody asks" with scenarios {
+  scenarios.run(main, settings: ["--listen", "127.0.0.1:8090"], () => {
+    expect_reply("{five_linens}\nOUTFEED 4", "OK\nOK")
+    feed_towels(4)
+    due = field(send("a", "FEED 1 500x1000\n"), "leaves")
+    wait(50s)
+    expect_reply(take_request(1), "ERR absent")  // This makes the stop, and is then undone.
+
+    replies = send("a", "{take_request(2)}\nSTATUS\n")
+    now = field(replies, "time")
+    expect replies.starts_with("OK\n") and now >= 50_000
+    expect_latest(8, [
+      "9 STOPPED time={due} piece=5",
+      "10 RESUMED time={now} after={now - due}",
+      "11 FOLDED time={now} piece=5",
+      "12 STACK time={now}",
+    ])
+    wait(5s)
+    expect_reply("OUTFEED", "OK places=4 waiting=4 belt=running downtime={now - due}")
+  })
+}
+
+// Tries to take every stack that it sees, and returns the numbers of those that it got.
+fn pack(connection: Str) -> List<Int> {
+  run = run_name(connection)
+  var got = List<Int>()
+  for _ in 0..3 {
+    for number in waiting_numbers(connection) {
+      reply = send(connection, "TAKE {number} run={run}\n")
+      if reply == "OK\n" { got.push(number) } else { expect reply.starts_with("ERR absent ") }
+    }
+
+    _ = send(connection, "ADVANCE 60000\n")
+  }
+
+  got
+}
+
+test "packers that work at once get each stack once between them" with scenarios {
+  with_four_places(() => {
+    stop_at_the_fifth_towel()
+    feed_towels(2)
+    got = simulate(only: [], () => tasks.map_index(3, i => pack("c{i}")))
+    stacks = reports_after("a", 0).filter(line => line.contains(" STACK "))
+    expect stacks.size == 10
+    expect (got[0] + got[1] + got[2]).sorted()
+      == stacks.filter_map(line => line.cut(' ').0.to_int())
+  })
+}
+
 // ## Against the plain version
 
 // There are more kinds than stackers, and the two towels' sizes run into each other.

@@ -137,6 +137,42 @@ fn join_late(clients: [net.Conn], earlier_run: Str) {
   }
 }
 
+// A hundred stacks of a hundred wait, and a thousand loads are held up behind them.
+fn fill_the_largest_outfeed(clients: [net.Conn]) {
+  client = clients[0]
+  load_largest_catalog(client)
+  expect_reply(client, "OUTFEED 100", "OK")
+  for _ in 0..10 { fill_and_run(clients, "3200x4000") }
+  for count in [loads_in_transit, 99] {
+    _ = ask(client, "FEED 1 3200x4000\n".repeat(count) + "ADVANCE 86400000\n", count + 1)
+  }
+
+  expect_reply(client, "STATUS", "fed=11099 in_transit=1000 stacked=10099 rejected=0")
+  stacks = poll_pages(client, 0, 101).filter(report => report.contains(" count=100 "))
+  if ask(client, "WAITING\n", 101)[1..] != stacks { panic("WAITING and POLL disagree") }
+
+  run = run_name(client)
+  for at, stack in stacks {
+    expect_reply(clients[at], "TAKE {stack.cut(' ').0} run={run}", "OK")
+  }
+
+  expect_reply(client, "ADVANCE 86400000", "fed=11099 in_transit=0 stacked=11099 rejected=0")
+}
+
+fn outlast_a_report(clients: [net.Conn]) {
+  client = clients[0]
+  expect_reply(client, "CATALOG 1\ntowel 500x1000 shrink=0 packet=250x250 stack=1", "OK")
+  _ = ask(client, "OUTFEED 4\nFEED 1 500x1000\nADVANCE 11000\n", 3)
+  for _ in 0..13 {
+    fill_and_run(clients, "500x1000" + " OVERLAP 100 500x1000".repeat(7))
+  }
+
+  expect_reply(client, "POLL 1", "ERR expired 4002 and earlier reports are gone")
+  stack = "2 STACK time=11000 stacker=1 linen=towel cause=full count=1 pieces=1"
+  if ask(client, "WAITING\n", 2) != ["OK 1", stack] { panic("the stack went with its report") }
+  expect_reply(client, "TAKE 2 run={run_name(client)}", "OK")
+}
+
 fn main() {
   var first_run = ""
   with_server(clients => {
@@ -145,4 +181,6 @@ fn main() {
   })
 
   with_server(clients => join_late(clients, first_run))
+  with_server(clients => fill_the_largest_outfeed(clients))
+  with_server(clients => outlast_a_report(clients))
 }
