@@ -128,6 +128,13 @@ pub spec fn stops_in(all: [Report]) -> [Stop] {
   }
 }
 
+pub proof fn ends_no_stop(earlier: [Report], more: [Report]) {
+  require every report in more { report.event is not :resumed(_) }
+  claim stops_in(earlier + more) == stops_in(earlier)
+
+  if not more.is_empty() { ends_no_stop(earlier, more[..more.size - 1]) }
+}
+
 // When they say that the present stop began, if there is one.
 pub spec fn stopped_at(all: [Report]) -> Int? {
   last = try all.last()

@@ -34,7 +34,9 @@ pub fn plan(linen: Linen, measured: Measurement, entered: Int, clock: Timeline) 
   proved require clock.belt_time <= entered + 10_000 + measured.length + measured.skew
   claim suits_the_shelf(result, linen, measured)
   claim meets_the_blades(result, entered, clock.stops)
-  claim strikes_in_turn(result, measured, entered, clock.stops)
+  claim strikes_in_turn(result, measured, entered, clock.stops) by {
+    timeline.keeps_order(clock.stops)
+  }
 
   outline = measured.length + measured.skew
   packet = Rectangle {

@@ -73,6 +73,9 @@ pub type Machine {
   // The outfeed is told of every finished stack, and the belt stands only for lack of room there.
   claim @outfeed.heard == @reported
   claim if @is_stopped() { @is_held_up() }
+  claim if @reported.last()?.event is some(:stopped(piece)) {
+    any at, run in @conveyor.runs { @conveyor.is_due(at) and run.first_piece == piece }
+  }
 
   // The past is never rewritten to make those true.
   claim every method {
@@ -102,6 +105,10 @@ pub spec fn Machine.is_held_up(self) -> Bool {
       and @catalog.linens.get(entry) is some(linen)
       and not @outfeed.could_hold(@stackers.would_finish(linen.name, linen.stack_height))
   }
+}
+
+spec fn Machine.has_load_free_to_leave(self) -> Bool {
+  not @is_held_up() and any at in 0..@conveyor.runs.size { @conveyor.is_due(at) }
 }
 
 pub spec fn Machine.can_flush(self) -> Bool { @outfeed.could_hold(@stackers.open.size) }
@@ -189,6 +196,9 @@ pub fn Machine.take_stack(edit self, number: Int) -> List<Report> {
   claim if succeeds { @reported == old @reported + result }
   claim @now() == old @now() and if old @is_up_to_date() { @is_up_to_date() }
 
+  // The belt never starts only to stop again for the same piece.
+  claim if succeeds and not result.is_empty() { @conveyor.runs.size < (old @conveyor.runs).size }
+
   @outfeed.take_stack(number)
   if not @conveyor.clock.is_stopped() { return [] }
   held = @conveyor.next_to_leave() else panic("a piece stopped the belt")
@@ -213,9 +223,16 @@ pub fn Machine.run_until(edit self, now: Int) -> List<Report> {
 
   // Nothing stays in transit once it has reached the end of the belt, unless that has stopped.
   claim @now() == now and @is_up_to_date()
+  claim if old @has_load_free_to_leave() { @conveyor.runs.size < (old @conveyor.runs).size }
 
   var happened = List<Report>()
-  loop { happened.append(@finish_next_run(now) else return happened) }
+  loop {
+    invariant if old @has_load_free_to_leave() {
+      identical(self, old self) or @conveyor.runs.size < (old @conveyor.runs).size
+    }
+
+    happened.append(@finish_next_run(now) else return happened)
+  }
 }
 
 // Returns none if no load reaches the end of the belt by `now`.
@@ -225,6 +242,7 @@ fn Machine.finish_next_run(edit self, now: Int) -> List<Report>? {
   claim @delivered() == old @delivered() + packets_in(result else [])
   claim @reported == old @reported + (result else [])
   claim @now() <= now
+  claim @conveyor.runs.size <= (old @conveyor.runs).size - Int(old @has_load_free_to_leave())
   claim if result is none { @now() == now and @is_up_to_date() }
 
   due = try @conveyor.run_to_arrival(now)
@@ -254,6 +272,7 @@ fn Machine.finish_next_run(edit self, now: Int) -> List<Report>? {
     }
   }
 
+  proof audit.ends_no_stop(@reported, happened)
   @outfeed.receive(happened)
   @reported = proof_only(@reported + happened)
   happened

@@ -16,6 +16,14 @@ pub type Timeline {
   // The two clocks differ by just the stops.
   claim (@stopped_at else @now) == @belt_time + @stops.sum(stop => stop.length)
   claim (@stopped_at else @now) <= @now
+  claim every stop in @stops { stop.length >= 0 and stop.began <= (@stopped_at else @now) }
+
+  // Whenever something was due, it doesn't happen while the belt stands.
+  claim every due: Int {
+    every stop in @stops {
+      not (stop.began < delayed(due, @stops) <= stop.began + stop.length)
+    }
+  }
 
   // Forgetting the older stops changes no time within the belt's last 10 m.
   claim every stop in @recent { stop.belt_time <= @belt_time and stop.length >= 0 }
@@ -31,6 +39,17 @@ pub spec fn delayed(due: Int, stops: [Stop]) -> Int {
   last = stops.last() else return due
   time = delayed(due, stops[..stops.size - 1])
   if time > last.began { time + last.length } else { time }
+}
+
+pub proof fn keeps_order(stops: [Stop]) {
+  require every stop in stops { stop.length >= 0 }
+  claim every sooner: Int {
+    every later: Int {
+      if sooner < later { delayed(sooner, stops) < delayed(later, stops) }
+    }
+  }
+
+  if not stops.is_empty() { keeps_order(stops[..stops.size - 1]) }
 }
 
 spec fn stood_since(due: Int, recent: [RecentStop]) -> Int {
