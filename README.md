@@ -36,8 +36,10 @@ Sizes are `WxL` in millimeters: 50 to 3200 across the belt, by 50 to 4000 along 
 - **Identifying.** A piece fits an entry if each measured side is between the entry's fully shrunken size and its new size, give or take 10 mm. An entry's possible sizes are its new size shrunk by each whole percent from 0 to its `shrink`, both sides alike, rounded down. A piece's distance from it is the difference in measured width plus the difference in length, to the nearest of those. Of the entries that fit, the closest wins if it leads every rival by more than 10 mm. Its rivals are all the other entries that would fit if the measured width were allowed 15 mm either way, with the length still allowed 10. So where one linen shrinks to another's size, pieces of that size are rejected, even new ones.
 - **Uneven shrinkage.** Size can't settle what an unevenly shrunken piece really is. It follows the same rule, and so can land on another linen's stack: a 1780x2290 bath blanket that has lost 100 mm of width and no length is taken for a 1680x2290 blanket. A piece that has shrunk more than its entry allows, or that isn't in the catalog, can be taken for another linen too.
 - **Folds.** The first fold on a side takes up the shrinkage and skew, and each later one halves the piece. A side that's no longer than the packet's isn't folded. Folds go by the measured width, and by the length plus the skew, so a packet's true width can be up to 5 mm from the one that's reported.
-- **Blades.** The length blades stand 4500, 6700, 7800 and 8400 mm along the belt, and the cross blades at 9000, 9300, 9600 and 9900. A side's first fold is made by its first blade, and so on. A length blade strikes as the fold's line reaches it, at the piece's `enters` time plus the blade's place plus the fold's position, since the belt moves a millimeter a millisecond. A cross blade strikes as the packet's tail reaches it, at `enters` plus the blade's place plus the packet's length. So the first towel above is folded at 4500 + 600, 6700 + 300 and 9000 + 300. A long packet may overhang the belt's end while it's cross-folded.
+- **Blades.** The length blades stand 4500, 6700, 7800 and 8400 mm along the belt, and the cross blades at 9000, 9300, 9600 and 9900. A side's first fold is made by its first blade, and so on. A length blade strikes as the fold's line reaches it, at the piece's `enters` time plus the blade's place plus the fold's position, since the belt moves a millimeter a millisecond. A cross blade strikes as the packet's tail reaches it, at `enters` plus the blade's place plus the packet's length. So the first towel above is folded at 4500 + 600, 6700 + 300 and 9000 + 300. A long packet may overhang the belt's end while it's cross-folded. A stop delays any fold that's due after its first moment.
 - **Stackers.** There are four, and a stack is finished when it's `full`, when it's `flushed`, or when it's `displaced` because a fifth linen needs a stacker.
+- **The outfeed** is where finished stacks wait. Each frees its stacker, and fills one place until it's taken. It's known by its STACK report's number. The server starts with no outfeed, and then stacks vanish as they're finished.
+- **Stops.** When a piece reaches the belt's end and there's no room for all the stacks that it would finish, the whole belt stops. One piece can finish two, by displacing one and filling its own. Rejects and pieces that finish no stack need no room. Loads that are due together leave in the order that they were fed, up to the one that stops the belt. The clock runs on, but nothing enters, is folded or leaves until a TAKE makes enough room. Then the held piece leaves at once, and all that was still to happen is later by the stop's length. Reports give the times when things really happened.
 
 ## The protocol
 A request is a line of words, of up to 1,024 bytes. A reply is `OK …` or `ERR code message`, and a listing is `OK n` followed by n lines.
@@ -46,16 +48,20 @@ A request is a line of words, of up to 1,024 bytes. A reply is `OK …` or `ERR 
 |-|-|
 | `CATALOG n`, then n lines of `name WxL shrink=percent packet=WxL stack=count` | Replaces the catalog with up to 500 entries, and flushes the stacks. A name is 1 to 32 of `a-z 0-9 - _`. `shrink` is the most that the linen shrinks, up to 50. Each side of the packet is from an eighth of the linen's to all of it. A full stack has 1 to 100 packets. |
 | `LINENS` | Lists the catalog. |
-| `FEED lane WxL [shrink=percent] [skew=mm]` | Feeds a piece into lane 1 to 4, after shrinking it by up to 50% and skewing it by up to 1000 mm. The reply has its number, its lanes, and when it will enter and leave the belt. |
+| `FEED lane WxL [shrink=percent] [skew=mm]` | Feeds a piece into lane 1 to 4, after shrinking it by up to 50% and skewing it by up to 1000 mm. The reply has its number, its lanes, and when it will enter and leave the belt if that runs from now on without stopping. |
 | `FEED lane piece OVERLAP mm piece …` | Feeds up to 8 pieces as one load, each lying on the last `mm` of the one before. |
-| `STATUS` | Gives the time and the counts of pieces. Those that wait for a lane are in transit, and those on an unfinished stack are stacked. |
+| `STATUS` | Gives the time and the counts of pieces. Those that wait for a lane are in transit, and those on a stack are stacked, whether it's open, waiting or taken. |
 | `ADVANCE ms` | Skips ahead by up to a day, and replies as STATUS does. |
 | `FLUSH` | Finishes every open stack. |
+| `OUTFEED n` | Gives the outfeed 4 to 100 places, or with 0 takes it away. Open stacks stay open. |
+| `OUTFEED` | Replies `OK places=N waiting=W belt=B downtime=D`. B is `running` or `stopped`, and D is all the milliseconds that the belt has stood in this run, including any present stop. |
+| `WAITING` | Lists the waiting stacks' STACK reports, oldest first, even if they've expired. |
+| `TAKE n run=R` | Takes stack n away. R has to be this run's name. Any caller may take any waiting stack. |
 | `REPORTS` | Replies `OK run=R gone=G latest=N`. R names this run of the server, in 1 to 32 of `a-z 0-9`, and is new at each start. G is how many reports are no longer kept, and N is the latest report's number, or 0. |
 | `POLL n` | Lists up to 100 reports after number n. Start with 0, and then pass the last number that you got. The latest 100,000 are kept. It can't notice a restart. |
 | `POLL n run=R` | Answers as `POLL n` does if R is this run's name. Otherwise it's refused as `restarted`, even if n is expired or past the latest. |
 
-A FOLDED report gives each fold as `position@time`, measured from the piece's first corner or its left edge. A STACK lists its pieces from the bottom up. A REJECT has the first of these reasons that applies:
+A FOLDED report gives each fold as `position@time`, measured from the piece's first corner or its left edge. A STACK lists its pieces from the bottom up. `STOPPED time=T piece=P` names the piece that has no room, and `RESUMED time=T after=M` gives that stop's length, which may be 0. Taking a stack has no report. A REJECT has the first of these reasons that applies:
 
 | Reason | Meaning |
 |-|-|
@@ -64,7 +70,7 @@ A FOLDED report gives each fold as `position@time`, measured from the piece's fi
 | `unknown` | It fits no entry. |
 | `ambiguous` | The closest entry that it fits doesn't lead every rival by more than 10 mm. `between=` names that entry and its closest rival, closer first. Catalog order settles equal distances throughout. |
 
-A refused request changes nothing. A catalog's n lines are all read before it's refused, even if there are too many. The codes are `syntax`, `range`, `duplicate` (a name in the catalog), `busy` (CATALOG while pieces are in transit), `full` (1,000 loads are in transit), `expired` (the reports are gone) and `restarted` (a poll names another run). The server closes the connection after `command` (the line isn't one), `too_long` and `overloaded`, and after a minute of silence.
+A refused request changes nothing. A catalog's n lines are all read before it's refused, even if there are too many. The codes are `syntax`, `range`, `duplicate` (a name in the catalog), `busy` (CATALOG or `OUTFEED n` while pieces are in transit, or `OUTFEED n` while stacks wait), `blocked` (FLUSH, or a CATALOG that's otherwise good, without room for all the open stacks), `absent` (that stack isn't waiting), `full` (1,000 loads are in transit), `expired` (the reports are gone) and `restarted` (a POLL or TAKE names another run). The server closes the connection after `command` (the line isn't one), `too_long` and `overloaded`, and after a minute of silence.
 
 ### Polling safely
 Reports are numbered from 1 again after a restart, so a plain `POLL 3` would miss the new run's first three without warning. Instead, send `REPORTS` once, start with `POLL G run=R`, and then pass the last number that you got. Keep the same R when you reconnect. If a poll is refused as `restarted` or `expired`, any reports that you were due next are gone, so begin again with `REPORTS`.
@@ -77,25 +83,49 @@ Reports are numbered from 1 again after a restart, so a plain `POLL 3` would mis
     OK 1
     1 REJECT time=11000 piece=1 reason=unknown measured=500x1000 skew=0
 
+### Keeping the belt running
+Get the run's name once. Then watch for stacks, by WAITING or by polling, and take each as packing is ready for it. One piece needs at most two free places. Here five towels have been fed into lane 1 after `OUTFEED 4`, and each is a full stack. The fifth is due at 15800, and would stop the belt if nothing had been taken by then.
+
+    > REPORTS
+    OK run=c83d1a90e47b4f52a6d0397be1f8c264 gone=0 latest=0
+    > ADVANCE 13000
+    OK time=13000 fed=5 in_transit=3 stacked=2 rejected=0
+    > WAITING
+    OK 2
+    2 STACK time=11000 stacker=1 linen=towel cause=full count=1 pieces=1
+    4 STACK time=12200 stacker=1 linen=towel cause=full count=1 pieces=2
+    > TAKE 2 run=c83d1a90e47b4f52a6d0397be1f8c264
+    OK
+    > TAKE 4 run=c83d1a90e47b4f52a6d0397be1f8c264
+    OK
+    > ADVANCE 7000
+    OK time=20000 fed=5 in_transit=0 stacked=5 rejected=0
+    > OUTFEED
+    OK places=4 waiting=3 belt=running downtime=0
+
 ## What's proved
 These hold for every catalog and every sequence of commands, within one run of the server. They're about calls that return, and they end at the values that a reply is worded from.
 
-- **No piece is lost or counted twice.** Pieces fed equal pieces in transit, stacked and rejected. Each piece's number is in just one place: in transit, on an open stack, in one STACK report or in one REJECT report. A piece that has reached a stack has one FOLDED report, and no other piece has any. Nothing stays in transit past the end of the belt.
+- **No piece is lost or counted twice.** Pieces fed equal pieces in transit, stacked and rejected. Each piece's number is in just one place: in transit, on an open stack, in one STACK report or in one REJECT report. A piece that has reached a stack has one FOLDED report, and no other piece has any. Nothing is carried past the end of the belt, or stays there unless the belt is stopped.
 - **A stack holds one kind of linen.** Every piece on a stack, open or reported, was fed by itself and was straight enough. The stack has the name of the entry that clearly won it, in the catalog of its time. A piece fed at an entry's size, with a `shrink=` that the entry allows, is never on another linen's stack.
 - **Ties are rejected.** A piece is accepted exactly when it's by itself, its skew is at most a twentieth of its measured width, and it has a clear winner. Going by its true size, it's never stacked as one entry when it fits another, give or take 10 mm, and is as close or closer to that one. A measurement is as accurate as stated above.
 - **A REJECT gives the first reason that applies** to what was fed, with the right measurements and, for a tie, the right two names.
 - **A wide load waits.** It enters only when everything ahead in its lanes has left. No load waits longer than its own lanes require.
-- **Folds.** A FOLDED report's folds give the winning entry's packet from the measured size, apart from a side that's already shorter. A piece's folds are made one at a time, after it's measured and before it leaves, each when the cloth is at its blade, in the places given above.
-- **Stackers.** No two open stacks are on one stacker, and no linen has two. A new stack takes the lowest free stacker, and only a fifth linen displaces a stack, which is the one that was added to longest ago. No stack is taller than its entry allows, and it's reported `full` exactly when it's that tall. FLUSH and a new catalog leave none open.
+- **Folds.** A FOLDED report's folds give the winning entry's packet from the measured size, apart from a side that's already shorter. A piece's folds are made one at a time, after it's measured and before it leaves, each when the cloth is at its blade, in the places given above. Their times allow for the stops that were reported, and none falls after a stop's first moment and before its end.
+- **Stackers.** No two open stacks are on one stacker, and no linen has two. A new stack takes the lowest free stacker, and only a fifth linen displaces a stack, which is the one that was added to longest ago. No stack is taller than its entry allows, and it's reported `full` exactly when it's that tall. A FLUSH or a new catalog that's accepted leaves none open.
+- **With an outfeed, each finished stack waits until it's taken.** Only a TAKE with its number and this run's name takes it, and only once. No more wait than there are places, and WAITING lists just their reports, oldest first. Only `OUTFEED n` changes the places, and never while a stack waits.
+- **The belt is stopped exactly while the piece that's due to leave lacks room** for the stacks that it would finish. STOPPED names that piece, and the next report is always RESUMED, with the time between the two. The belt never starts without a load leaving.
+- **A stop only delays things.** A load keeps the numbers, lanes and place on the belt that it was given when it was fed, and all the rules above hold through any stops.
 - **A poll skips nothing.** It gets the machine's very next reports, in order and with their numbers: 100 of them, or all that there are. It's refused if it names another run, and otherwise only if they're older than the latest 100,000, or if it asks past the latest. A run's name never changes, and REPORTS gives that name and the right counts.
-- **The clock** moves by just the real time that it's told has passed, and by ADVANCE. A FOLDED or REJECT report has the time that its piece left.
-- **Requests.** If a catalog entry's line, a POLL or a FEED of one piece is accepted, it's read as the values that it spells. A FEED with OVERLAP is never read as one piece. Once it's been read, a FEED is refused only if it hangs off the belt or 1,000 loads are in transit, a CATALOG only if pieces are in transit, and LINENS, REPORTS, STATUS, ADVANCE and FLUSH never.
+- **The clock** moves by just the real time that it's told has passed, and by ADVANCE. A FOLDED or REJECT report has the time that its piece left, and a STOPPED the time that it was due to, allowing for every earlier stop.
+- **Requests.** If a catalog entry's line, a POLL, a TAKE, an `OUTFEED n` or a FEED of one piece is accepted, it's read as the values that it spells. A FEED with OVERLAP is never read as one piece. Once it's been read, a FEED is refused only if it hangs off the belt or 1,000 loads are in transit, a FLUSH only if the open stacks lack room, a CATALOG only for that or if pieces are in transit, an `OUTFEED n` only if pieces are in transit or stacks wait, and a TAKE only if it names another run or its stack isn't waiting. LINENS, REPORTS, STATUS, ADVANCE, WAITING and a plain OUTFEED never are.
 
 ## What's only tested
 Generated sessions compare each reply with a plain version of the server (src/model.tests), and test/run.stet runs the built server at its limits.
 
 - The wording of replies, and the connection: reading lines, gathering a catalog's entries, timeouts and shutdown.
-- Which requests are refused as `syntax` or `range`, and reading ADVANCE and the pieces of an overlapping load.
+- The numbers in OUTFEED's reply, and that a FEED's forecast allows for the downtime so far.
+- Which requests are refused as `syntax` or `range`, which code comes first when several apply to a CATALOG, an OUTFEED or a TAKE, and reading ADVANCE and the pieces of an overlapping load.
 - That each start has a new name. It's 128 random bits, so a repeat is too unlikely to matter.
 - That the stacker in a FOLDED report is the one that took the packet, the time in a STACK report, whether a short stack is called `flushed` or `displaced`, that no other command flushes the stacks, and that reports come in order of time.
 - That a refused request changes nothing, callers that act at once, and reading the real clock.

@@ -687,6 +687,17 @@ test "open stacks and the downtime outlast a change of outfeed" with scenarios {
   })
 }
 
+test "a caller that takes stacks in time keeps the belt running" with scenarios {
+  with_four_places(() => {
+    feed_towels(5)
+    expect_reply("ADVANCE 13000", "OK time=13000 fed=5 in_transit=3 stacked=2 rejected=0")
+    expect waiting_numbers("a") == [2, 4]
+    for number in [2, 4] { expect_reply(take_request(number), "OK") }
+    expect_reply("ADVANCE 7000", "OK time=20000 fed=5 in_transit=0 stacked=5 rejected=0")
+    expect_reply("OUTFEED", "OK places=4 waiting=3 belt=running downtime=0")
+  })
+}
+
 fn field(line: Str, key: Str) -> Int {
   line.words().filter_map(word => word.strip_prefix("{key}=")?.to_int())[0]
 }
