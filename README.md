@@ -114,7 +114,7 @@ These hold for every catalog and every sequence of commands, within one run of t
 - **Folds.** A FOLDED report's folds give the winning entry's packet from the measured size, apart from a side that's already shorter. A piece's folds are made one at a time, after it's measured and before it leaves, each when the cloth is at its blade, in the places given above. Their times allow for the stops that were reported, and none falls after a stop's first moment and before its end.
 - **Stackers.** No two open stacks are on one stacker, and no linen has two. A new stack takes the lowest free stacker, and only a fifth linen displaces a stack, which is the one that was added to longest ago. No stack is taller than its entry allows, and it's reported `full` exactly when it's that tall. A FLUSH or a new catalog that's accepted leaves none open.
 - **With an outfeed, each finished stack waits until it's taken.** Only a TAKE with its number and this run's name takes it, and only once. No more wait than there are places, and WAITING lists just their reports, oldest first. Only `OUTFEED n` changes the places, and never while a stack waits.
-- **The belt is stopped exactly while the piece that's due to leave lacks room** for the stacks that it would finish. STOPPED names that piece, and the next report is always RESUMED, with the time between the two. The belt never starts without a load leaving.
+- **The belt is stopped exactly while the piece that's due to leave lacks room** for the stacks that it would finish. STOPPED names that piece, and the next report is always RESUMED, with the time between the two. A TAKE never starts the belt without a load leaving.
 - **A stop only delays things.** A load keeps the numbers, lanes and place on the belt that it was given when it was fed, and all the rules above hold through any stops.
 - **A poll skips nothing.** It gets the machine's very next reports, in order and with their numbers: 100 of them, or all that there are. It's refused if it names another run, and otherwise only if they're older than the latest 100,000, or if it asks past the latest. A run's name never changes, and REPORTS gives that name and the right counts.
 - **The clock** moves by just the real time that it's told has passed, and by ADVANCE. A FOLDED or REJECT report has the time that its piece left, and a STOPPED the time that it was due to, allowing for every earlier stop.
