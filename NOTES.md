@@ -1,7 +1,7 @@
 # Notes
 
 ## Open questions about the spec
-None.
+- What should a HEIGHT do when it would finish a stack and the outfeed is full? Its ticket says that the stack is finished at once, but that would break rule 10, and leaving it open would break rule 13. For now it's refused as `blocked`, like a FLUSH, and the caller can send it again after a TAKE.
 
 ## Rules that must always hold
 1. No piece is lost or counted twice: pieces fed equal pieces in transit, stacked and rejected.
@@ -16,6 +16,9 @@ None.
 10. With an outfeed, each finished stack waits until it's taken, and is taken at most once. No more wait than there are places.
 11. The belt is stopped exactly while the piece that's due to leave lacks room for the stacks that it would finish.
 12. A stop loses no piece, and changes no piece's identity, fold positions or spacing on the belt.
+13. An open stack is always shorter than its linen's present height.
+14. A stack is reported `full` exactly when its count is the height in force as it's finished.
+15. HEIGHT changes no piece's identity or fold positions, and no other catalog entry.
 
 ## Other rules that a user would notice
 - In each lane, loads go in the order that they were fed. So a narrow piece never passes a waiting sheet, even if its own lane is empty.
@@ -33,3 +36,6 @@ None.
 - A FEED that's sent again after a lost reply feeds another piece. A TAKE that's sent again is `absent`, just as if another caller had taken the stack.
 - OUTFEED's number is read first, so a bad one is `range` even when the machine is busy. A good one is `busy` then, even if it's the present number of places.
 - `OUTFEED 0` takes the outfeed away again. No OUTFEED resets the downtime.
+- A HEIGHT that leaves the held piece enough room starts a stopped belt at once, as a TAKE does (rule 11).
+- A HEIGHT can finish a stack during a stop, if there's a free place. That STACK report comes between STOPPED and RESUMED.
+- A HEIGHT with bytes that aren't UTF-8 is `syntax`. Any other request that begins with such a line is `command`, which closes the connection.
