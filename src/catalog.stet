@@ -39,3 +39,7 @@ pub fn Catalog.add(edit self, take linen: Linen) {
   if @linens.any(other => other.name == linen.name) { fail DuplicateName { name: linen.name } }
   @linens.push(linen)
 }
+
+pub fn Catalog.set_height(edit self, entry: Size, height: StackHeight) {
+  @linens[entry].stack_height = height
+}

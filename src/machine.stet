@@ -1,7 +1,7 @@
 // The whole machine. It has no clock of its own, and moves only when it's told the time.
 import ./audit { Origin }
 import ./beams { Measurement }
-import ./catalog { Catalog, Linen }
+import ./catalog { Catalog, Linen, Name, StackHeight }
 import ./cloth { Load }
 import ./conveyor { Conveyor, Lane, Run }
 import ./folds
@@ -132,6 +132,24 @@ pub fn Machine.load_catalog(edit self, take linens: Catalog) -> List<Report> {
   happened
 }
 
+// Finishes the linen's open stack if it's already that high. The piece that stopped the belt may
+// need less room at the new height, and then the belt starts again at once.
+pub fn Machine.set_height(edit self, name: Name, height: StackHeight) -> List<Report> {
+  entry = @catalog.linens.find_where(linen => linen.name == name)
+    else refuse(:absent, "{name} isn't in the catalog")
+
+  var happened = List<Report>()
+  if @stackers.find_as_high_as(name, height) is some(stack) {
+    if not @outfeed.has_room_for(1) { refuse(:blocked, "the outfeed has no room for that stack") }
+    happened.push(Report { at: @now(), event: :stack(@stackers.finish(stack, height)) })
+  }
+
+  @catalog.edit_value(linens => linens.set_height(entry, height))
+  @outfeed.receive(happened)
+  @reported = proof_only(@reported + happened)
+  happened + @resume_if_room()
+}
+
 pub fn Machine.set_outfeed(edit self, places: Places) {
   claim succeeds == ((old @conveyor.runs).is_empty() and (old @outfeed.waiting).is_empty())
   claim if succeeds { @outfeed.places == places } else { identical(self, old self) }
@@ -200,6 +218,11 @@ pub fn Machine.take_stack(edit self, number: Int) -> List<Report> {
   claim if succeeds and not result.is_empty() { @conveyor.runs.size < (old @conveyor.runs).size }
 
   @outfeed.take_stack(number)
+  @resume_if_room()
+}
+
+// Starts a stopped belt, if there's now room for the piece that stopped it.
+fn Machine.resume_if_room(edit self) -> List<Report> {
   if not @conveyor.clock.is_stopped() { return [] }
   held = @conveyor.next_to_leave() else panic("a piece stopped the belt")
   fate = verdict.judge(@catalog.linens, @conveyor.runs[held].load)

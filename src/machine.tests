@@ -111,3 +111,44 @@ test "a stop can't be ended by a flush, a catalog or a larger outfeed" {
   expect machine.set_outfeed(100) fails Refusal { code: :busy, .. }
   expect machine.is_stopped()
 }
+
+// Two towels are on an open stack, whose height is three.
+fn machine_with_two_stacked() -> Machine {
+  var machine = loaded_machine()
+  for _ in 0..2 { _ = machine.feed(Load.of(towel), 1) }
+
+  _ = machine.run_until(20_000)
+  machine
+}
+
+test "a new height finishes a stack that has reached it, whole" {
+  var machine = machine_with_two_stacked()
+  (height, cause) = each((1, "flushed"), (2, "full"))
+  expect machine.set_height("towel", height) is [Report { at: 20_000, event: :stack(done) }]
+    and done.cause.name == cause
+    and done.stack.packets.size == 2
+  expect machine.stackers.open.is_empty()
+  expect machine.catalog.linens.map(entry => entry.stack_height) == [height, 3]
+}
+
+test "a new height leaves a shorter stack open, and another linen's" {
+  var machine = machine_with_two_stacked()
+  expect machine.set_height("towel", each(3, 100)).is_empty()
+  expect machine.set_height("runner", 1).is_empty()
+  expect machine.set_height("sheet", 1) fails Refusal { code: :absent, .. }
+  expect machine.stackers.open.map(stack => stack.packets.size) == [2]
+}
+
+test "a new height is refused if its stack would overflow the outfeed" {
+  var machine = stopped_machine()
+  expect machine.set_height("towel", each(1, 2)) fails Refusal { code: :blocked, .. }
+  expect machine.catalog.linens[0].stack_height == 3 and machine.stackers.open.size == 1
+}
+
+test "a new height starts the belt only if the held piece then has room" {
+  var machine = stopped_machine()
+  expect machine.set_height("towel", 3).is_empty() and machine.set_height("runner", 4).is_empty()
+  expect machine.is_stopped()
+  expect machine.set_height("towel", 4).map(report => report.event) is [:resumed(0), :folded(_)]
+  expect machine.counts() == (15, 0, 15, 0) and not machine.is_stopped()
+}

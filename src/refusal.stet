@@ -8,8 +8,8 @@ pub type Code =
   | full       // No more loads can wait.
   | expired    // The reports that a poll asks for are no longer kept.
   | restarted  // A poll names some other run of the server.
-  | absent     // That stack isn't waiting.
-  | blocked    // The outfeed has no room for all the open stacks.
+  | absent     // That stack isn't waiting, or that linen isn't in the catalog.
+  | blocked    // The outfeed has no room for the stacks that the request would finish.
 
 // Programs act on the code, and the message is for people. It never quotes unchecked input.
 pub data Refusal { code: Code, message: Text }

@@ -149,6 +149,18 @@ fn Stackers.free_stacker(self) -> Int {
   panic("a stacker is free when fewer stacks than that are open")
 }
 
+// The position of this linen's open stack, if that's at least this high.
+pub fn Stackers.find_as_high_as(self, linen: Name, height: StackHeight) -> Size? {
+  @open.find_where(stack => stack.linen == linen and stack.packets.size >= height)
+}
+
+// Finishes, whole, a stack that has already reached its linen's new height.
+pub fn Stackers.finish(edit self, at: Size, height: StackHeight) -> Finished {
+  stack = @open.remove(at)
+  cause: Cause = if stack.packets.size == height { :full } else { :flushed }
+  Finished { stack, cause }
+}
+
 // Finishes every open stack.
 pub fn Stackers.flush(edit self) -> List<Stack> {
   claim result == old @open and @open.is_empty()
