@@ -32,6 +32,10 @@ pub data DuplicateName { name: Name }
 
 pub fn Catalog.empty() -> Catalog { Catalog {} }
 
+pub spec fn Catalog.lists(self, name: Name) -> Bool {
+  any linen in @linens { linen.name == name }
+}
+
 pub fn Catalog.add(edit self, take linen: Linen) {
   claim fails == any other in old @linens { other.name == (old linen).name }
   claim @linens == if succeeds { old @linens + [old linen] } else { old @linens }

@@ -113,6 +113,12 @@ spec fn Machine.has_load_free_to_leave(self) -> Bool {
 
 pub spec fn Machine.can_flush(self) -> Bool { @outfeed.could_hold(@stackers.open.size) }
 
+pub spec fn Machine.has_room_to_set(self, name: Name, height: Int) -> Bool {
+  @outfeed.could_hold(1) or every stack in @stackers.open {
+    if stack.linen == name { stack.packets.size < height }
+  }
+}
+
 pub spec fn Machine.is_up_to_date(self) -> Bool {
   @is_stopped() or every run in @conveyor.runs { run.leaves > @conveyor.clock.belt_time }
 }

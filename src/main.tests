@@ -745,10 +745,122 @@ test "packers that work at once get each stack once between them" with scenarios
     stop_at_the_fifth_towel()
     feed_towels(2)
     got = simulate(only: [], () => tasks.map_index(3, i => pack("c{i}")))
-    stacks = reports_after("a", 0).filter(line => line.contains(" STACK "))
+    stacks = stack_reports()
     expect stacks.size == 10
     expect (got[0] + got[1] + got[2]).sorted()
       == stacks.filter_map(line => line.cut(' ').0.to_int())
+  })
+}
+
+// ## Changing a height
+
+const all_in_fives = five_linens.replace("stack=1", "stack=5")
+
+fn with_stacks_of_five(scenario: fn()) {
+  with_server(() => {
+    expect_reply(all_in_fives, "OK")
+    scenario()
+  })
+}
+
+fn feed_widths(widths: [Int]) {
+  for width in widths { _ = send("a", "FEED 1 {width}x1000\n") }
+}
+
+fn stack_reports() -> List<Text> {
+  reports_after("a", 0).filter(line => line.contains(" STACK "))
+}
+
+// The rest of the catalog has to be as it was sent.
+fn expect_towel_height(height: Int) {
+  expect_reply("LINENS", five_linens.replace("CATALOG", "OK").replace("stack=1", "stack={height}"))
+}
+
+test "HEIGHT changes one number in the catalog, until the next catalog" with scenarios {
+  with_stacks_of_five(() => {
+    expect_reply("HEIGHT towel 3", "OK")
+    expect_towel_height(3)
+    expect send("a", "REPORTS\n").ends_with(" latest=0\n")
+    expect_reply(all_in_fives, "OK")
+    expect_towel_height(5)
+  })
+}
+
+test "pieces in transit go by a lowered height" with scenarios {
+  with_stacks_of_five(() => {
+    feed_towels(4)
+    expect_reply("ADVANCE 11000", "OK time=11000 fed=4 in_transit=3 stacked=1 rejected=0")
+    expect_reply("HEIGHT towel 2", "OK")
+    _ = send("a", "ADVANCE 9000\n")
+    expect stack_reports() == [
+      "3 STACK time=12200 stacker=1 linen=towel cause=full count=2 pieces=1,2",
+      "6 STACK time=14600 stacker=1 linen=towel cause=full count=2 pieces=3,4",
+    ]
+  })
+}
+
+test "an open stack fills to a raised height" with scenarios {
+  with_stacks_of_five(() => {
+    feed_towels(7)
+    expect_reply("ADVANCE 15000", "OK time=15000 fed=7 in_transit=3 stacked=4 rejected=0")
+    expect_reply("HEIGHT towel 7", "OK")
+    _ = send("a", "ADVANCE 5000\n")
+    expect stack_reports()
+      == ["8 STACK time=18200 stacker=1 linen=towel cause=full count=7 pieces=1,2,3,4,5,6,7"]
+  })
+}
+
+test "a stack that's just the new height is finished as full, once" with scenarios {
+  with_stacks_of_five(() => {
+    feed_widths([500, 500, 500, 100])
+    _ = send("a", "ADVANCE 20000\n")
+    for _ in 0..2 {
+      expect_reply("HEIGHT towel 3", "OK")
+      expect_latest(4, ["5 STACK time=20000 stacker=1 linen=towel cause=full count=3 pieces=1,2,3"])
+    }
+
+    expect_reply("FLUSH", "OK")
+    expect_latest(5, ["6 STACK time=20000 stacker=2 linen=a cause=flushed count=1 pieces=4"])
+  })
+}
+
+test "a stack that's over the new height is flushed whole" with scenarios {
+  with_stacks_of_five(() => {
+    feed_widths([500, 500, 500, 100])
+    _ = send("a", "ADVANCE 20000\n")
+    expect_reply("HEIGHT towel 2", "OK")
+    expect_latest(4, [
+      "5 STACK time=20000 stacker=1 linen=towel cause=flushed count=3 pieces=1,2,3",
+    ])
+    feed_towels(2)
+    _ = send("a", "ADVANCE 20000\n")
+    expect_latest(7, ["8 STACK time=32200 stacker=1 linen=towel cause=full count=2 pieces=5,6"])
+  })
+}
+
+test "HEIGHT doesn't count as adding to a stack" with scenarios {
+  with_stacks_of_five(() => {
+    feed_widths([500, 100, 200, 300])
+    _ = send("a", "ADVANCE 20000\n")
+    expect_reply("HEIGHT towel 100", "OK")
+    _ = send("a", "FEED 1 400x1000\nADVANCE 11000\n")
+    expect stack_reports()
+      == ["5 STACK time=31000 stacker=1 linen=towel cause=displaced count=1 pieces=1"]
+  })
+}
+
+test "a refused HEIGHT changes nothing, and leaves the connection open" with scenarios {
+  with_stacks_of_five(() => {
+    for rest in ["", " towel", " towel 3 4", " towel 2.5", " Towel 0"] {
+      expect_reply("HEIGHT{rest}", "ERR syntax")
+    }
+
+    for rest in ["towel 0", "towel -1", "towel 101", "sheet 0"] {
+      expect_reply("HEIGHT {rest}", "ERR range")
+    }
+
+    expect_reply("HEIGHT sheet 3", "ERR absent")
+    expect_towel_height(5)
   })
 }
 

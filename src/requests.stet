@@ -13,6 +13,7 @@ const max_advance = 24h.ms()
 pub type Command =
   | load_catalog(Catalog)
   | list_linens
+  | set_height(Name, StackHeight)
   | feed(Lane, Load)
   | advance(ms: Size)
   | flush
@@ -56,12 +57,22 @@ pub fn parse_opening(line: [u8]) -> Opening {
     result is :whole(:set_outfeed(places)) and parsed_int(number) == places
   }
 
-  text = line.utf8() else return :not_a_command
+  text = line.utf8() else {
+    // A HEIGHT with any bad name leaves the connection open.
+    if line.utf8_lossy().words().first() == "HEIGHT" {
+      refuse(:syntax, "expected HEIGHT name count")
+    }
+
+    return :not_a_command
+  }
+
   words = text.words().list()
   match words {
     // Too many lines still have to be read, so it's add_entry that limits a catalog's size.
     ["CATALOG", count] => :catalog(parse_number(count, "the number of lines", 0, Int.max_value()))
     ["CATALOG", ..] => refuse(:syntax, "expected CATALOG count")
+    ["HEIGHT", name, height] => :whole(:set_height(parse_name(name), parse_stack_height(height)))
+    ["HEIGHT", ..] => refuse(:syntax, "expected HEIGHT name count")
     ["FEED", lane, _, ..] => {
       :whole(:feed(parse_number(lane, "the lane", 1, sizes.lane_count), parse_load(words[2..])))
     }
@@ -113,11 +124,11 @@ fn parse_linen(line: Str) -> Linen {
 
   [name_word, size_word, shrink_word, packet_word, stack_word] = line.words().list()
     else refuse(:syntax, "expected name WxL shrink=percent packet=WxL stack=count")
-  name = Name.of(name_word) else refuse(:syntax, "a name is 1 to 32 of a-z, 0-9, - and _")
+  name = parse_name(name_word)
   size = parse_rectangle(size_word)
   max_shrinkage = parse_shrinkage(value_of(shrink_word, "shrink"))
   packet = parse_rectangle(value_of(packet_word, "packet"))
-  stack_height = parse_number(value_of(stack_word, "stack"), "stack", 1, catalog.max_stack_height)
+  stack_height = parse_stack_height(value_of(stack_word, "stack"))
   if not catalog.can_fold_to(size, packet) {
     refuse(:range, "each side of a packet must be from an eighth of the linen's side to all of it")
   }
@@ -181,6 +192,10 @@ fn value_of(word: Str, key: Str) -> Text {
   word.strip_prefix("{key}=") else refuse(:syntax, "expected {key}=")
 }
 
+fn parse_name(word: Str) -> Name {
+  Name.of(word) else refuse(:syntax, "a name is 1 to 32 of a-z, 0-9, - and _")
+}
+
 fn parse_rectangle(word: Str) -> Rectangle {
   claim if succeeds {
     size_in(word) is some((width, length)) and result.width == width and result.length == length
@@ -195,6 +210,10 @@ fn parse_rectangle(word: Str) -> Rectangle {
 }
 
 fn parse_shrinkage(word: Str) -> Shrinkage { parse_number(word, "shrink", 0, sizes.max_shrinkage) }
+
+fn parse_stack_height(word: Str) -> StackHeight {
+  parse_number(word, "stack", 1, catalog.max_stack_height)
+}
 
 fn parse_places(word: Str) -> Places {
   Places.of(parse_number(word, "the number of places", 0, outfeed.max_places))

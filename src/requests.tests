@@ -76,6 +76,20 @@ test "an outfeed has no places, or from 4 to 100" {
   }
 }
 
+test "a HEIGHT may give any height that a catalog may" {
+  height = each(1..=100)
+  expect parse_opening("HEIGHT bed-pad_2 {height}") is :whole(:set_height(name, given))
+    and name == "bed-pad_2"
+    and given == height
+}
+
+test "a HEIGHT whose name isn't UTF-8 is refused like any other bad name" {
+  latin: List<u8> = ['c', 'a', 'f', 0xe9]
+  expect parse_opening(concat(["HEIGHT ", latin, " 3"])) fails Refusal { code: :syntax, .. }
+}
+
+expect parse_opening("HEIGHT {"a".repeat(33)} 3") fails Refusal { code: :syntax, .. }
+expect parse_opening("HEIGHT a 99999999999999999999") fails Refusal { code: :range, .. }
 expect parse_opening("OUTFEED four") fails Refusal { code: :syntax, .. }
 expect parse_opening("TAKE -1 run=A") fails Refusal { code: :range, .. }
 expect parse_opening("TAKE 9223372036854775808 run=a") fails Refusal { code: :range, .. }

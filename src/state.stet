@@ -57,6 +57,8 @@ pub fn State.run(edit self, command: Command, now: MonotonicTime) -> Text {
     match command {
       :feed(lane, load) => loads >= 1000 or (lane - 1) * 800 + load.width() > 3200
       :load_catalog(_) => loads > 0 or not @machine.can_flush()
+      :set_height(name, height) =>
+        not @machine.catalog.lists(name) or not @machine.has_room_to_set(name, height)
       :flush => not @machine.can_flush()
       :set_outfeed(_) => loads > 0 or @machine.outfeed.waiting.size > 0
       :take_stack(number, run) =>
@@ -119,6 +121,10 @@ pub fn State.run(edit self, command: Command, now: MonotonicTime) -> Text {
       "OK"
     }
     :list_linens => replies.linens(@machine.catalog)
+    :set_height(name, height) => {
+      @journal.record(@machine.set_height(name, height))
+      "OK"
+    }
     :feed(lane, load) => {
       run = @machine.feed(load, lane)
       replies.fed(run, @machine.conveyor.clock)
