@@ -896,10 +896,12 @@ type Lane = Int where 1 <= it <= 4
 type Percent = Int where 0 <= it <= 14
 type Pause = Int where 0 <= it <= 30_000
 type Places = Int where 0 <= it <= 7
+type Height = Int where 0 <= it <= 6
 type Flaw = straight | skewed_to_the_limit | skewed_past_it | under(Kind)
 
 type Step =
   | load_catalog(Edition)
+  | set_height(Kind, Height)
   | feed(Kind, Lane, Percent, Flaw)
   | run_every_kind(Percent)
   | advance(Pause)
@@ -948,6 +950,10 @@ fn step_both(edit plain: Model, step: Step) {
       listed = entries(edition)
       lines = listed.map(entry => "\n{entry.line()}").join("")
       expect_reply("CATALOG {listed.size}{lines}", plain.load_catalog(listed))
+      expect_reply("LINENS", plain.linens())
+    }
+    :set_height(kind, height) => {
+      expect_reply("HEIGHT {kind.name} {height}", plain.set_height(kind.name, height))
       expect_reply("LINENS", plain.linens())
     }
     :feed(kind, lane, percent, flaw) => feed_both(edit plain, kind, lane, percent, flaw)
@@ -1015,6 +1021,27 @@ test "every reply is the plain version's when packing has fallen behind" (steps:
     step_both(edit plain, :run_every_kind(0))
     while not plain.waiting.is_empty() {
       compare_steps(edit plain, [:take_waiting(0), :advance(pace)])
+    }
+
+    compare_reports(plain)
+  })
+}
+
+data Change { kind: Kind, height: Height, then_take: Bool }
+
+test "every reply is the plain version's when heights change on a crowded machine" (
+  changes: [Change; 16],
+) with scenarios {
+  with_server(() => {
+    var plain = Model.new(run_name("a"))
+    compare_steps(edit plain, [:load_catalog(:first), :set_outfeed(4)])
+    for _ in 0..2 {
+      for kind in Kind.all { step_both(edit plain, :feed_every_lane(kind)) }
+    }
+
+    for change in changes {
+      compare_steps(edit plain, [:advance(12_000), :set_height(change.kind, change.height)])
+      if change.then_take { step_both(edit plain, :take_waiting(0)) }
     }
 
     compare_reports(plain)

@@ -57,6 +57,21 @@ pub fn Model.load_catalog(edit self, entries: [Entry]) -> Text {
 
 pub fn Model.linens(self) -> Text { listing(@entries.map(entry => entry.line())) }
 
+pub fn Model.set_height(edit self, name: Str, height: Int) -> Text {
+  if height is not 1..=100 { return "ERR range" }
+  listed = @entries.find_where(entry => entry.name == name) else return "ERR absent"
+  if @piles.find_where(pile => pile.linen == name) is some(at) {
+    count = @piles[at].pieces.size
+    if count >= height and not @has_room(1) { return "ERR blocked" }
+    if count == height { @finish(at, "full") }
+    if count > height { @finish(at, "flushed") }
+  }
+
+  @entries[listed].height = height
+  @try_to_resume()
+  "OK"
+}
+
 // Each piece after the first lies on the last `overlap` millimeters of the one before.
 pub fn Model.feed(edit self, lane: Int, load: [Cloth], overlap: Int) -> Text {
   var last_lane = lane, start = 0, extent = 0
@@ -133,13 +148,16 @@ pub fn Model.list_waiting(self) -> Text { listing(@waiting.map(number => @report
 pub fn Model.take_stack(edit self, number: Int, run: Str) -> Text {
   if run != @run { return "ERR restarted" }
   @waiting.remove(@waiting.find(number) else return "ERR absent")
+  @try_to_resume()
+  "OK"
+}
+
+fn Model.try_to_resume(edit self) {
   if @stopped_at is some(began) and @can_leave(@trips.sorted_by(trip => trip.leaves)[0]) {
     @stopped_at = none
     @report("RESUMED", "after={@now - began}")
     _ = @advance(0)
   }
-
-  "OK"
 }
 
 fn Model.has_room(self, stacks: Int) -> Bool { @places == 0 or @waiting.size + stacks <= @places }
