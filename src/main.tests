@@ -864,6 +864,84 @@ test "a refused HEIGHT changes nothing, and leaves the connection open" with sce
   })
 }
 
+test "a HEIGHT that would finish a stack needs a place on the outfeed" with scenarios {
+  with_four_places(() => {
+    feed_widths([500, 500, 500, 500, 100, 100])
+    _ = send("a", "ADVANCE 20000\n")
+    expect_reply("HEIGHT a 2", "ERR blocked")
+    expect_towel_height(1)
+    expect_reply("HEIGHT a 3", "OK")
+    expect_reply(take_request(2), "OK")
+    expect_latest(10, [])
+
+    expect_reply("HEIGHT a 2", "OK")
+    expect_latest(10, ["11 STACK time=20000 stacker=1 linen=a cause=full count=2 pieces=5,6"])
+    expect waiting_numbers("a") == [4, 6, 8, 11]
+    expect_reply(take_request(11), "OK")
+  })
+}
+
+test "a raised height starts the belt, and leaves the waiting stacks as they were" with scenarios {
+  with_four_places(() => {
+    stop_at_the_fifth_towel()
+    waiting = send("a", "WAITING\n")
+    expect_reply("HEIGHT towel 2", "OK")
+    expect_latest(9, ["10 RESUMED time=20000 after=4200", "11 FOLDED time=20000 piece=5"])
+    expect send("a", "WAITING\n") == waiting
+    _ = send("a", "ADVANCE 5000\n")
+    expect_latest(11, ["12 STOPPED time=21200 piece=6"])
+  })
+}
+
+test "a stack that HEIGHT finishes during a stop is reported before RESUMED" with scenarios {
+  with_four_places(() => {
+    feed_widths([500, 500, 500, 100, 200, 300, 400, 500])
+    _ = send("a", "ADVANCE 30000\n")
+    expect_reply("HEIGHT b 1", "OK")
+    expect_reply("OUTFEED", "OK places=4 waiting=4 belt=stopped downtime=10600")
+    _ = send("a", "ADVANCE 1000\n")
+
+    // The towel needed two places, but now that a stacker is free, one is enough.
+    expect_reply(take_request(2), "OK")
+    expect_latest(10, [
+      "11 STOPPED time=19400 piece=8",
+      "12 STACK time=30000 stacker=2 linen=b cause=full count=1 pieces=5",
+      "13 RESUMED time=31000 after=11600",
+      "14 FOLDED time=31000 piece=8",
+      "15 STACK time=31000 stacker=2 linen=towel cause=full count=1 pieces=8",
+    ])
+  })
+}
+
+test "in real time, pieces that landed before a HEIGHT go by the old height" with scenarios {
+  scenarios.run(main, settings: ["--listen", "127.0.0.1:8090"], () => {
+    expect_reply(all_in_fives, "OK")
+    feed_towels(8)
+    wait(30s)
+    now = field(send("a", "HEIGHT towel 2\nSTATUS\n"), "time")
+    stacks = stack_reports()
+    expect stacks[0].ends_with(" cause=full count=5 pieces=1,2,3,4,5")
+    expect stacks[1..]
+      == ["10 STACK time={now} stacker=1 linen=towel cause=flushed count=3 pieces=6,7,8"]
+  })
+}
+
+test "of callers that lower heights at once, only one gets the last place" with scenarios {
+  with_four_places(() => {
+    feed_widths([500, 500, 500, 100, 200, 300])
+    _ = send("a", "ADVANCE 20000\n")
+    names = ["a", "b", "c"]
+    answers =
+      simulate(only: [], () => tasks.map_index(3, i => send("c{i}", "HEIGHT {names[i]} 1\n")))
+    expect answers.count(answer => answer.starts_with("ERR blocked ")) == 2
+    winner = answers.find("OK\n") else panic("there was a place")
+    expect_latest(9, ["10 STACK time=20000 stacker={winner + 1} linen={names[winner]} cause=full"])
+    for at, line in send("a", "LINENS\n").lines()[2..] {
+      expect field(line, "stack") == if at == winner { 1 } else { 5 }
+    }
+  })
+}
+
 // ## Against the plain version
 
 // There are more kinds than stackers, and the two towels' sizes run into each other.

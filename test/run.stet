@@ -159,6 +159,34 @@ fn fill_the_largest_outfeed(clients: [net.Conn]) {
   expect_reply(client, "ADVANCE 86400000", "fed=11099 in_transit=0 stacked=11099 rejected=0")
 }
 
+// The last of 500 entries has 99 packets on its stack, and a thousand loads are in transit.
+fn change_heights(clients: [net.Conn]) {
+  client = clients[0]
+  name = (catalog_size - 1).zero_pad(32)
+  others = List.filled_by(catalog_size - 1, i => {
+    "{i.zero_pad(32)} 3200x4000 shrink=50 packet=400x500 stack=100\n"
+  })
+
+  towel = "{name} 500x1000 shrink=0 packet=250x250 stack=100"
+  expect_reply(client, "CATALOG {catalog_size}\n{others.join("")}{towel}", "OK")
+  _ = ask(client, "OUTFEED 100\n" + "FEED 1 500x1000\n".repeat(99) + "ADVANCE 86400000\n", 101)
+  _ = ask(client, "FEED 1 500x1000\n".repeat(loads_in_transit), loads_in_transit)
+
+  for each in clients { each.add("HEIGHT {name} 1\n".repeat(100).bytes) }
+  for each in clients {
+    if not ask(each, "", 100).all(line => line == "OK") { panic("a HEIGHT was refused") }
+  }
+
+  expect_reply(client, "REPORTS", "latest=100")
+  if not ask(client, "WAITING\n", 2)[1].contains(" cause=flushed count=99 ") {
+    panic("the stack wasn't flushed whole")
+  }
+
+  expect_reply(client, "ADVANCE 86400000", "in_transit=901 stacked=198 rejected=0")
+  expect_reply(client, "HEIGHT {name} 100", "OK")
+  expect_reply(client, "ADVANCE 86400000", "in_transit=802 stacked=297 rejected=0")
+}
+
 fn outlast_a_report(clients: [net.Conn]) {
   client = clients[0]
   expect_reply(client, "CATALOG 1\ntowel 500x1000 shrink=0 packet=250x250 stack=1", "OK")
@@ -182,5 +210,6 @@ fn main() {
 
   with_server(clients => join_late(clients, first_run))
   with_server(clients => fill_the_largest_outfeed(clients))
+  with_server(clients => change_heights(clients))
   with_server(clients => outlast_a_report(clients))
 }
