@@ -1,6 +1,6 @@
 // What makes a report true, going by what was really fed. Only claims use this.
 import ./beams { Measurement }
-import ./catalog { Catalog, Name }
+import ./catalog { Catalog, Name, are_all_alike }
 import ./conveyor { Run }
 import ./folds
 import ./identify
@@ -12,13 +12,13 @@ import ./verdict { could_be, is_first_reason, is_measured, is_skewed }
 // How a piece was fed, and the catalog at the time. In a list of these, piece 1's comes first.
 pub spec data Origin { run: Run, catalog: Catalog }
 
-// This leaves its times to are_on_time.
+// This leaves its times to are_on_time, and a stack's height to has_right_cause.
 pub spec fn is_true(report: Report, origins: [Origin]) -> Bool {
   match report.event {
     :folded(folded) => {
       origins.get(folded.piece - 1) is some(origin) and is_folded_right(folded, origin)
     }
-    :stack(done) => is_of_one_kind(done.stack, origins) and has_right_height(done, origins)
+    :stack(done) => is_of_one_kind(done.stack, origins)
     :reject(piece, reason) => {
       origins.get(piece - 1) is some(origin)
         and is_first_reason(reason, origin.catalog.linens, origin.run.load)
@@ -34,15 +34,21 @@ pub spec fn is_of_one_kind(stack: Stack, origins: [Origin]) -> Bool {
   }
 }
 
-// A stack is never taller than its entry allows, and is called full exactly when it's that tall.
-spec fn has_right_height(done: Finished, origins: [Origin]) -> Bool {
-  height = done.stack.packets.size
-  every packet in done.stack.packets {
-    origins.get(packet.piece - 1) is some(origin) and every linen in origin.catalog.linens {
-      if linen.name == done.stack.linen {
-        height <= linen.stack_height and (done.cause is :full) == (height == linen.stack_height)
-      }
+// A stack is called full exactly when it's as tall as its entry says.
+pub spec fn has_right_cause(report: Report, in_force: Catalog) -> Bool {
+  :stack(done) = report.event else return true
+  every linen in in_force.linens {
+    if linen.name == done.stack.linen {
+      (done.cause is :full) == (done.stack.packets.size == linen.stack_height)
     }
+  }
+}
+
+// Nor is it any taller. Only a HEIGHT can finish one that is.
+pub spec fn has_right_height(report: Report, in_force: Catalog) -> Bool {
+  :stack(done) = report.event else return true
+  has_right_cause(report, in_force) and every linen in in_force.linens {
+    if linen.name == done.stack.linen { done.stack.packets.size <= linen.stack_height }
   }
 }
 
@@ -52,7 +58,8 @@ pub spec fn may_stay_open(stack: Stack, origins: [Origin], in_use: Catalog) -> B
     if linen.name == stack.linen { stack.packets.size < linen.stack_height }
   })
     and every packet in stack.packets {
-      origins.get(packet.piece - 1) is some(origin) and identical(origin.catalog, in_use)
+      origins.get(packet.piece - 1) is some(origin)
+        and are_all_alike(origin.catalog.linens, in_use.linens)
     }
 }
 
@@ -88,14 +95,14 @@ pub spec fn is_folded_right(folded: Folded, origin: Origin) -> Bool {
 
 // ## Times
 
-// The report after a STOPPED is always its RESUMED, which has the time between the two.
+// Only a STACK can come between a STOPPED and its RESUMED, which has the time between the two.
 pub spec fn are_on_time(all: [Report], origins: [Origin]) -> Bool {
   every i, report in all {
     is_on_time(report, origins, stops_in(all[..i]))
       and if report.event is :resumed(length) {
         stopped_at(all[..i]) is some(began) and report.at == began + length
       } else {
-        stopped_at(all[..i]) is none
+        report.event is :stack(_) or stopped_at(all[..i]) is none
       }
   }
 }
@@ -136,7 +143,40 @@ pub proof fn ends_no_stop(earlier: [Report], more: [Report]) {
 }
 
 // When they say that the present stop began, if there is one.
-pub spec fn stopped_at(all: [Report]) -> Int? {
+pub spec fn stopped_at(all: [Report]) -> Int? { present_stop(all)?.at }
+
+// The STOPPED report that's yet to be followed by its RESUMED.
+pub spec fn present_stop(all: [Report]) -> Report? {
+  claim if result is some(report) { report.event is :stopped(_) }
+
   last = try all.last()
-  if last.event is :stopped(_) { last.at } else { none }
+  match last.event {
+    :stopped(_) => last
+    :stack(_) => present_stop(all[..all.size - 1])
+    :folded(_) | :reject(_, _) | :resumed(_) => none
+  }
+}
+
+// Whether, from this position on, no report comes between a STOPPED and its RESUMED.
+pub spec fn are_quiet_in_stops(all: [Report], from: Int) -> Bool {
+  every i, report in all {
+    if i >= from and report.event is not :resumed(_) { present_stop(all[..i]) is none }
+  }
+}
+
+// A belt that's running goes on doing so through new reports, until one is a STOPPED.
+pub proof fn keeps_running(earlier: [Report], more: [Report]) {
+  spec all = earlier + more
+
+  require every i in 0..more.size - 1 { more[i].event is not :stopped(_) }
+
+  claim if present_stop(earlier) is none {
+    every i in earlier.size..all.size { present_stop(all[..i]) is none }
+  }
+
+  claim if present_stop(earlier) is none {
+    present_stop(all) == if more.last()?.event is some(:stopped(_)) { more.last() } else { none }
+  }
+
+  if not more.is_empty() { keeps_running(earlier, more[..more.size - 1]) }
 }

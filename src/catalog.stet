@@ -22,6 +22,15 @@ pub fn can_fold_to(size: Rectangle, packet: Rectangle) -> Bool {
     and packet.length <= size.length <= 8 * packet.length
 }
 
+pub spec fn are_alike(one: Linen, other: Linen) -> Bool {
+  one == Linen { ..other, stack_height: one.stack_height }
+}
+
+// Whether these are the same entries in the same order, apart from their stack heights.
+pub spec fn are_all_alike(ones: [Linen], others: [Linen]) -> Bool {
+  ones.size == others.size and every at in 0..ones.size { are_alike(ones[at], others[at]) }
+}
+
 pub type Catalog { pub readonly linens: List<Linen> = [] }
   // A stack is known by its linen's name, so no two entries share one. They may share a size.
   claim every later in 0..@linens.size {
@@ -34,6 +43,13 @@ pub fn Catalog.empty() -> Catalog { Catalog {} }
 
 pub spec fn Catalog.lists(self, name: Name) -> Bool {
   any linen in @linens { linen.name == name }
+}
+
+// Whether this is `before` with that one linen's height set, and nothing else changed.
+pub spec fn Catalog.is_with_height(self, before: Catalog, name: Name, height: Int) -> Bool {
+  are_all_alike(before.linens, @linens) and every at, linen in @linens {
+    linen.stack_height == if linen.name == name { height } else { before.linens[at].stack_height }
+  }
 }
 
 pub fn Catalog.add(edit self, take linen: Linen) {

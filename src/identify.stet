@@ -2,7 +2,7 @@
 import ./beams { Measurement }
 import ./catalog { Linen }
 import ./cloth { Piece }
-import ./sizes { shrunk }
+import ./sizes { Rectangle, shrunk }
 
 // How far a side may measure outside an entry's range, for uneven hems and the beams' error.
 pub const slack = 10
@@ -122,20 +122,20 @@ spec fn is_in_range(linen: Linen, width: Int, length: Int, margin: Int) -> Bool 
 
 // The difference in width plus the difference in length, to the nearest of the possible sizes.
 spec fn distance(linen: Linen, width: Int, length: Int) -> Int {
-  distance_up_to(linen, linen.max_shrinkage, width, length)
+  distance_up_to(linen.size, linen.max_shrinkage, width, length)
 }
 
-spec fn distance_up_to(linen: Linen, most: Int, width: Int, length: Int) -> Int {
+spec fn distance_up_to(when_new: Rectangle, most: Int, width: Int, length: Int) -> Int {
   claim result >= 0
-  claim every percent in 0..=most { result <= distance_at(linen, percent, width, length) }
+  claim every percent in 0..=most { result <= distance_at(when_new, percent, width, length) }
 
-  last = distance_at(linen, most, width, length)
-  if most <= 0 { last } else { min(distance_up_to(linen, most - 1, width, length), last) }
+  last = distance_at(when_new, most, width, length)
+  if most <= 0 { last } else { min(distance_up_to(when_new, most - 1, width, length), last) }
 }
 
-spec fn distance_at(linen: Linen, percent: Int, width: Int, length: Int) -> Int {
+spec fn distance_at(when_new: Rectangle, percent: Int, width: Int, length: Int) -> Int {
   kept = 100 - percent
-  (linen.size.width * kept / 100 - width).abs() + (linen.size.length * kept / 100 - length).abs()
+  (when_new.width * kept / 100 - width).abs() + (when_new.length * kept / 100 - length).abs()
 }
 
 pub spec fn accepts(linen: Linen, measured: Measurement) -> Bool {
@@ -205,6 +205,18 @@ pub spec fn is_truly_closest(linens: [Linen], chosen: Int, piece: Piece) -> Bool
   }
 }
 
+pub proof fn ignores_heights(ones: [Linen], others: [Linen], measured: Measurement) {
+  require catalog.are_all_alike(ones, others)
+  claim every at: Int { wins(ones, at, measured) == wins(others, at, measured) }
+  claim every first: Int {
+    every second: Int {
+      if are_contenders(first, second, others, measured) {
+        are_contenders(first, second, ones, measured)
+      }
+    }
+  }
+}
+
 // However the beams err, they never make a winner of an entry that only ties.
 pub proof fn never_guesses(linens: [Linen], winner: Int, piece: Piece, measured: Measurement) {
   require (measured.width - piece.width).abs() <= 5, measured.length == piece.length
@@ -216,17 +228,19 @@ pub proof fn never_guesses(linens: [Linen], winner: Int, piece: Piece, measured:
       distance(linen, measured.width, piece.length) - distance(linen, piece.width, piece.length)
     ).abs() <= 5
   } by {
-    error_is_not_magnified(linen, linen.max_shrinkage, piece, measured.width)
+    error_is_not_magnified(linen.size, linen.max_shrinkage, piece, measured.width)
   }
 }
 
 // Misreading a width changes a distance by no more than the error, even if another of the linen's
 // sizes becomes the nearest.
-proof fn error_is_not_magnified(linen: Linen, most: Int, piece: Piece, seen_width: Int) {
+proof fn error_is_not_magnified(when_new: Rectangle, most: Int, piece: Piece, seen_width: Int) {
   claim (
-    distance_up_to(linen, most, seen_width, piece.length)
-      - distance_up_to(linen, most, piece.width, piece.length)
+    distance_up_to(when_new, most, seen_width, piece.length)
+      - distance_up_to(when_new, most, piece.width, piece.length)
   ).abs() <= (seen_width - piece.width).abs()
 
-  if most > 0 { error_is_not_magnified(linen, most - 1, piece, seen_width) }
+  if most > 0 {
+    error_is_not_magnified(when_new, most - 1, piece, seen_width)
+  }
 }

@@ -49,13 +49,13 @@ pub type Machine {
       == @stackers.times_held(piece) + times_delivered(@reported, piece)
   }
 
-  // A piece in transit is just as it was fed, and will be judged by the catalog of that time.
+  // A piece in transit is just as it was fed, and only heights have changed in the catalog since.
   claim @origins.size == @fed
   claim every run in @conveyor.runs {
     every piece in run.first_piece..run.first_piece + run.load.layers.size {
       @origins.get(piece - 1) is some(origin)
         and identical(origin.run, run)
-        and identical(origin.catalog, @catalog)
+        and catalog.are_all_alike(origin.catalog.linens, @catalog.linens)
     }
   }
 
@@ -72,9 +72,18 @@ pub type Machine {
 
   // The outfeed is told of every finished stack, and the belt stands only for lack of room there.
   claim @outfeed.heard == @reported
-  claim if @is_stopped() { @is_held_up() }
-  claim if @reported.last()?.event is some(:stopped(piece)) {
+  claim every method { old @stands_needlessly() or not @stands_needlessly() }
+  claim if audit.present_stop(@reported)?.event is some(:stopped(piece)) {
     any at, run in @conveyor.runs { @conveyor.is_due(at) and run.first_piece == piece }
+  }
+
+  // A stack is full by the height in force. The two methods that change that say which they use.
+  claim every method {
+    every at in (old @reported).size..@reported.size {
+      audit.has_right_height(@reported[at], old @catalog)
+        or (not identical(@catalog, old @catalog)
+          and audit.has_right_cause(@reported[at], @catalog))
+    }
   }
 
   // The past is never rewritten to make those true.
@@ -107,8 +116,13 @@ pub spec fn Machine.is_held_up(self) -> Bool {
   }
 }
 
+// This is only ever so on the way into resume_if_room.
+spec fn Machine.stands_needlessly(self) -> Bool { @is_stopped() and not @is_held_up() }
+
 spec fn Machine.has_load_free_to_leave(self) -> Bool {
-  not @is_held_up() and any at in 0..@conveyor.runs.size { @conveyor.is_due(at) }
+  not @is_stopped()
+    and not @is_held_up()
+    and any at in 0..@conveyor.runs.size { @conveyor.is_due(at) }
 }
 
 pub spec fn Machine.can_flush(self) -> Bool { @outfeed.could_hold(@stackers.open.size) }
@@ -126,7 +140,12 @@ pub spec fn Machine.is_up_to_date(self) -> Bool {
 // A name may mean something else in the new catalog, so this finishes the open stacks.
 pub fn Machine.load_catalog(edit self, take linens: Catalog) -> List<Report> {
   claim succeeds == ((old @conveyor.runs).is_empty() and old @can_flush())
+  claim audit.are_quiet_in_stops(@reported, (old @reported).size)
   claim if succeeds { @catalog.linens == (old linens).linens }
+  claim if succeeds {
+    every report in result { audit.has_right_height(report, old @catalog) }
+  }
+
   claim if succeeds { @reported == old @reported + result } else { identical(self, old self) }
   claim if succeeds {
     @stackers.open.is_empty() and @delivered() == old @delivered() + packets_in(result)
@@ -141,6 +160,41 @@ pub fn Machine.load_catalog(edit self, take linens: Catalog) -> List<Report> {
 // Finishes the linen's open stack if it's already that high. The piece that stopped the belt may
 // need less room at the new height, and then the belt starts again at once.
 pub fn Machine.set_height(edit self, name: Name, height: StackHeight) -> List<Report> {
+  claim if not old @catalog.lists(name) {
+    fails Refusal { code: :absent, .. }
+  } else if not old @has_room_to_set(name, height) {
+    fails Refusal { code: :blocked, .. }
+  } else {
+    succeeds and @catalog.is_with_height(old @catalog, name, height)
+  }
+
+  claim if succeeds { @reported == old @reported + result } else { identical(self, old self) }
+  claim if succeeds {
+    every report in result { audit.has_right_cause(report, @catalog) }
+  }
+
+  claim @now() == old @now() and if old @is_up_to_date() { @is_up_to_date() }
+
+  // A stack that has reached the height is finished now, and whole.
+  claim every stack in old @stackers.open {
+    if succeeds and stack.linen == name and stack.packets.size >= height {
+      result.first() is some(Report { at, event: :stack(done) })
+        and at == @now()
+        and done.stack == stack
+        and done.cause is :full | :flushed
+    }
+  }
+
+  claim if succeeds and result.any(report => report.event is :resumed(_)) {
+    @conveyor.runs.size < (old @conveyor.runs).size
+  }
+
+  // Unless it starts the belt, it cuts no other stack short, and changes no stack's turn.
+  claim if succeeds and not result.any(report => report.event is :resumed(_)) {
+    @stackers.open
+      == (old @stackers.open).filter(stack => stack.linen != name or stack.packets.size < height)
+  }
+
   entry = @catalog.linens.find_where(linen => linen.name == name)
     else refuse(:absent, "{name} isn't in the catalog")
 
@@ -192,6 +246,7 @@ pub fn Machine.feed(edit self, take load: Load, lane: Lane) -> Run {
 // Finishes every open stack, however short.
 pub fn Machine.flush(edit self) -> List<Report> {
   claim succeeds == old @can_flush()
+  claim old @stands_needlessly() or audit.are_quiet_in_stops(@reported, (old @reported).size)
   claim if succeeds { @reported == old @reported + result } else { identical(self, old self) }
   claim if succeeds {
     @stackers.open.is_empty() and @delivered() == old @delivered() + packets_in(result)
@@ -204,6 +259,7 @@ pub fn Machine.flush(edit self) -> List<Report> {
   at = @now()
   happened = @stackers.flush()
     .map(stack => Report { at, event: :stack(Finished { stack, cause: :flushed }) })
+  proof audit.keeps_running(@reported, happened)
   @outfeed.receive(happened)
   @reported = proof_only(@reported + happened)
   happened
@@ -218,6 +274,7 @@ pub fn Machine.take_stack(edit self, number: Int) -> List<Report> {
   }
 
   claim if succeeds { @reported == old @reported + result }
+  claim audit.are_quiet_in_stops(@reported, (old @reported).size)
   claim @now() == old @now() and if old @is_up_to_date() { @is_up_to_date() }
 
   // The belt never starts only to stop again for the same piece.
@@ -229,8 +286,21 @@ pub fn Machine.take_stack(edit self, number: Int) -> List<Report> {
 
 // Starts a stopped belt, if there's now room for the piece that stopped it.
 fn Machine.resume_if_room(edit self) -> List<Report> {
+  claim not @stands_needlessly()
+  claim audit.are_quiet_in_stops(@reported, (old @reported).size)
+  claim @reported == old @reported + result
+  claim @now() == old @now() and if old @is_up_to_date() { @is_up_to_date() }
+  claim if result.first() is some(first) {
+    old @is_stopped()
+      and first.event is :resumed(_)
+      and @conveyor.runs.size < (old @conveyor.runs).size
+  } else {
+    identical(self, old self)
+  }
+
   if not @conveyor.clock.is_stopped() { return [] }
   held = @conveyor.next_to_leave() else panic("a piece stopped the belt")
+  prove @conveyor.is_due(held)
   fate = verdict.judge(@catalog.linens, @conveyor.runs[held].load)
   if not @outfeed.has_room_for(places_needed(fate, @catalog.linens, @stackers)) { return [] }
 
@@ -249,6 +319,7 @@ pub fn Machine.run_until(edit self, now: Int) -> List<Report> {
   claim @rejected == old @rejected + rejects_in(result)
   claim @delivered() == old @delivered() + packets_in(result)
   claim @reported == old @reported + result
+  claim audit.are_quiet_in_stops(@reported, (old @reported).size)
 
   // Nothing stays in transit once it has reached the end of the belt, unless that has stopped.
   claim @now() == now and @is_up_to_date()
@@ -270,12 +341,18 @@ fn Machine.finish_next_run(edit self, now: Int) -> List<Report>? {
   claim @rejected == old @rejected + rejects_in(result else [])
   claim @delivered() == old @delivered() + packets_in(result else [])
   claim @reported == old @reported + (result else [])
+  claim audit.are_quiet_in_stops(@reported, (old @reported).size)
   claim @now() <= now
   claim @conveyor.runs.size <= (old @conveyor.runs).size - Int(old @has_load_free_to_leave())
   claim if result is none { @now() == now and @is_up_to_date() }
 
   due = try @conveyor.run_to_arrival(now)
   fate = verdict.judge(@catalog.linens, @conveyor.runs[due].load)
+  proof verdict.ignores_heights(
+    @origins[@conveyor.runs[due].first_piece - 1].catalog.linens,
+    @catalog.linens,
+    @conveyor.runs[due].load,
+  )
   has_room = @outfeed.has_room_for(places_needed(fate, @catalog.linens, @stackers))
   happened: List<Report> = match fate {
     :accept(_, _) if not has_room => {
@@ -292,6 +369,7 @@ fn Machine.finish_next_run(edit self, now: Int) -> List<Report>? {
         measured,
         @conveyor.clock,
         @origins,
+        proof_only(@catalog),
       )
     }
     :reject(reason) => {
@@ -302,6 +380,9 @@ fn Machine.finish_next_run(edit self, now: Int) -> List<Report>? {
   }
 
   proof audit.ends_no_stop(@reported, happened)
+  prove audit.present_stop(@reported) is none
+  proof audit.keeps_running(@reported, happened)
+  prove audit.stopped_at(@reported + happened) == @conveyor.clock.stopped_at
   @outfeed.receive(happened)
   @reported = proof_only(@reported + happened)
   happened
@@ -319,6 +400,7 @@ fn fold_and_stack(
   measured: Measurement,
   clock: Timeline,
   origins: ProofOnly<List<Origin>>,
+  in_force: ProofOnly<Catalog>,
 ) -> List<Report> {
   proved require identify.accepts(linen, measured) and folds.is_straight_enough(measured)
   proved require not clock.is_stopped() and clock.belt_time == run.leaves
@@ -326,17 +408,17 @@ fn fold_and_stack(
   // The piece has earned this name, so the stacks stay right and the reports are true.
   proved require origins.get(run.first_piece - 1) is some(origin)
     and identical(origin.run, run)
-    and origin.catalog.linens.has(linen)
+    and catalog.are_all_alike(origin.catalog.linens, in_force.linens)
     and audit.is_won_by(linen.name, origin, measured)
     and audit.deserves_name(origin, linen.name)
-    and every stack in piles.open { audit.may_stay_open(stack, origins, origin.catalog) }
+  proved require in_force.linens.has(linen)
+  proved require every stack in piles.open { audit.may_stay_open(stack, origins, in_force) }
   proved require every stack in piles.open { audit.is_of_one_kind(stack, origins) }
   claim every stack in piles.open { audit.is_of_one_kind(stack, origins) }
-  claim every stack in piles.open {
-    audit.may_stay_open(stack, origins, origins[run.first_piece - 1].catalog)
-  }
+  claim every stack in piles.open { audit.may_stay_open(stack, origins, in_force) }
 
   claim every report in result { audit.is_true(report, origins) }
+  claim every report in result { audit.has_right_height(report, in_force) }
   claim every report in result {
     report.event is :folded(_) | :stack(_) and audit.is_on_time(report, origins, clock.stops)
   }

@@ -57,6 +57,12 @@ pub fn parse_opening(line: [u8]) -> Opening {
     result is :whole(:set_outfeed(places)) and parsed_int(number) == places
   }
 
+  claim if succeeds
+      and line.utf8() is some(text)
+      and text.words().list() is ["HEIGHT", word, number] {
+    result is :whole(:set_height(name, height)) and name == word and parsed_int(number) == height
+  }
+
   text = line.utf8() else {
     // A HEIGHT with any bad name leaves the connection open.
     if line.utf8_lossy().words().first() == "HEIGHT" {

@@ -1,6 +1,7 @@
 // The state that all connections share, and what each command does to it. A command runs on a
 // draft, so if it's refused or panics, the state stays as it was.
 import shared_state { SharedState, Visitor }
+import ./audit
 import ./journal { Journal, RunName }
 import ./machine { Machine }
 import ./refusal { Refusal }
@@ -82,6 +83,10 @@ pub fn State.run(edit self, command: Command, now: MonotonicTime) -> Text {
     @machine.outfeed.taken == old @machine.outfeed.taken
   }
 
+  // Only HEIGHT can finish a stack during a stop.
+  claim command is :set_height(_, _)
+    or audit.are_quiet_in_stops(@machine.reported, (old @machine.reported).size)
+
   // Only OUTFEED replaces the outfeed.
   claim if succeeds and command is :set_outfeed(places) {
     @machine.outfeed.places == places
@@ -92,9 +97,11 @@ pub fn State.run(edit self, command: Command, now: MonotonicTime) -> Text {
 
   claim if command is :list_waiting { succeeds and result == replies.waiting(@machine.outfeed) }
 
-  // The machine is given just the catalog or the load that was sent.
+  // The machine is given just the catalog, the height or the load that was sent.
   claim if succeeds and command is :load_catalog(sent) {
     @machine.catalog.linens == sent.linens
+  } else if succeeds and command is :set_height(name, height) {
+    @machine.catalog.is_with_height(old @machine.catalog, name, height)
   } else {
     identical(@machine.catalog, old @machine.catalog)
   }

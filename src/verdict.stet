@@ -109,3 +109,13 @@ pub spec fn could_be(piece: Piece, linen: Linen) -> Bool {
       and piece.length == linen.size.length * (100 - percent) / 100
   }
 }
+
+// A reason for a reject is just as true whatever the stack heights are.
+pub proof fn ignores_heights(when_fed: [Linen], now: [Linen], load: Load) {
+  require catalog.are_all_alike(when_fed, now)
+  claim every reason: Reason {
+    if is_first_reason(reason, now, load) { is_first_reason(reason, when_fed, load) }
+  } by {
+    if reason is :ambiguous(measured, _, _) { identify.ignores_heights(when_fed, now, measured) }
+  }
+}
