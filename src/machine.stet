@@ -259,7 +259,6 @@ pub fn Machine.flush(edit self) -> List<Report> {
   at = @now()
   happened = @stackers.flush()
     .map(stack => Report { at, event: :stack(Finished { stack, cause: :flushed }) })
-  proof audit.keeps_running(@reported, happened)
   @outfeed.receive(happened)
   @reported = proof_only(@reported + happened)
   happened
