@@ -36,6 +36,4 @@
 - A FEED that's sent again after a lost reply feeds another piece. A TAKE that's sent again is `absent`, just as if another caller had taken the stack.
 - OUTFEED's number is read first, so a bad one is `range` even when the machine is busy. A good one is `busy` then, even if it's the present number of places.
 - `OUTFEED 0` takes the outfeed away again. No OUTFEED resets the downtime.
-- A HEIGHT that leaves the held piece enough room starts a stopped belt at once, as a TAKE does (rule 11).
-- A HEIGHT can finish a stack during a stop, if there's a free place. That STACK report comes between STOPPED and RESUMED.
 - A HEIGHT with bytes that aren't UTF-8 is `syntax`. Any other request that begins with such a line is `command`, which closes the connection.

@@ -39,7 +39,7 @@ Sizes are `WxL` in millimeters: 50 to 3200 across the belt, by 50 to 4000 along 
 - **Blades.** The length blades stand 4500, 6700, 7800 and 8400 mm along the belt, and the cross blades at 9000, 9300, 9600 and 9900. A side's first fold is made by its first blade, and so on. A length blade strikes as the fold's line reaches it, at the piece's `enters` time plus the blade's place plus the fold's position, since the belt moves a millimeter a millisecond. A cross blade strikes as the packet's tail reaches it, at `enters` plus the blade's place plus the packet's length. So the first towel above is folded at 4500 + 600, 6700 + 300 and 9000 + 300. A long packet may overhang the belt's end while it's cross-folded. A stop delays any fold that's due after its first moment.
 - **Stackers.** There are four, and a stack is finished when it's `full`, when it's `flushed`, or when it's `displaced` because a fifth linen needs a stacker.
 - **The outfeed** is where finished stacks wait. Each frees its stacker, and fills one place until it's taken. It's known by its STACK report's number. The server starts with no outfeed, and then stacks vanish as they're finished.
-- **Stops.** When a piece reaches the belt's end and there's no room for all the stacks that it would finish, the whole belt stops. One piece can finish two, by displacing one and filling its own. Rejects and pieces that finish no stack need no room. Loads that are due together leave in the order that they were fed, up to the one that stops the belt. The clock runs on, but nothing enters, is folded or leaves until a TAKE makes enough room. Then the held piece leaves at once, and all that was still to happen is later by the stop's length. Reports give the times when things really happened.
+- **Stops.** When a piece reaches the belt's end and there's no room for all the stacks that it would finish, the whole belt stops. One piece can finish two, by displacing one and filling its own. Rejects and pieces that finish no stack need no room. Loads that are due together leave in the order that they were fed, up to the one that stops the belt. The clock runs on, but nothing enters, is folded or leaves until a TAKE makes enough room, or a HEIGHT leaves the piece needing no more than there is. Then the held piece leaves at once, and all that was still to happen is later by the stop's length. Reports give the times when things really happened.
 
 ## The protocol
 A request is a line of words, of up to 1,024 bytes. A reply is `OK …` or `ERR code message`, and a listing is `OK n` followed by n lines.
@@ -48,6 +48,7 @@ A request is a line of words, of up to 1,024 bytes. A reply is `OK …` or `ERR 
 |-|-|
 | `CATALOG n`, then n lines of `name WxL shrink=percent packet=WxL stack=count` | Replaces the catalog with up to 500 entries, and flushes the stacks. A name is 1 to 32 of `a-z 0-9 - _`. `shrink` is the most that the linen shrinks, up to 50. Each side of the packet is from an eighth of the linen's to all of it. A full stack has 1 to 100 packets. |
 | `LINENS` | Lists the catalog. |
+| `HEIGHT name n` | Sets that linen's `stack=` to n, from 1 to 100, at once, even while pieces are in transit. See [Changing a height](#changing-a-height). |
 | `FEED lane WxL [shrink=percent] [skew=mm]` | Feeds a piece into lane 1 to 4, after shrinking it by up to 50% and skewing it by up to 1000 mm. The reply has its number, its lanes, and when it will enter and leave the belt if that runs from now on without stopping. |
 | `FEED lane piece OVERLAP mm piece …` | Feeds up to 8 pieces as one load, each lying on the last `mm` of the one before. |
 | `STATUS` | Gives the time and the counts of pieces. Those that wait for a lane are in transit, and those on a stack are stacked, whether it's open, waiting or taken. |
@@ -70,7 +71,7 @@ A FOLDED report gives each fold as `position@time`, measured from the piece's fi
 | `unknown` | It fits no entry. |
 | `ambiguous` | The closest entry that it fits doesn't lead every rival by more than 10 mm. `between=` names that entry and its closest rival, closer first. Catalog order settles equal distances throughout. |
 
-A refused request changes nothing. A catalog's n lines are all read before it's refused, even if there are too many. The codes are `syntax`, `range`, `duplicate` (a name in the catalog), `busy` (CATALOG or `OUTFEED n` while pieces are in transit, or `OUTFEED n` while stacks wait), `blocked` (FLUSH, or a CATALOG that's otherwise good, without room for all the open stacks), `absent` (that stack isn't waiting), `full` (1,000 loads are in transit), `expired` (the reports are gone) and `restarted` (a POLL or TAKE names another run). The server closes the connection after `command` (the line isn't one), `too_long` and `overloaded`, and after a minute of silence.
+A refused request changes nothing. A catalog's n lines are all read before it's refused, even if there are too many. The codes are `syntax`, `range`, `duplicate` (a name in the catalog), `busy` (CATALOG or `OUTFEED n` while pieces are in transit, or `OUTFEED n` while stacks wait), `blocked` (FLUSH, or a CATALOG that's otherwise good, without room for all the open stacks, or a HEIGHT without room for the one that it would finish), `absent` (that stack isn't waiting, or that linen isn't in the catalog), `full` (1,000 loads are in transit), `expired` (the reports are gone) and `restarted` (a POLL or TAKE names another run). The server closes the connection after `command` (the line isn't one), `too_long` and `overloaded`, and after a minute of silence.
 
 ### Polling safely
 Reports are numbered from 1 again after a restart, so a plain `POLL 3` would miss the new run's first three without warning. Instead, send `REPORTS` once, start with `POLL G run=R`, and then pass the last number that you got. Keep the same R when you reconnect. If a poll is refused as `restarted` or `expired`, any reports that you were due next are gone, so begin again with `REPORTS`.
@@ -103,6 +104,21 @@ Get the run's name once. Then watch for stacks, by WAITING or by polling, and ta
     > OUTFEED
     OK places=4 waiting=3 belt=running downtime=0
 
+### Changing a height
+A piece goes by the height that's in force when it lands on its stack, whenever it was fed. A height lasts until another HEIGHT for that linen, or a new catalog, and LINENS shows it.
+
+If the linen's open stack has fewer than n packets, it stays open and fills to n, and HEIGHT doesn't count as adding to it. Otherwise it's finished at once and whole, as `full` if it has exactly n, or `flushed` if it has more. HEIGHT has no report of its own. Here three towels are on an open stack:
+
+    > HEIGHT towel 2
+    OK
+    > POLL 3
+    OK 1
+    4 STACK time=20000 stacker=1 linen=towel cause=flushed count=3 pieces=1,2,3
+
+With an outfeed, that stack needs a place. If there's none, HEIGHT is refused as `blocked` and the old height stays, so take a stack and send it again. The refusals come in the order `syntax`, `range`, `absent`, `blocked`.
+
+HEIGHT works during a stop too. A stack that it finishes is then reported between STOPPED and RESUMED. If the held piece has enough room at its new height, the belt starts at once.
+
 ## What's proved
 These hold for every catalog and every sequence of commands, within one run of the server. They're about calls that return, and they end at the values that a reply is worded from.
 
@@ -112,22 +128,24 @@ These hold for every catalog and every sequence of commands, within one run of t
 - **A REJECT gives the first reason that applies** to what was fed, with the right measurements and, for a tie, the right two names.
 - **A wide load waits.** It enters only when everything ahead in its lanes has left. No load waits longer than its own lanes require.
 - **Folds.** A FOLDED report's folds give the winning entry's packet from the measured size, apart from a side that's already shorter. A piece's folds are made one at a time, after it's measured and before it leaves, each when the cloth is at its blade, in the places given above. Their times allow for the stops that were reported, and none falls after a stop's first moment and before its end.
-- **Stackers.** No two open stacks are on one stacker, and no linen has two. A new stack takes the lowest free stacker, and only a fifth linen displaces a stack, which is the one that was added to longest ago. No stack is taller than its entry allows, and it's reported `full` exactly when it's that tall. A FLUSH or a new catalog that's accepted leaves none open.
+- **Stackers.** No two open stacks are on one stacker, and no linen has two. A new stack takes the lowest free stacker, and only a fifth linen displaces a stack, which is the one that was added to longest ago. An open stack is always shorter than its linen's present height. A stack is reported `full` exactly when its count is the height in force as it's finished, and only a HEIGHT can finish one that's taller. A FLUSH or a new catalog that's accepted leaves none open.
+- **HEIGHT changes just that one number in the catalog.** The rules above for identity, rejects and folds still hold by the catalog that each piece was fed under. A stack that has reached the new height is reported at once and whole, as `full` or `flushed`. Unless HEIGHT starts the belt, every other open stack stays as it was, and keeps its turn to be displaced.
 - **With an outfeed, each finished stack waits until it's taken.** Only a TAKE with its number and this run's name takes it, and only once. No more wait than there are places, and WAITING lists just their reports, oldest first. Only `OUTFEED n` changes the places, and never while a stack waits.
-- **The belt is stopped exactly while the piece that's due to leave lacks room** for the stacks that it would finish. STOPPED names that piece, and the next report is always RESUMED, with the time between the two. A TAKE never starts the belt without a load leaving.
+- **The belt is stopped exactly while the piece that's due to leave lacks room** for the stacks that it would finish. STOPPED names that piece, and the next report, apart from any STACK that a HEIGHT makes, is RESUMED, with the time between the two. A TAKE or a HEIGHT never starts the belt without a load leaving.
 - **A stop only delays things.** A load keeps the numbers, lanes and place on the belt that it was given when it was fed, and all the rules above hold through any stops.
 - **A poll skips nothing.** It gets the machine's very next reports, in order and with their numbers: 100 of them, or all that there are. It's refused if it names another run, and otherwise only if they're older than the latest 100,000, or if it asks past the latest. A run's name never changes, and REPORTS gives that name and the right counts.
 - **The clock** moves by just the real time that it's told has passed, and by ADVANCE. A FOLDED or REJECT report has the time that its piece left, and a STOPPED the time that it was due to, allowing for every earlier stop.
-- **Requests.** If a catalog entry's line, a POLL, a TAKE, an `OUTFEED n` or a FEED of one piece is accepted, it's read as the values that it spells. A FEED with OVERLAP is never read as one piece. Once it's been read, a FEED is refused only if it hangs off the belt or 1,000 loads are in transit, a FLUSH only if the open stacks lack room, a CATALOG only for that or if pieces are in transit, an `OUTFEED n` only if pieces are in transit or stacks wait, and a TAKE only if it names another run or its stack isn't waiting. LINENS, REPORTS, STATUS, ADVANCE, WAITING and a plain OUTFEED never are.
+- **Requests.** If a catalog entry's line, a HEIGHT, a POLL, a TAKE, an `OUTFEED n` or a FEED of one piece is accepted, it's read as the values that it spells. A FEED with OVERLAP is never read as one piece. Once it's been read, a FEED is refused only if it hangs off the belt or 1,000 loads are in transit, a FLUSH only if the open stacks lack room, a CATALOG only for that or if pieces are in transit, a HEIGHT only if its linen isn't listed or the stack that it would finish lacks room, an `OUTFEED n` only if pieces are in transit or stacks wait, and a TAKE only if it names another run or its stack isn't waiting. LINENS, REPORTS, STATUS, ADVANCE, WAITING and a plain OUTFEED never are.
 
 ## What's only tested
 Generated sessions compare each reply with a plain version of the server (src/model.tests), and test/run.stet runs the built server at its limits.
 
 - The wording of replies, and the connection: reading lines, gathering a catalog's entries, timeouts and shutdown.
 - The numbers in OUTFEED's reply, and that a FEED's forecast allows for the downtime so far.
-- Which requests are refused as `syntax` or `range`, which code comes first when several apply to a CATALOG, an OUTFEED or a TAKE, and reading ADVANCE and the pieces of an overlapping load.
+- Which requests are refused as `syntax` or `range`, which code comes first when several apply to a CATALOG, a HEIGHT, an OUTFEED or a TAKE, and reading ADVANCE and the pieces of an overlapping load.
 - That each start has a new name. It's 128 random bits, so a repeat is too unlikely to matter.
-- That the stacker in a FOLDED report is the one that took the packet, the time in a STACK report, whether a short stack is called `flushed` or `displaced`, that no other command flushes the stacks, and that reports come in order of time.
+- That the stacker in a FOLDED report is the one that took the packet, the time in a STACK report that isn't a HEIGHT's, whether a short stack is called `flushed` or `displaced`, that no other command flushes the stacks, and that reports come in order of time.
+- That HEIGHT has no report of its own, and that in real time the pieces that were due before it land before it.
 - That a refused request changes nothing, callers that act at once, and reading the real clock.
 
 Indexes and arithmetic that the compiler can't prove safe are checked as the server runs. If one failed during a request, it would end that connection and undo the request.
