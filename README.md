@@ -120,29 +120,37 @@ With an outfeed, that stack needs a place. If there's none, HEIGHT is refused as
 HEIGHT works during a stop too. A stack that it finishes is then reported between STOPPED and RESUMED. If the held piece has enough room at its new height, the belt starts at once.
 
 ## What's proved
-These hold for every catalog and every sequence of commands, within one run of the server. They're about calls that return, and they end at the values that a reply is worded from.
+These hold for every catalog and every sequence of requests, within one run of the server. They're about what the machine does and records. That the replies show it correctly is only tested. The proofs also don't rule out a request that crashes or never finishes.
 
 - **No piece is lost or counted twice.** Pieces fed equal pieces in transit, stacked and rejected. Each piece's number is in just one place: in transit, on an open stack, in one STACK report or in one REJECT report. A piece that has reached a stack has one FOLDED report, and no other piece has any. Nothing is carried past the end of the belt, or stays there unless the belt is stopped.
-- **A stack holds one kind of linen.** Every piece on a stack, open or reported, was fed by itself and was straight enough. The stack has the name of the entry that clearly won it, in the catalog of its time. A piece fed at an entry's size, with a `shrink=` that the entry allows, is never on another linen's stack.
-- **Ties are rejected.** A piece is accepted exactly when it's by itself, its skew is at most a twentieth of its measured width, and it has a clear winner. Going by its true size, it's never stacked as one entry when it fits another, give or take 10 mm, and is as close or closer to that one. A measurement is as accurate as stated above.
+- **A stack holds one kind of linen.** Every piece on a stack, open or reported, was fed by itself, was straight enough, and clearly matched that stack's linen in the catalog that it was fed under. A piece fed at an entry's size, with a `shrink=` that the entry allows, is never on another linen's stack. One that's sideways, has shrunk unevenly or too much, or isn't in the catalog can be, since the machine goes by size alone.
+- **Ties are rejected.** A piece is accepted exactly when it's by itself, its skew is at most a twentieth of its measured width, and one entry wins by the rule under Identifying. It's never stacked as one entry when its true size fits another, give or take 10 mm, and is as close or closer to that one. Its width is measured to within 5 mm, and its length and skew exactly.
 - **A REJECT gives the first reason that applies** to what was fed, with the right measurements and, for a tie, the right two names.
-- **A wide load waits.** It enters only when everything ahead in its lanes has left. No load waits longer than its own lanes require.
-- **Folds.** A FOLDED report's folds give the winning entry's packet from the measured size, apart from a side that's already shorter. A piece's folds are made one at a time, after it's measured and before it leaves, each when the cloth is at its blade, in the places given above. Their times allow for the stops that were reported, and none falls after a stop's first moment and before its end.
+- **A wide load waits.** It enters only when everything ahead in its lanes has left. A load waits only for those that were fed before it in its own lanes, including a sheet that's still waiting itself.
+- **Folds.** A FOLDED report's folds give its linen's packet, apart from a side that's already shorter. That goes by the measured size, and not the true one. A piece's folds are made one at a time, after it's measured and before it leaves, each when the cloth is at its blade. Their times allow for the stops that were reported, and no fold is made after a stop's first moment until the belt starts again.
 - **Stackers.** No two open stacks are on one stacker, and no linen has two. A new stack takes the lowest free stacker, and only a fifth linen displaces a stack, which is the one that was added to longest ago. An open stack is always shorter than its linen's present height. A stack is reported `full` exactly when its count is the height in force as it's finished, and only a HEIGHT can finish one that's taller. A FLUSH or a new catalog that's accepted leaves none open.
-- **HEIGHT changes just that one number in the catalog.** The rules above for identity, rejects and folds still hold by the catalog that each piece was fed under. A stack that has reached the new height is reported at once and whole, as `full` or `flushed`. Unless HEIGHT starts the belt, every other open stack stays as it was, and keeps its turn to be displaced.
-- **With an outfeed, each finished stack waits until it's taken.** Only a TAKE with its number and this run's name takes it, and only once. No more wait than there are places, and WAITING lists just their reports, oldest first. Only `OUTFEED n` changes the places, and never while a stack waits.
-- **The belt is stopped exactly while the piece that's due to leave lacks room** for the stacks that it would finish. STOPPED names that piece, and the next report, apart from any STACK that a HEIGHT makes, is RESUMED, with the time between the two. A TAKE or a HEIGHT never starts the belt without a load leaving.
+- **HEIGHT changes just that one number in the catalog.** A piece in transit is still identified, rejected or folded by the rules above. A stack that has reached the new height is reported at once and whole, as `full` or `flushed`. Unless HEIGHT starts the belt, every other open stack stays as it was, and keeps its turn to be displaced.
+- **With an outfeed, each finished stack waits until it's taken.** Only a TAKE with its number and this run's name takes it, and only once. No more wait than there are places, and they're kept as they were reported, oldest first. Only `OUTFEED n` changes the places, and never while a stack waits.
+- **The belt is stopped exactly while the piece that's due to leave lacks room** for the stacks that it would finish. STOPPED names that piece, and RESUMED gives the time since then. The only report that can come between the two is a STACK that a HEIGHT makes. A TAKE or a HEIGHT never starts the belt without a load leaving.
 - **A stop only delays things.** A load keeps the numbers, lanes and place on the belt that it was given when it was fed, and all the rules above hold through any stops.
-- **A poll skips nothing.** It gets the machine's very next reports, in order and with their numbers: 100 of them, or all that there are. It's refused if it names another run, and otherwise only if they're older than the latest 100,000, or if it asks past the latest. A run's name never changes, and REPORTS gives that name and the right counts.
-- **The clock** moves by just the real time that it's told has passed, and by ADVANCE. A FOLDED or REJECT report has the time that its piece left, and a STOPPED the time that it was due to, allowing for every earlier stop.
-- **Requests.** If a catalog entry's line, a HEIGHT, a POLL, a TAKE, an `OUTFEED n` or a FEED of one piece is accepted, it's read as the values that it spells. A FEED with OVERLAP is never read as one piece. Once it's been read, a FEED is refused only if it hangs off the belt or 1,000 loads are in transit, a FLUSH only if the open stacks lack room, a CATALOG only for that or if pieces are in transit, a HEIGHT only if its linen isn't listed or the stack that it would finish lacks room, an `OUTFEED n` only if pieces are in transit or stacks wait, and a TAKE only if it names another run or its stack isn't waiting. LINENS, REPORTS, STATUS, ADVANCE, WAITING and a plain OUTFEED never are.
+- **A poll skips nothing.** It gets the machine's very next reports, in order and with their numbers: 100 of them, or all that there are. It's refused if it names another run, and otherwise only if they're older than the latest 100,000, or if it asks past the latest. A run's name never changes, and the counts of reports made and gone are always right.
+- **The clock** moves by just the real time that it's told has passed, and by ADVANCE. A FOLDED or REJECT report has the time that its piece left the belt, and a STOPPED has the time that its piece was due to leave. Those times allow for every earlier stop.
+- **Values are read as they were sent,** in a catalog entry, a HEIGHT, a POLL, a TAKE, an `OUTFEED n` or a FEED of one piece that's accepted. A FEED with OVERLAP is never read as one piece.
+- **Once a request has been read, it's refused only with cause.** LINENS, REPORTS, STATUS, ADVANCE, WAITING and a plain OUTFEED never are. POLL's causes are above, and these are the rest:
+  - FEED: it hangs off the belt, or 1,000 loads are in transit.
+  - FLUSH: the open stacks lack room.
+  - CATALOG: the open stacks lack room, or pieces are in transit.
+  - HEIGHT: its linen isn't listed, or the stack that it would finish lacks room.
+  - `OUTFEED n`: pieces are in transit, or stacks wait.
+  - TAKE: it names another run, or its stack isn't waiting.
 
 ## What's only tested
 Generated sessions compare each reply with a plain version of the server (src/model.tests), and test/run.stet runs the built server at its limits.
 
-- The wording of replies, and the connection: reading lines, gathering a catalog's entries, timeouts and shutdown.
-- The numbers in OUTFEED's reply, and that a FEED's forecast allows for the downtime so far.
-- Which requests are refused as `syntax` or `range`, which code comes first when several apply to a CATALOG, a HEIGHT, an OUTFEED or a TAKE, and reading ADVANCE and the pieces of an overlapping load.
+- That each reply shows the right values, in the right words. That includes the numbers in STATUS, ADVANCE, REPORTS and OUTFEED, the lines of LINENS, WAITING and POLL, and that a FEED's forecast allows for the downtime so far.
+- The connection: reading lines, gathering a catalog's entries, timeouts and shutdown.
+- Reading ADVANCE, a CATALOG's count, the pieces of an overlapping load, and requests of one word, such as FLUSH.
+- Which requests are refused as `syntax` or `range`, and which code comes first when several apply to a CATALOG, a HEIGHT, an OUTFEED or a TAKE.
 - That each start has a new name. It's 128 random bits, so a repeat is too unlikely to matter.
 - That the stacker in a FOLDED report is the one that took the packet, the time in a STACK report that isn't a HEIGHT's, whether a short stack is called `flushed` or `displaced`, that no other command flushes the stacks, and that reports come in order of time.
 - That HEIGHT has no report of its own, and that in real time the pieces that were due before it land before it.
