@@ -1,5 +1,29 @@
 # Reviews
 
+## 2027-01-08, a second look
+**No bug found.** The review below checked the machine's rules against a model, so this one looked at connections, time, long runs and the gaps that it didn't list.
+
+### What I tried
+All of this was on the built server.
+- Good requests sent together with a bad line, a line that's too long, half a request or a half-close. Each good one was answered, in order, and no partial one was run. An HTTP POST with a FEED in its body fed nothing.
+- Silence before, between and inside requests, which closed the connection at 60 s. A line and a catalog that each took two minutes to arrive were accepted.
+- 5,000 open connections, and running out of file descriptors, which gave `overloaded`. SIGTERM and SIGINT with 900 FEEDs just sent, all of which were answered. A restart on the same port, and a second server on a port in use.
+- Freezing the process for 14 s on the real clock. The stop still began when its piece arrived.
+- 150 shifts, each run once with no outfeed, and once with a slow packer and a shuffled catalog. Over 26,879 stops, the reports differed only by the stops' lengths, in every fold's time too. I didn't compare `between=`, which goes by catalog order.
+- 3,318 requests on the real clock, with refusals around the moments when pieces were due, replayed at the same times on the manual clock. The replies and reports agreed.
+- 6.6 million pieces, 6,000 of the largest catalogs, 200,000 HEIGHTs and a catalog of 2 million lines, on one connection. Memory peaked at 54 MB. While one caller flooded the server with the heaviest ADVANCEs, another never waited over 0.13 s.
+
+### For the owner to decide
+README.md or NOTES.md allows each of these, but they could hurt a user. The five in the review below are still open.
+1. **A linen that isn't in the catalog can land on another's stack.** With only `blanket 1680x2290 shrink=10 packet=420x380 stack=2` listed, `FEED 1 1680x2290` and a bath blanket, `FEED 1 1780x2290 shrink=6`, make one stack, `linen=blanket count=2`. Earlier tickets settled uneven and excessive shrinkage, but not this.
+2. **A catalog whose count is too low is loaded short.** `CATALOG 1` followed by two entries gets `OK`, and replaces the catalog with the first entry alone. The second gets `ERR command` and closes the connection, but the short catalog stays for every caller. Leaving out the bath blanket that way gave the mixed stack above.
+3. **WAITING can't show a restart.** README.md says that a packer may watch for stacks by WAITING alone. A restarted server has no outfeed, so if the feeder sends its catalog again but not `OUTFEED n`, stacks vanish and WAITING keeps giving `OK 0`. The packer has nothing to TAKE, so it's never told `restarted`. It has to ask REPORTS or OUTFEED when it reconnects.
+4. **Five linens fed in turn make only stacks of one.** With `stack=10` for each, 50 pieces finished 46 stacks, all with `count=1`. The stack that was added to longest ago is always the next one needed.
+
+### Noticed
+- README.md's table of reasons says that a piece is `skewed` over a twentieth of "its width". That's the measured width, as "What's proved" says, so `495x1000 skew=25` is folded.
+- The slow refusals noticed below don't lock other callers out. With a contrived catalog of 500, 300 refusals took 24 s. In a second run, another caller's STATUS was answered in 0.2 s, which also ended the slowness.
+
 ## 2027-01-08, after HEIGHT was added
 **No bug found.**
 
