@@ -752,6 +752,38 @@ test "packers that work at once get each stack once between them" with scenarios
   })
 }
 
+// ## Watching for stacks across a restart
+
+// The towels' stacks are reports 2 and 4.
+fn make_two_stacks() {
+  feed_towels(2)
+  expect_reply("ADVANCE 20000", "OK time=20000 fed=2 in_transit=0 stacked=2 rejected=0")
+}
+
+test "a WAITING that names this run is answered as a plain one is" with scenarios {
+  with_four_places(() => {
+    make_two_stacks()
+    run = run_name("a")
+    expect waiting_numbers("a") == [2, 4]
+    expect send("a", "WAITING run={run}\n") == send("a", "WAITING\n")
+    for rest in ["run=", "run=a-b", "1", "run={run} x"] {
+      expect_reply("WAITING {rest}", "ERR syntax")
+    }
+  })
+}
+
+test "a packer that watches by WAITING alone is told of a restart" with scenarios {
+  with_four_places(() => {
+    make_two_stacks()
+    first = run_name("a")
+    start([])
+    _ = send("b", "{five_linens}\nFEED 1 500x1000\nADVANCE 20000\n")
+    expect send("b", "WAITING run={first}\n").starts_with("ERR restarted ")
+    expect send("b", "WAITING\n") == "OK 0\n"  // A plain one can't tell.
+    expect send("b", "WAITING run={run_name("b")}\n") == "OK 0\n"
+  })
+}
+
 // ## Changing a height
 
 const all_in_fives = five_linens.replace("stack=1", "stack=5")
