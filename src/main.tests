@@ -784,6 +784,60 @@ test "a packer that watches by WAITING alone is told of a restart" with scenario
   })
 }
 
+type Happening = stacks(Batch) | restart(is_crash: Bool, has_outfeed: Bool) | take_oldest
+type Happenings = List<Happening> where it.size <= 10
+
+// `runs` has every name that the server has had, and `waiting` is what the last has to offer.
+fn expect_only_this_run(runs: [Text], waiting: [Int]) {
+  connection = "c{runs.size}"
+  for earlier in runs[..runs.size - 1] {
+    for request in ["WAITING", "POLL 0", "TAKE {waiting.first() else 2}"] {
+      expect send(connection, "{request} run={earlier}\n").starts_with("ERR restarted ")
+    }
+  }
+
+  reports = reports_after(connection, 0)
+  expect send(connection, "WAITING run={runs[runs.size - 1]}\n")
+    == "OK {waiting.size}\n" + waiting.map(number => "{reports[number - 1]}\n").join("")
+}
+
+test "a packer that names its run gets that run's waiting stacks, or is told of a restart" (
+  happenings: Happenings,
+) with scenarios {
+  with_server(() => {
+    var runs: List<Text> = [run_name("c1")], waiting = List<Int>(), made = 0, keeps_stacks = true
+    expect send("c1", "{five_linens}\nOUTFEED 100\n") == "OK\nOK\n"
+    for happening in happenings {
+      connection = "c{runs.size}"
+      match happening {
+        :stacks(count) => {
+          _ = send(connection, "FEED 1 500x1000\n".repeat(count) + "ADVANCE 60000\n")
+          if keeps_stacks {
+            waiting.append(List.filled_by(count, i => 2 * (made + i + 1)))
+          }
+
+          made += count
+        }
+        :restart(is_crash, has_outfeed) => {
+          if is_crash { kill() }
+          start([])
+          next = "c{runs.size + 1}"
+          _ = send(next, "{five_linens}\n" + if has_outfeed { "OUTFEED 100\n" } else { "" })
+          runs.push(run_name(next))
+          waiting.clear()
+          made = 0
+          keeps_stacks = has_outfeed
+        }
+        :take_oldest => if not waiting.is_empty() {
+          expect send(connection, "TAKE {waiting.remove(0)} run={runs[runs.size - 1]}\n") == "OK\n"
+        }
+      }
+
+      expect_only_this_run(runs, waiting)
+    }
+  })
+}
+
 // ## Changing a height
 
 const all_in_fives = five_linens.replace("stack=1", "stack=5")
