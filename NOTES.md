@@ -19,6 +19,7 @@
 13. An open stack is always shorter than its linen's present height.
 14. A stack is reported `full` exactly when its count is the height in force as it's finished.
 15. HEIGHT changes no piece's identity or fold positions, and no other catalog entry.
+16. A caller that names its run gets that run's waiting stacks, or is refused.
 
 ## Other rules that a user would notice
 - In each lane, loads go in the order that they were fed. So a narrow piece never passes a waiting sheet, even if its own lane is empty.

@@ -56,7 +56,8 @@ A request is a line of words, of up to 1,024 bytes. A reply is `OK …` or `ERR 
 | `FLUSH` | Finishes every open stack. |
 | `OUTFEED n` | Gives the outfeed 4 to 100 places, or with 0 takes it away. Open stacks stay open. |
 | `OUTFEED` | Replies `OK places=N waiting=W belt=B downtime=D`. B is `running` or `stopped`, and D is all the milliseconds that the belt has stood in this run, including any present stop. |
-| `WAITING` | Lists the waiting stacks' STACK reports, oldest first, even if they've expired. |
+| `WAITING` | Lists the waiting stacks' STACK reports, oldest first, even if they've expired. It can't notice a restart. |
+| `WAITING run=R` | Answers as `WAITING` does if R is this run's name. Otherwise it's refused as `restarted`. |
 | `TAKE n run=R` | Takes stack n away. R has to be this run's name. Any caller may take any waiting stack. |
 | `REPORTS` | Replies `OK run=R gone=G latest=N`. R names this run of the server, in 1 to 32 of `a-z 0-9`, and is new at each start. G is how many reports are no longer kept, and N is the latest report's number, or 0. |
 | `POLL n` | Lists up to 100 reports after number n. Start with 0, and then pass the last number that you got. The latest 100,000 are kept. It can't notice a restart. |
@@ -71,7 +72,7 @@ A FOLDED report gives each fold as `position@time`, measured from the piece's fi
 | `unknown` | It fits no entry. |
 | `ambiguous` | The closest entry that it fits doesn't lead every rival by more than 10 mm. `between=` names that entry and its closest rival, closer first. Catalog order settles equal distances throughout. |
 
-A refused request changes nothing. A catalog's n lines are all read before it's refused, even if there are too many. The codes are `syntax`, `range`, `duplicate` (a name in the catalog), `busy` (CATALOG or `OUTFEED n` while pieces are in transit, or `OUTFEED n` while stacks wait), `blocked` (FLUSH, or a CATALOG that's otherwise good, without room for all the open stacks, or a HEIGHT without room for the one that it would finish), `absent` (that stack isn't waiting, or that linen isn't in the catalog), `full` (1,000 loads are in transit), `expired` (the reports are gone) and `restarted` (a POLL or TAKE names another run). The server closes the connection after `command` (the line isn't one), `too_long` and `overloaded`, and after a minute of silence.
+A refused request changes nothing. A catalog's n lines are all read before it's refused, even if there are too many. The codes are `syntax`, `range`, `duplicate` (a name in the catalog), `busy` (CATALOG or `OUTFEED n` while pieces are in transit, or `OUTFEED n` while stacks wait), `blocked` (FLUSH, or a CATALOG that's otherwise good, without room for all the open stacks, or a HEIGHT without room for the one that it would finish), `absent` (that stack isn't waiting, or that linen isn't in the catalog), `full` (1,000 loads are in transit), `expired` (the reports are gone) and `restarted` (a POLL, WAITING or TAKE names another run). The server closes the connection after `command` (the line isn't one), `too_long` and `overloaded`, and after a minute of silence.
 
 ### Polling safely
 Reports are numbered from 1 again after a restart, so a plain `POLL 3` would miss the new run's first three without warning. Instead, send `REPORTS` once, start with `POLL G run=R`, and then pass the last number that you got. Keep the same R when you reconnect. If a poll is refused as `restarted` or `expired`, any reports that you were due next are gone, so begin again with `REPORTS`.
@@ -85,13 +86,13 @@ Reports are numbered from 1 again after a restart, so a plain `POLL 3` would mis
     1 REJECT time=11000 piece=1 reason=unknown measured=500x1000 skew=0
 
 ### Keeping the belt running
-Get the run's name once. Then watch for stacks, by WAITING or by polling, and take each as packing is ready for it. One piece needs at most two free places. Here five towels have been fed into lane 1 after `OUTFEED 4`, and each is a full stack. The fifth is due at 15800, and would stop the belt if nothing had been taken by then.
+Get the run's name once. Then watch for stacks, by `WAITING run=R` or by polling, and take each as packing is ready for it. One piece needs at most two free places. Here five towels have been fed into lane 1 after `OUTFEED 4`, and each is a full stack. The fifth is due at 15800, and would stop the belt if nothing had been taken by then.
 
     > REPORTS
     OK run=c83d1a90e47b4f52a6d0397be1f8c264 gone=0 latest=0
     > ADVANCE 13000
     OK time=13000 fed=5 in_transit=3 stacked=2 rejected=0
-    > WAITING
+    > WAITING run=c83d1a90e47b4f52a6d0397be1f8c264
     OK 2
     2 STACK time=11000 stacker=1 linen=towel cause=full count=1 pieces=1
     4 STACK time=12200 stacker=1 linen=towel cause=full count=1 pieces=2
@@ -103,6 +104,11 @@ Get the run's name once. Then watch for stacks, by WAITING or by polling, and ta
     OK time=20000 fed=5 in_transit=0 stacked=5 rejected=0
     > OUTFEED
     OK places=4 waiting=3 belt=running downtime=0
+
+A restarted server has no catalog and no outfeed. Until somebody sends `OUTFEED n` again, stacks vanish, and a plain `WAITING` gives `OK 0` as if none had been made. So name the run every time, and keep the same R when you reconnect. If that's refused as `restarted`, the old run's stacks are gone, so begin again with `REPORTS`, and check `OUTFEED`.
+
+    > WAITING run=c83d1a90e47b4f52a6d0397be1f8c264
+    ERR restarted that isn't this run's name
 
 ### Changing a height
 A piece goes by the height that's in force when it lands on its stack, whenever it was fed. A height lasts until another HEIGHT for that linen, or a new catalog, and LINENS shows it.
@@ -134,9 +140,10 @@ These hold for every catalog and every sequence of requests, within one run of t
 - **The belt is stopped exactly while the piece that's due to leave lacks room** for the stacks that it would finish. STOPPED names that piece, and RESUMED gives the time since then. The only report that can come between the two is a STACK that a HEIGHT makes. A TAKE or a HEIGHT never starts the belt without a load leaving.
 - **A stop only delays things.** A load keeps the numbers, lanes and place on the belt that it was given when it was fed, and all the rules above hold through any stops.
 - **A poll skips nothing.** It gets the machine's very next reports, in order and with their numbers: 100 of them, or all that there are. It's refused if it names another run, and otherwise only if they're older than the latest 100,000, or if it asks past the latest. A run's name never changes, and the counts of reports made and gone are always right.
+- **A WAITING that names its run** gets the stacks that wait in this run if that's this run's name, and is otherwise refused as `restarted`.
 - **The clock** moves by just the real time that it's told has passed, and by ADVANCE. A FOLDED or REJECT report has the time that its piece left the belt, and a STOPPED has the time that its piece was due to leave. Those times allow for every earlier stop.
-- **Values are read as they were sent,** in a catalog entry, a HEIGHT, a POLL, a TAKE, an `OUTFEED n` or a FEED of one piece that's accepted. A FEED with OVERLAP is never read as one piece.
-- **Once a request has been read, it's refused only with cause.** LINENS, REPORTS, STATUS, ADVANCE, WAITING and a plain OUTFEED never are. POLL's causes are above, and these are the rest:
+- **Values are read as they were sent,** in a catalog entry, a HEIGHT, a POLL, a WAITING, a TAKE, an `OUTFEED n` or a FEED of one piece that's accepted. A FEED with OVERLAP is never read as one piece.
+- **Once a request has been read, it's refused only with cause.** LINENS, REPORTS, STATUS, ADVANCE, a plain WAITING and a plain OUTFEED never are. POLL's and WAITING's causes are above, and these are the rest:
   - FEED: it hangs off the belt, or 1,000 loads are in transit.
   - FLUSH: the open stacks lack room.
   - CATALOG: the open stacks lack room, or pieces are in transit.

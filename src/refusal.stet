@@ -7,7 +7,7 @@ pub type Code =
   | busy       // The catalog or the outfeed can't change while it's in use.
   | full       // No more loads can wait.
   | expired    // The reports that a poll asks for are no longer kept.
-  | restarted  // A poll names some other run of the server.
+  | restarted  // A request names some other run of the server.
   | absent     // That stack isn't waiting, or that linen isn't in the catalog.
   | blocked    // The outfeed has no room for the stacks that the request would finish.
 

@@ -22,7 +22,7 @@ pub type Command =
   | status
   | set_outfeed(Places)
   | outfeed_status
-  | list_waiting
+  | list_waiting(run: RunName?)
   | take_stack(number: Int, run: RunName)
 
 // What a request's first line holds.
@@ -51,6 +51,10 @@ pub fn parse_opening(line: [u8]) -> Opening {
     result is :whole(:take_stack(stack, run))
       and parsed_int(number) == stack
       and is_run_of(text.words().list()[2..], run)
+  }
+
+  claim if succeeds and line.utf8() is some(text) and text.words().list() is ["WAITING", ..] {
+    result is :whole(:list_waiting(run)) and is_run_of(text.words().list()[1..], run)
   }
 
   claim if succeeds and line.utf8() is some(text) and text.words().list() is ["OUTFEED", number] {
@@ -93,6 +97,11 @@ pub fn parse_opening(line: [u8]) -> Opening {
     ["OUTFEED"] => :whole(:outfeed_status)
     ["OUTFEED", places] => :whole(:set_outfeed(parse_places(places)))
     ["OUTFEED", ..] => refuse(:syntax, "expected OUTFEED, or OUTFEED places")
+    ["WAITING"] => :whole(:list_waiting(none))
+    ["WAITING", run] if run.starts_with("run=") => {
+      :whole(:list_waiting(parse_run_name(value_of(run, "run"))))
+    }
+    ["WAITING", ..] => refuse(:syntax, "expected WAITING, or WAITING run=name")
     ["TAKE", number, run] if run.starts_with("run=") => {
       :whole(:take_stack(parse_report_number(number), parse_run_name(value_of(run, "run"))))
     }
@@ -101,8 +110,7 @@ pub fn parse_opening(line: [u8]) -> Opening {
     ["LINENS"] => :whole(:list_linens)
     ["REPORTS"] => :whole(:reports)
     ["STATUS"] => :whole(:status)
-    ["WAITING"] => :whole(:list_waiting)
-    ["FLUSH" | "LINENS" | "REPORTS" | "STATUS" | "WAITING", ..] =>
+    ["FLUSH" | "LINENS" | "REPORTS" | "STATUS", ..] =>
       refuse(:syntax, "expected nothing after the command")
     else => :not_a_command
   }

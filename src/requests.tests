@@ -61,10 +61,10 @@ test "a poll may name its run" {
   expect parse_opening("POLL 7 run={name}") is :whole(:poll(7, some(run))) and run == name
 }
 
-test "a poll or a TAKE with a malformed run is refused" {
+test "a POLL, a TAKE or a WAITING with a malformed run is refused" {
   rest = each("run=", "run=a-b", "run=a_b", "run=A", "run=" + "a".repeat(33), "a", "run=a run=a")
-  command = each("POLL", "TAKE")
-  expect parse_opening("{command} 0 {rest}") fails Refusal { code: :syntax, .. }
+  command = each("POLL 0", "TAKE 0", "WAITING")
+  expect parse_opening("{command} {rest}") fails Refusal { code: :syntax, .. }
 }
 
 test "an outfeed has no places, or from 4 to 100" {

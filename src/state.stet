@@ -64,8 +64,8 @@ pub fn State.run(edit self, command: Command, now: MonotonicTime) -> Text {
       :set_outfeed(_) => loads > 0 or @machine.outfeed.waiting.size > 0
       :take_stack(number, run) =>
         run != @journal.run_name or not @machine.outfeed.is_waiting(number)
-      :poll(_, _) => true
-      :list_linens | :advance(_) | :reports | :status | :outfeed_status | :list_waiting => false
+      :poll(_, _) | :list_waiting(_) => true
+      :list_linens | :advance(_) | :reports | :status | :outfeed_status => false
     }
   }
 
@@ -95,7 +95,14 @@ pub fn State.run(edit self, command: Command, now: MonotonicTime) -> Text {
       and @machine.outfeed.set_after == old @machine.outfeed.set_after
   }
 
-  claim if command is :list_waiting { succeeds and result == replies.waiting(@machine.outfeed) }
+  // WAITING lists this run's stacks, unless it names another run.
+  claim if command is :list_waiting(run) {
+    if run is some(name) and name != @journal.run_name {
+      fails Refusal { code: :restarted, .. }
+    } else {
+      succeeds and result == replies.waiting(@machine.outfeed)
+    }
+  }
 
   // The machine is given just the catalog, the height or the load that was sent.
   claim if succeeds and command is :load_catalog(sent) {
@@ -152,7 +159,10 @@ pub fn State.run(edit self, command: Command, now: MonotonicTime) -> Text {
       "OK"
     }
     :outfeed_status => replies.outfeed_status(@machine)
-    :list_waiting => replies.waiting(@machine.outfeed)
+    :list_waiting(run) => {
+      if run is some(name) { @journal.check_run(name) }
+      replies.waiting(@machine.outfeed)
+    }
     :take_stack(number, run) => {
       @journal.check_run(run)
       @journal.record(@machine.take_stack(number))
