@@ -286,6 +286,40 @@ test "an entry that's 11 mm too short is no rival" with scenarios {
   expect_fate(["narrow 495x1000", "wide 520x1020"], "510x1011", "linen=wide measured=510x1011")
 }
 
+// Feeds one piece to a fresh server with one entry. Its report has to have each of `fields`.
+fn expect_folds(size: Str, packet: Str, piece: Str, fields: [Str]) {
+  with_server(() => {
+    expect_reply("CATALOG 1\ntowel {size} shrink=0 packet={packet} stack=1", "OK")
+    _ = send("a", "FEED 1 {piece}\nADVANCE 20000\n")
+    report = reports_after("a", 0)[0]
+    for expected in fields { expect report.contains(" {expected} ") }
+  })
+}
+
+test "a piece that may be no wider than its packet has no cross fold" with scenarios {
+  (size, packet, piece, measured) = each(
+    ("497x1000", "497x250", "495x1000", "500x1000"),
+    ("305x1000", "305x250", "305x1000", "310x1000"),
+    ("305x1000", "305x250", "314x1000", "310x1000"),
+  )
+  expect_folds(size, packet, piece, ["measured={measured}", "cross_folds=none packet={packet}"])
+}
+
+test "when a cross fold is left out, the next one is made by the first blade" with scenarios {
+  expect_folds("915x1500", "229x375", "915x1500", [
+    "measured=920x1500 skew=0 length_folds=750@5250,375@7075",
+    "cross_folds=458@9375,229@9675 packet=229x375",
+  ])
+}
+
+test "a cross fold that's 6 mm below the measured width is made" with scenarios {
+  expect_folds("310x1000", "304x250", "310x1000", ["cross_folds=304@9250"])
+}
+
+test "a length fold that's 1 mm from the end is made" with scenarios {
+  expect_folds("500x1000", "250x250", "500x1001", ["length_folds=1000@5500,500@7200,250@8050"])
+}
+
 test "a stack is reported once, when clients flush and load a catalog at once" with scenarios {
   with_server(() => {
     _ = send("a", "CATALOG 1\n{towel}FEED 1 500x1000\nADVANCE 11000\n")
