@@ -88,6 +88,7 @@ pub spec fn is_won_by(name: Name, origin: Origin, measured: Measurement) -> Bool
 pub spec fn is_folded_right(folded: Folded, origin: Origin) -> Bool {
   is_won_by(folded.linen, origin, folded.measured)
     and deserves_name(origin, folded.linen)
+    and folds.suits_the_cloth(folded.plan, origin.run.load.layers[0].piece.width)
     and every linen in origin.catalog.linens {
       if linen.name == folded.linen { folds.suits_the_shelf(folded.plan, linen, folded.measured) }
     }

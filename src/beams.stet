@@ -23,12 +23,12 @@ pub fn measure(load: Load) -> Sighting {
   // Overlapping pieces are always noticed, and a piece by itself is never taken for them.
   claim (result is :overlap) == (load.layers.size > 1)
 
-  // A piece's length and skew are found exactly, and its width to within 5 mm.
+  // A piece's length and skew are found exactly, and its width from 4 mm under to 5 mm over.
   claim if result is :single(measured) {
     piece = load.layers[0].piece
     measured.length == piece.length
       and measured.skew == piece.skew
-      and (measured.width - piece.width).abs() <= 5
+      and -4 <= measured.width - piece.width <= 5
   }
 
   interpret(scan(load))

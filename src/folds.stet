@@ -33,6 +33,7 @@ pub fn plan(linen: Linen, measured: Measurement, entered: Int, clock: Timeline) 
   proved require not clock.is_stopped()
   proved require clock.belt_time <= entered + 10_000 + measured.length + measured.skew
   claim suits_the_shelf(result, linen, measured)
+  claim every width in measured.width - 5..measured.width + 5 { suits_the_cloth(result, width) }
   claim meets_the_blades(result, entered, clock.stops)
   claim strikes_in_turn(result, measured, entered, clock.stops) by {
     timeline.keeps_order(clock.stops)
@@ -93,6 +94,14 @@ pub spec fn suits_the_shelf(folding: Plan, linen: Linen, measured: Measurement) 
     and folded(measured.width, folding.cross_folds) == folding.packet.width
     and folding.packet.length == min(linen.packet.length, measured.length + measured.skew)
     and folding.packet.width == min(linen.packet.width, measured.width)
+}
+
+// On a piece that's really this wide, each cross fold falls on the cloth, and the packet is from
+// 5 mm narrower to 9 mm wider than is reported. A piece that's narrow enough isn't folded.
+pub spec fn suits_the_cloth(folding: Plan, true_width: Int) -> Bool {
+  folded(true_width, folding.cross_folds) is some(width)
+    and -5 <= width - folding.packet.width <= 9
+    and (true_width > folding.packet.width or folding.cross_folds.is_empty())
 }
 
 // At a millimeter a millisecond, a length fold's line is under its blade when that strikes, and the

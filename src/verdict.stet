@@ -83,7 +83,7 @@ pub spec fn is_measured(load: Load, measured: Measurement) -> Bool {
   load.layers.size == 1
     and measured.length == piece.length
     and measured.skew == piece.skew
-    and (measured.width - piece.width).abs() <= 5
+    and -4 <= measured.width - piece.width <= 5
 }
 
 pub spec fn is_skewed(measured: Measurement) -> Bool { measured.skew > measured.width / 20 }
