@@ -8,7 +8,7 @@
 2. A stack holds only one kind of linen. Whatever the catalog, a piece fed at an entry's size, with any `shrink=` that the entry allows, is stacked as that entry or rejected. README.md gives the limit for a piece that has shrunk unevenly, or more than its entry allows.
 3. A piece that fits two catalog entries equally well is rejected. A lead of 10 mm or less over any rival is a tie.
 4. A wide sheet waits until every lane it covers is clear, which means empty. Narrow pieces run side by side.
-5. Every packet suits its shelf: the folds give the packet size in the catalog, and a side that's already below it stays unfolded.
+5. Every packet suits its shelf: it's reported at the packet size in the catalog, and a side that's already below it stays unfolded. The length folds give just the reported length. Every cross fold falls inside the piece's true width, and the packet is from 5 mm narrower to 9 mm wider than reported.
 6. Pieces that overlap are never stacked, even if together they're the size of some other linen.
 7. Within a run, a poll never silently skips a finished stack or a reject.
 8. A caller that polls with its run's name gets the very next reports of that run, or is refused. It never gets another run's.

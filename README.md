@@ -35,8 +35,8 @@ Sizes are `WxL` in millimeters: 50 to 3200 across the belt, by 50 to 4000 along 
 - **Beams** are 10 mm apart, so a width is measured to within 5 mm. Length and skew are exact. Skew is how far the right corner trails the left.
 - **Identifying.** A piece fits an entry if each measured side is between the entry's fully shrunken size and its new size, give or take 10 mm. An entry's possible sizes are its new size shrunk by each whole percent from 0 to its `shrink`, both sides alike, rounded down. A piece's distance from it is the difference in measured width plus the difference in length, to the nearest of those. Of the entries that fit, the closest wins if it leads every rival by more than 10 mm. Its rivals are all the other entries that would fit if the measured width were allowed 15 mm either way, with the length still allowed 10. So where one linen shrinks to another's size, pieces of that size are rejected, even new ones.
 - **Uneven shrinkage.** Size can't settle what an unevenly shrunken piece really is. It follows the same rule, and so can land on another linen's stack: a 1780x2290 bath blanket that has lost 100 mm of width and no length is taken for a 1680x2290 blanket. A piece that has shrunk more than its entry allows, or that isn't in the catalog, can be taken for another linen too.
-- **Folds.** The first fold on a side takes up the shrinkage and skew, and each later one halves the piece. A side that's no longer than the packet's isn't folded. Folds go by the measured width, and by the length plus the skew, so a packet's true width can be up to 5 mm from the one that's reported.
-- **Blades.** The length blades stand 4500, 6700, 7800 and 8400 mm along the belt, and the cross blades at 9000, 9300, 9600 and 9900. A side's first fold is made by its first blade, and so on. A length blade strikes as the fold's line reaches it, at the piece's `enters` time plus the blade's place plus the fold's position, since the belt moves a millimeter a millisecond. A cross blade strikes as the packet's tail reaches it, at `enters` plus the blade's place plus the packet's length. So the first towel above is folded at 4500 + 600, 6700 + 300 and 9000 + 300. A long packet may overhang the belt's end while it's cross-folded. A stop delays any fold that's due after its first moment.
+- **Folds.** The first fold on a side takes up the shrinkage and skew, and each later one halves the piece. A side that's no longer than the packet's isn't folded. Folds go by the measured width, and by the length plus the skew. The beams can't give the true width, so a cross fold is made only if its position is more than 5 mm below the measured width. Otherwise it's left out, and the other folds and `packet=` stay as they are. A packet's true width can be from 5 mm narrower to 9 mm wider than the one that's reported.
+- **Blades.** The length blades stand 4500, 6700, 7800 and 8400 mm along the belt, and the cross blades at 9000, 9300, 9600 and 9900. The first fold that's made on a side uses that side's first blade, and so on. A length blade strikes as the fold's line reaches it, at the piece's `enters` time plus the blade's place plus the fold's position, since the belt moves a millimeter a millisecond. A cross blade strikes as the packet's tail reaches it, at `enters` plus the blade's place plus the packet's length. So the first towel above is folded at 4500 + 600, 6700 + 300 and 9000 + 300. A long packet may overhang the belt's end while it's cross-folded. A stop delays any fold that's due after its first moment.
 - **Stackers.** There are four, and a stack is finished when it's `full`, when it's `flushed`, or when it's `displaced` because a fifth linen needs a stacker.
 - **The outfeed** is where finished stacks wait. Each frees its stacker, and fills one place until it's taken. It's known by its STACK report's number. The server starts with no outfeed, and then stacks vanish as they're finished.
 - **Stops.** When a piece reaches the belt's end and there's no room for all the stacks that it would finish, the whole belt stops. One piece can finish two, by displacing one and filling its own. Rejects and pieces that finish no stack need no room. Loads that are due together leave in the order that they were fed, up to the one that stops the belt. The clock runs on, but nothing enters, is folded or leaves until a TAKE makes enough room, or a HEIGHT leaves the piece needing no more than there is. Then the held piece leaves at once, and all that was still to happen is later by the stop's length. Reports give the times when things really happened.
@@ -133,7 +133,7 @@ These hold for every catalog and every sequence of requests, within one run of t
 - **Ties are rejected.** A piece is accepted exactly when it's by itself, its skew is at most a twentieth of its measured width, and one entry wins by the rule under Identifying. It's never stacked as one entry when its true size fits another, give or take 10 mm, and is as close or closer to that one. Its width is measured to within 5 mm, and its length and skew exactly.
 - **A REJECT gives the first reason that applies** to what was fed, with the right measurements and, for a tie, the right two names.
 - **A wide load waits.** It enters only when everything ahead in its lanes has left. A load waits only for those that were fed before it in its own lanes, including a sheet that's still waiting itself.
-- **Folds.** A FOLDED report's folds give its linen's packet, apart from a side that's already shorter. That goes by the measured size, and not the true one. A piece's folds are made one at a time, after it's measured and before it leaves, each when the cloth is at its blade. Their times allow for the stops that were reported, and no fold is made after a stop's first moment until the belt starts again.
+- **Folds.** A FOLDED report gives its linen's packet, apart from a side that measured shorter, and its length folds make just that length. Every cross fold is more than 5 mm below the measured width, and falls inside the piece's true width. The packet is really from 5 mm narrower to 9 mm wider than reported, and a piece that's no wider than its reported packet has no cross fold. A piece's folds are made one at a time, after it's measured and before it leaves, each when the cloth is at its blade. Their times allow for the stops that were reported, and no fold is made after a stop's first moment until the belt starts again.
 - **Stackers.** No two open stacks are on one stacker, and no linen has two. A new stack takes the lowest free stacker, and only a fifth linen displaces a stack, which is the one that was added to longest ago. An open stack is always shorter than its linen's present height. A stack is reported `full` exactly when its count is the height in force as it's finished, and only a HEIGHT can finish one that's taller. A FLUSH or a new catalog that's accepted leaves none open.
 - **HEIGHT changes just that one number in the catalog.** A piece in transit is still identified, rejected or folded by the rules above. A stack that has reached the new height is reported at once and whole, as `full` or `flushed`. Unless HEIGHT starts the belt, every other open stack stays as it was, and keeps its turn to be displaced.
 - **With an outfeed, each finished stack waits until it's taken.** Only a TAKE with its number and this run's name takes it, and only once. No more wait than there are places, and they're kept as they were reported, oldest first. Only `OUTFEED n` changes the places, and never while a stack waits.

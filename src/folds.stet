@@ -51,7 +51,9 @@ pub fn plan(linen: Linen, measured: Measurement, entered: Int, clock: Timeline) 
     clock.time_of(entered + travel_time(length_blades[blade] + position))
   })
 
-  cross_folds = fold_side(measured.width, packet.width, (blade, _) => {
+  // The piece may be narrower than it measured, and a fold beyond this could miss it.
+  least_width = measured.width - beams.width_error
+  cross_folds = fold_side(least_width, packet.width, (blade, _) => {
     clock.time_of(entered + travel_time(cross_blades[blade] + packet.length))
   })
 
@@ -61,8 +63,8 @@ pub fn plan(linen: Linen, measured: Measurement, entered: Int, clock: Timeline) 
 // A catalog's packet is at least an eighth of its linen, which takes three blades. The fourth is
 // for a piece that skew or slack makes a little longer.
 fn fold_side(side: Int, target: Int, strike_time: fn(Size, Int) -> Int) -> List<Fold> {
-  proved require 0 < target <= side <= 16 * target
-  claim folded(side, result) == target
+  proved require 0 < side <= 16 * target
+  claim folded(side, result) == min(side, target)
   claim result.size <= 4
   claim every blade, fold in result {
     target <= fold.position < side and fold.at == strike_time(blade, fold.position)
@@ -88,10 +90,12 @@ fn fold_side(side: Int, target: Int, strike_time: fn(Size, Int) -> Int) -> List<
 // ## The rules for a plan
 
 // The folds really give the packet that's reported, with the skewed corner inside it. That's the
-// catalog's packet, except on a side that's too short to need folding.
+// catalog's packet, except on a side that's too short to need folding. Cross folds leave the last
+// 5 mm of the measured width out of account.
 pub spec fn suits_the_shelf(folding: Plan, linen: Linen, measured: Measurement) -> Bool {
   folded(measured.length + measured.skew, folding.length_folds) == folding.packet.length
-    and folded(measured.width, folding.cross_folds) == folding.packet.width
+    and folded(measured.width - 5, folding.cross_folds)
+      == min(measured.width - 5, folding.packet.width)
     and folding.packet.length == min(linen.packet.length, measured.length + measured.skew)
     and folding.packet.width == min(linen.packet.width, measured.width)
 }

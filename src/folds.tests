@@ -39,6 +39,14 @@ test "a side that has shrunk below the packet's isn't folded" {
   expect folding.packet == Rectangle { width: 380, length: 200 }
 }
 
+test "a cross fold is made only if it's more than 5 mm below the measured width" {
+  width = each(390..=400)
+  cloth = Linen { ..linen("cloth", 400, 400), packet: Rectangle { width, length: 400 } }
+  folding = plan(cloth, Measurement { width: 400, length: 400, skew: 0 }, 0, Timeline.new())
+  expect positions(folding.cross_folds) == if width <= 394 { [width] } else { [] }
+  expect folding.packet.width == width
+}
+
 test "a long packet's two folds don't strike together" {
   cloth = Linen { ..linen("runner", 200, 1199), packet: Rectangle { width: 200, length: 600 } }
   folding = plan(cloth, Measurement { width: 200, length: 1199, skew: 2 }, 0, Timeline.new())

@@ -256,22 +256,27 @@ fn Entry.distance(self, seen: Cloth) -> Int {
 fn Entry.folding(self, seen: Cloth, trip: Trip) -> Text {
   width = min(@packet.0, seen.width)
   length = min(@packet.1, seen.length + seen.skew)
-  along = fold_list(seen.length + seen.skew, length, (blade, position) => {
+  along = fold_list(creases(seen.length + seen.skew, length), (blade, position) => {
     trip.time_after([4500, 6700, 7800, 8400][blade] + position)
   })
 
-  across = fold_list(seen.width, width, (blade, _) => trip.time_after(9000 + 300 * blade + length))
+  made = creases(seen.width, width).filter(position => seen.width - position > 5)
+  across = fold_list(made, (blade, _) => trip.time_after(9000 + 300 * blade + length))
   "length_folds={along} cross_folds={across} packet={width}x{length}"
 }
 
 // Unfolds the packet until it's as long as the side.
-fn fold_list(side: Int, packet: Int, time: fn(Size, Int) -> Int) -> Text {
+fn creases(side: Int, packet: Int) -> List<Int> {
   var positions = List<Int>(), unfolded = packet
   while unfolded < side {
     positions.insert(0, unfolded)
     unfolded *= 2
   }
 
+  positions
+}
+
+fn fold_list(positions: [Int], time: fn(Size, Int) -> Int) -> Text {
   if positions.is_empty() { return "none" }
   List.filled_by(positions.size, i => "{positions[i]}@{time(i, positions[i])}").join(",")
 }
