@@ -872,6 +872,52 @@ test "a packer that names its run gets that run's waiting stacks, or is told of 
   })
 }
 
+// ## Sending a TAKE again
+
+test "a TAKE that's sent again tells a packer whether it got the stack" with scenarios {
+  with_four_places(() => {
+    make_two_stacks()
+    expect_reply("{take_request(2)} by=p1", "OK")
+    expect send("b", "{take_request(2)} by=p1\n").starts_with("ERR yours ")
+    for rest in [" by=p2", ""] { expect_reply("{take_request(2)}{rest}", "ERR absent") }
+    expect_reply("TAKE 2 run=other by=p1", "ERR restarted")
+    for request in ["{take_request(4)} by=", "TAKE 4 run=other by=P1", "TAKE 4 by=p1"] {
+      expect_reply(request, "ERR syntax")
+    }
+
+    expect_reply(take_request(4), "OK")
+    for rest in [" by=p1", ""] { expect_reply("{take_request(4)}{rest}", "ERR absent") }
+  })
+}
+
+test "a TAKE that's sent again frees no second place" with scenarios {
+  with_four_places(() => {
+    stop_at_the_fifth_towel()
+    expect_reply("{take_request(2)} by=p1", "OK")
+    expect_reply("OUTFEED", "OK places=4 waiting=4 belt=running downtime=4200")
+    _ = send("a", "ADVANCE 5000\n")
+    expect_reply("{take_request(2)} by=p1", "ERR yours")
+    expect_reply("OUTFEED", "OK places=4 waiting=4 belt=stopped downtime=8000")
+    expect_latest(12, ["13 STOPPED time=21200 piece=6"])
+  })
+}
+
+test "the last 1,000 stacks are remembered, through a new outfeed and catalog" with scenarios {
+  with_four_places(() => {
+    run = run_name("a")
+    one_towel = "FEED 1 500x1000\nADVANCE 20000\n"
+    expect send("a", "{one_towel}TAKE 2 run={run} by=p1\n").ends_with("\nOK\n")
+    expect_reply("OUTFEED 5\n{five_linens}", "OK\nOK")
+    for stack in 2..=1000 {
+      expect send("a", "{one_towel}TAKE {2 * stack} run={run}\n").ends_with("\nOK\n")
+    }
+
+    expect_reply("TAKE 2 run={run} by=p1", "ERR yours")
+    expect send("a", "{one_towel}TAKE 2002 run={run}\n").ends_with("\nOK\n")
+    expect_reply("TAKE 2 run={run} by=p1", "ERR absent")
+  })
+}
+
 // ## Changing a height
 
 const all_in_fives = five_linens.replace("stack=1", "stack=5")
