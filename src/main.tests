@@ -918,6 +918,38 @@ test "the last 1,000 stacks are remembered, through a new outfeed and catalog" w
   })
 }
 
+// Tries for each of the four stacks. Where it loses the reply, it asks again on a new connection,
+// and goes by that answer alone. Returns the stacks that it believes are its own.
+fn pack_forgetfully(name: Str, loses_reply: [Bool; 4]) -> List<Int> {
+  run = run_name(name)
+  var got = List<Int>()
+  for at, number in [2, 4, 6, 8] {
+    request = "TAKE {number} run={run} by={name}\n"
+    first = send(name, request)
+    expect first == "OK\n" or first.starts_with("ERR absent ")
+    is_mine = if loses_reply[at] {
+      send("{name}-{number}", request).starts_with("ERR yours ")
+    } else {
+      first == "OK\n"
+    }
+
+    expect is_mine == (first == "OK\n")
+    if is_mine { got.push(number) }
+  }
+
+  got
+}
+
+test "whichever replies are lost, each stack has one packer who knows that it's theirs" (
+  losses: [[Bool; 4]; 3],
+) with scenarios {
+  with_four_places(() => {
+    stop_at_the_fifth_towel()
+    got = simulate(only: [], () => tasks.map_index(3, i => pack_forgetfully("p{i}", losses[i])))
+    expect (got[0] + got[1] + got[2]).sorted() == [2, 4, 6, 8]
+  })
+}
+
 // ## Changing a height
 
 const all_in_fives = five_linens.replace("stack=1", "stack=5")
@@ -1143,6 +1175,13 @@ type Places = Int where 0 <= it <= 7
 type Height = Int where 0 <= it <= 6
 type Flaw = straight | skewed_to_the_limit | skewed_past_it | under(Kind)
 
+// One name begins with the other.
+table Packer | by: Text? {
+  nameless   | none
+  ann        | "ann"
+  anna       | "anna"
+}
+
 type Step =
   | load_catalog(Edition)
   | set_height(Kind, Height)
@@ -1154,8 +1193,8 @@ type Step =
   | poll_run(seen: u8, is_this_run: Bool)
   | set_outfeed(Places)
   | feed_every_lane(Kind)
-  | take_waiting(position: u8)
-  | take_any(number: u8, is_this_run: Bool)
+  | take_waiting(position: u8, Packer)
+  | take_any(number: u8, is_this_run: Bool, Packer)
 
 type Steps = List<Step> where it.size <= 30
 
@@ -1188,6 +1227,12 @@ fn feed_both(edit plain: Model, kind: Kind, lane: Lane, percent: Percent, flaw: 
   expect_reply(request, plain.feed(lane, load, 250))
 }
 
+fn take_both(edit plain: Model, number: Int, run: Str, packer: Packer) {
+  var request = "TAKE {number} run={run}"
+  if packer.by is some(name) { request.add(" by={name}") }
+  expect_reply(request, plain.take_stack(number, run, packer.by))
+}
+
 fn step_both(edit plain: Model, step: Step) {
   match step {
     :load_catalog(edition) => {
@@ -1215,13 +1260,13 @@ fn step_both(edit plain: Model, step: Step) {
     }
     :set_outfeed(places) => expect_reply("OUTFEED {places}", plain.set_outfeed(places))
     :feed_every_lane(kind) => for lane in 1..=4 { feed_both(edit plain, kind, lane, 0, :straight) }
-    :take_waiting(position) => if not plain.waiting.is_empty() {
+    :take_waiting(position, packer) => if not plain.waiting.is_empty() {
       number = plain.waiting[Int(position) % plain.waiting.size]
-      expect_reply("TAKE {number} run={plain.run}", plain.take_stack(number, plain.run))
+      take_both(edit plain, number, plain.run, packer)
     }
-    :take_any(number, is_this_run) => {
+    :take_any(number, is_this_run, packer) => {
       run: Text = if is_this_run { copy plain.run } else { "other" }
-      expect_reply("TAKE {number} run={run}", plain.take_stack(number, run))
+      take_both(edit plain, number, run, packer)
     }
   }
 }
@@ -1233,6 +1278,13 @@ fn compare_steps(edit plain: Model, steps: [Step]) {
     expect_reply("REPORTS", plain.extent())
     expect_reply("OUTFEED", plain.outfeed())
     expect_reply("WAITING", plain.list_waiting())
+  }
+}
+
+// Every packer asks for every stack that has gone.
+fn compare_second_takes(edit plain: Model) {
+  for (number, _) in copy plain.taken {
+    for packer in Packer.all { take_both(edit plain, number, plain.run, packer) }
   }
 }
 
@@ -1250,8 +1302,11 @@ test "every reply is the plain version's" (steps: Steps) with scenarios {
   })
 }
 
-test "every reply is the plain version's when packing has fallen behind" (steps: Steps, pace: Pause)
-    with scenarios {
+test "every reply is the plain version's when packing has fallen behind" (
+  steps: Steps,
+  pace: Pause,
+  packer: Packer,
+) with scenarios {
   with_server(() => {
     var plain = Model.new(run_name("a"))
     compare_steps(edit plain, [:load_catalog(:first), :set_outfeed(4), :feed_every_lane(:cloth)])
@@ -1264,14 +1319,15 @@ test "every reply is the plain version's when packing has fallen behind" (steps:
 
     step_both(edit plain, :run_every_kind(0))
     while not plain.waiting.is_empty() {
-      compare_steps(edit plain, [:take_waiting(0), :advance(pace)])
+      compare_steps(edit plain, [:take_waiting(0, packer), :advance(pace)])
     }
 
+    compare_second_takes(edit plain)
     compare_reports(plain)
   })
 }
 
-data Change { kind: Kind, height: Height, then_take: Bool }
+data Change { kind: Kind, height: Height, then_take: Packer? }
 
 test "every reply is the plain version's when heights change on a crowded machine" (
   changes: [Change; 16],
@@ -1285,9 +1341,10 @@ test "every reply is the plain version's when heights change on a crowded machin
 
     for change in changes {
       compare_steps(edit plain, [:advance(12_000), :set_height(change.kind, change.height)])
-      if change.then_take { step_both(edit plain, :take_waiting(0)) }
+      if change.then_take is some(packer) { step_both(edit plain, :take_waiting(0, packer)) }
     }
 
+    compare_second_takes(edit plain)
     compare_reports(plain)
   })
 }

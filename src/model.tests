@@ -34,6 +34,7 @@ pub type Model {
   pub readonly reports: List<Text> = [],
   places: Int = 0,
   pub readonly waiting: List<Int> = [],
+  pub readonly taken: List<(Int, Text?)> = [],  // each stack, and the name that it was taken in
   stopped_at: Int? = none,
   downtime: Int = 0,
   now: Int = 0,
@@ -145,9 +146,11 @@ pub fn Model.outfeed(self) -> Text {
 
 pub fn Model.list_waiting(self) -> Text { listing(@waiting.map(number => @reports[number - 1])) }
 
-pub fn Model.take_stack(edit self, number: Int, run: Str) -> Text {
+pub fn Model.take_stack(edit self, number: Int, run: Str, packer: Text?) -> Text {
   if run != @run { return "ERR restarted" }
+  if packer is not none and @taken.last_items(1000).has((number, packer)) { return "ERR yours" }
   @waiting.remove(@waiting.find(number) else return "ERR absent")
+  @taken.push((number, packer))
   @try_to_resume()
   "OK"
 }
