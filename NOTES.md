@@ -20,6 +20,7 @@
 14. A stack is reported `full` exactly when its count is the height in force as it's finished.
 15. HEIGHT changes no piece's identity or fold positions, and no other catalog entry.
 16. A caller that names its run gets that run's waiting stacks, or is refused.
+17. A packer is told `yours` only for a stack that was taken in its name.
 
 ## Other rules that a user would notice
 - In each lane, loads go in the order that they were fed. So a narrow piece never passes a waiting sheet, even if its own lane is empty.
@@ -34,7 +35,7 @@
 - Numbers of pieces and reports start again at 1 when the server restarts. A poll past the latest report is refused.
 - A POLL's or a TAKE's number is read before its run, so one that's negative or over 2^63 - 1 is `range`, whatever run it names.
 - A CATALOG line whose count can't be read is refused by itself, and the lines after it are read as commands.
-- A FEED that's sent again after a lost reply feeds another piece. A TAKE that's sent again is `absent`, just as if another caller had taken the stack.
+- A FEED that's sent again after a lost reply feeds another piece.
 - OUTFEED's number is read first, so a bad one is `range` even when the machine is busy. A good one is `busy` then, even if it's the present number of places.
 - `OUTFEED 0` takes the outfeed away again. No OUTFEED resets the downtime.
-- A HEIGHT with bytes that aren't UTF-8 is `syntax`. Any other request that begins with such a line is `command`, which closes the connection.
+- A HEIGHT with bytes that aren't UTF-8 is `syntax`, and a TAKE with a `by=` treats them like any other wrong character. Any other request that begins with such a line is `command`, which closes the connection.

@@ -58,7 +58,7 @@ A request is a line of words, of up to 1,024 bytes. A reply is `OK …` or `ERR 
 | `OUTFEED` | Replies `OK places=N waiting=W belt=B downtime=D`. B is `running` or `stopped`, and D is all the milliseconds that the belt has stood in this run, including any present stop. |
 | `WAITING` | Lists the waiting stacks' STACK reports, oldest first, even if they've expired. It can't notice a restart. |
 | `WAITING run=R` | Answers as `WAITING` does if R is this run's name. Otherwise it's refused as `restarted`. |
-| `TAKE n run=R` | Takes stack n away. R has to be this run's name. Any caller may take any waiting stack. |
+| `TAKE n run=R [by=P]` | Takes stack n away. R has to be this run's name. Any caller may take any waiting stack. P is the packer's own name, in 1 to 32 of `a-z 0-9 - _`. See [Sending a TAKE again](#sending-a-take-again). |
 | `REPORTS` | Replies `OK run=R gone=G latest=N`. R names this run of the server, in 1 to 32 of `a-z 0-9`, and is new at each start. G is how many reports are no longer kept, and N is the latest report's number, or 0. |
 | `POLL n` | Lists up to 100 reports after number n. Start with 0, and then pass the last number that you got. The latest 100,000 are kept. It can't notice a restart. |
 | `POLL n run=R` | Answers as `POLL n` does if R is this run's name. Otherwise it's refused as `restarted`, even if n is expired or past the latest. |
@@ -72,7 +72,7 @@ A FOLDED report gives each fold as `position@time`, measured from the piece's fi
 | `unknown` | It fits no entry. |
 | `ambiguous` | The closest entry that it fits doesn't lead every rival by more than 10 mm. `between=` names that entry and its closest rival, closer first. Catalog order settles equal distances throughout. |
 
-A refused request changes nothing. A catalog's n lines are all read before it's refused, even if there are too many. The codes are `syntax`, `range`, `duplicate` (a name in the catalog), `busy` (CATALOG or `OUTFEED n` while pieces are in transit, or `OUTFEED n` while stacks wait), `blocked` (FLUSH, or a CATALOG that's otherwise good, without room for all the open stacks, or a HEIGHT without room for the one that it would finish), `absent` (that stack isn't waiting, or that linen isn't in the catalog), `full` (1,000 loads are in transit), `expired` (the reports are gone) and `restarted` (a POLL, WAITING or TAKE names another run). The server closes the connection after `command` (the line isn't one), `too_long` and `overloaded`, and after a minute of silence.
+A refused request changes nothing. A catalog's n lines are all read before it's refused, even if there are too many. The codes are `syntax`, `range`, `duplicate` (a name in the catalog), `busy` (CATALOG or `OUTFEED n` while pieces are in transit, or `OUTFEED n` while stacks wait), `blocked` (FLUSH, or a CATALOG that's otherwise good, without room for all the open stacks, or a HEIGHT without room for the one that it would finish), `absent` (that stack isn't waiting, or that linen isn't in the catalog), `yours` (that stack has already been taken in this packer's name), `full` (1,000 loads are in transit), `expired` (the reports are gone) and `restarted` (a POLL, WAITING or TAKE names another run). The server closes the connection after `command` (the line isn't one), `too_long` and `overloaded`, and after a minute of silence.
 
 ### Polling safely
 Reports are numbered from 1 again after a restart, so a plain `POLL 3` would miss the new run's first three without warning. Instead, send `REPORTS` once, start with `POLL G run=R`, and then pass the last number that you got. Keep the same R when you reconnect. If a poll is refused as `restarted` or `expired`, any reports that you were due next are gone, so begin again with `REPORTS`.
@@ -110,6 +110,20 @@ A restarted server has no catalog and no outfeed. Until somebody sends `OUTFEED 
     > WAITING run=c83d1a90e47b4f52a6d0397be1f8c264
     ERR restarted that isn't this run's name
 
+### Sending a TAKE again
+Give each packer a name of its own, and send it with every TAKE. If a reply is lost, send the same TAKE again, on any connection. `OK` or `yours` means that the stack is this packer's, and `absent` means that it isn't. Here p1 never got the first reply:
+
+    > TAKE 2 run=c83d1a90e47b4f52a6d0397be1f8c264 by=p1
+    OK
+    > TAKE 2 run=c83d1a90e47b4f52a6d0397be1f8c264 by=p1
+    ERR yours stack 2 was taken by p1
+    > TAKE 2 run=c83d1a90e47b4f52a6d0397be1f8c264 by=p2
+    ERR absent stack 2 isn't waiting
+
+The server remembers only the last 1,000 stacks that were taken in this run, with or without `by=`, and no other request clears them. An older one is `absent` even to the packer that took it, so ask again promptly. A TAKE with no `by=` never gets `yours`. Names aren't checked, so two packers that share one would both be told that the stack is theirs.
+
+The number is read first, then the run, and then P. So a malformed P is `syntax`, whatever run is named.
+
 ### Changing a height
 A piece goes by the height that's in force when it lands on its stack, whenever it was fed. A height lasts until another HEIGHT for that linen, or a new catalog, and LINENS shows it.
 
@@ -137,6 +151,7 @@ These hold for every catalog and every sequence of requests, within one run of t
 - **Stackers.** No two open stacks are on one stacker, and no linen has two. A new stack takes the lowest free stacker, and only a fifth linen displaces a stack, which is the one that was added to longest ago. An open stack is always shorter than its linen's present height. A stack is reported `full` exactly when its count is the height in force as it's finished, and only a HEIGHT can finish one that's taller. A FLUSH or a new catalog that's accepted leaves none open.
 - **HEIGHT changes just that one number in the catalog.** A piece in transit is still identified, rejected or folded by the rules above. A stack that has reached the new height is reported at once and whole, as `full` or `flushed`. Unless HEIGHT starts the belt, every other open stack stays as it was, and keeps its turn to be displaced.
 - **With an outfeed, each finished stack waits until it's taken.** Only a TAKE with its number and this run's name takes it, and only once. No more wait than there are places, and they're kept as they were reported, oldest first. Only `OUTFEED n` changes the places, and never while a stack waits.
+- **A packer is told `yours` exactly when** its TAKE names this run, and the stack is one of the last 1,000 that were taken, and was taken with the same `by=`.
 - **The belt is stopped exactly while the piece that's due to leave lacks room** for the stacks that it would finish. STOPPED names that piece, and RESUMED gives the time since then. The only report that can come between the two is a STACK that a HEIGHT makes. A TAKE or a HEIGHT never starts the belt without a load leaving.
 - **A stop only delays things.** A load keeps the numbers, lanes and place on the belt that it was given when it was fed, and all the rules above hold through any stops.
 - **A poll skips nothing.** It gets the machine's very next reports, in order and with their numbers: 100 of them, or all that there are. It's refused if it names another run, and otherwise only if they're older than the latest 100,000, or if it asks past the latest. A run's name never changes, and the counts of reports made and gone are always right.

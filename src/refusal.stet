@@ -9,6 +9,7 @@ pub type Code =
   | expired    // The reports that a poll asks for are no longer kept.
   | restarted  // A request names some other run of the server.
   | absent     // That stack isn't waiting, or that linen isn't in the catalog.
+  | yours      // That stack has already been taken, in this packer's name.
   | blocked    // The outfeed has no room for the stacks that the request would finish.
 
 // Programs act on the code, and the message is for people. It never quotes unchecked input.

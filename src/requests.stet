@@ -23,7 +23,7 @@ pub type Command =
   | set_outfeed(Places)
   | outfeed_status
   | list_waiting(run: RunName?)
-  | take_stack(number: Int, run: RunName)
+  | take_stack(number: Int, run: RunName, packer: Name?)
 
 // What a request's first line holds.
 pub type Opening =
@@ -46,11 +46,9 @@ pub fn parse_opening(line: [u8]) -> Opening {
       and is_run_of(text.words().list()[2..], run)
   }
 
-  // So is a TAKE, which has to give one.
-  claim if succeeds and line.utf8() is some(text) and text.words().list() is ["TAKE", number, ..] {
-    result is :whole(:take_stack(stack, run))
-      and parsed_int(number) == stack
-      and is_run_of(text.words().list()[2..], run)
+  // So is a TAKE, which has to give one. Its packer is never ignored either.
+  claim if succeeds and line.utf8() is some(text) and text.words().list() is ["TAKE", ..] {
+    result is :whole(command) and is_take_of(text.words().list()[1..], command)
   }
 
   claim if succeeds and line.utf8() is some(text) and text.words().list() is ["WAITING", ..] {
@@ -67,15 +65,7 @@ pub fn parse_opening(line: [u8]) -> Opening {
     result is :whole(:set_height(name, height)) and name == word and parsed_int(number) == height
   }
 
-  text = line.utf8() else {
-    // A HEIGHT with any bad name leaves the connection open.
-    if line.utf8_lossy().words().first() == "HEIGHT" {
-      refuse(:syntax, "expected HEIGHT name count")
-    }
-
-    return :not_a_command
-  }
-
+  text = line.utf8() else return parse_garbled(line.utf8_lossy())
   words = text.words().list()
   match words {
     // Too many lines still have to be read, so it's add_entry that limits a catalog's size.
@@ -102,10 +92,7 @@ pub fn parse_opening(line: [u8]) -> Opening {
       :whole(:list_waiting(parse_run_name(value_of(run, "run"))))
     }
     ["WAITING", ..] => refuse(:syntax, "expected WAITING, or WAITING run=name")
-    ["TAKE", number, run] if run.starts_with("run=") => {
-      :whole(:take_stack(parse_report_number(number), parse_run_name(value_of(run, "run"))))
-    }
-    ["TAKE", ..] => refuse(:syntax, "expected TAKE number run=name")
+    ["TAKE", ..] => :whole(parse_take(words[1..]))
     ["FLUSH"] => :whole(:flush)
     ["LINENS"] => :whole(:list_linens)
     ["REPORTS"] => :whole(:reports)
@@ -113,6 +100,34 @@ pub fn parse_opening(line: [u8]) -> Opening {
     ["FLUSH" | "LINENS" | "REPORTS" | "STATUS", ..] =>
       refuse(:syntax, "expected nothing after the command")
     else => :not_a_command
+  }
+}
+
+// A line that isn't UTF-8 is no command, but a bad name for a linen or a packer leaves the
+// connection open.
+fn parse_garbled(text: Str) -> Opening {
+  words = text.words().list()
+  match words {
+    ["HEIGHT", ..] => refuse(:syntax, "expected HEIGHT name count")
+    ["TAKE", ..] if words.any(word => word.starts_with("by=")) => :whole(parse_take(words[1..]))
+    else => :not_a_command
+  }
+}
+
+// number run=name [by=name]
+fn parse_take(words: [Str]) -> Command {
+  claim if succeeds { is_take_of(words, result) }
+
+  match words {
+    [number, run] if run.starts_with("run=") => {
+      :take_stack(parse_report_number(number), parse_run_name(value_of(run, "run")), none)
+    }
+    [number, run, packer] if run.starts_with("run=") and packer.starts_with("by=") => :take_stack(
+      parse_report_number(number),
+      parse_run_name(value_of(run, "run")),
+      parse_name(value_of(packer, "by")),
+    )
+    else => refuse(:syntax, "expected TAKE number run=name")
   }
 }
 
@@ -281,6 +296,16 @@ spec fn is_piece_of(words: [Str], piece: Piece) -> Bool {
   piece.width == width * kept / 100
     and piece.length == length * kept / 100
     and piece.skew == (option_in(words[1..], "skew") else 0)
+}
+
+spec fn is_take_of(words: [Str], command: Command) -> Bool {
+  :take_stack(stack, run, packer) = command else return false
+  if words.size < 2 or parsed_int(words[0]) != stack { return false }
+  name = packer else return is_run_of(words[1..], run)
+  is_run_of(words[1..2], run)
+    and words[2..] is [word]
+    and word.starts_with("by=")
+    and word[3..] == name
 }
 
 spec fn is_run_of(words: [Str], run: RunName?) -> Bool {

@@ -67,6 +67,27 @@ test "a POLL, a TAKE or a WAITING with a malformed run is refused" {
   expect parse_opening("{command} {rest}") fails Refusal { code: :syntax, .. }
 }
 
+test "a TAKE may name its packer" {
+  name = each("0", "bay-2_left", "a9".repeat(16))
+  expect parse_opening("TAKE 7 run=a by={name}") is :whole(:take_stack(7, _, some(packer)))
+    and packer == name
+}
+
+test "a TAKE with a malformed packer is refused" {
+  rest = each("by=", "by=P1", "by=é", "by=a=b", "by=" + "a".repeat(33), "a", "by=a by=a", "by=a b")
+  expect parse_opening("TAKE 7 run=a {rest}") fails Refusal { code: :syntax, .. }
+}
+
+test "a TAKE whose packer isn't UTF-8 is refused like any other bad name" {
+  latin: List<u8> = ['z', 'o', 0xeb]
+  expect parse_opening(concat(["TAKE 7 run=a by=", latin])) fails Refusal { code: :syntax, .. }
+  expect parse_opening(concat(["TAKE -1 run=a by=", latin])) fails Refusal { code: :range, .. }
+  expect parse_opening(concat(["TAKE 7 run=", latin])) is :not_a_command
+}
+
+expect parse_opening("TAKE 7 by=a run=a") fails Refusal { code: :syntax, .. }
+expect parse_opening("TAKE -1 run=a by=A") fails Refusal { code: :range, .. }
+
 test "an outfeed has no places, or from 4 to 100" {
   places = each(-1..=101)
   if places is -1 | 1 | 2 | 3 | 101 {

@@ -2,9 +2,11 @@
 // draft, so if it's refused or panics, the state stays as it was.
 import shared_state { SharedState, Visitor }
 import ./audit
+import ./catalog { Name }
 import ./journal { Journal, RunName }
 import ./machine { Machine }
-import ./refusal { Refusal }
+import ./receipts { Receipt, Receipts }
+import ./refusal { Refusal, refuse }
 import ./replies
 import ./requests { Command }
 
@@ -13,12 +15,17 @@ pub shared port Shared = SharedState<State>
 pub type State {
   machine: Machine = Machine.new(),
   journal: Journal,
+  receipts: Receipts = Receipts.new(),
   started: MonotonicTime?,  // This is none if the machine ignores real time.
   real_ms_run: Int = 0,     // How much of the real time since then the machine has been run for.
 }
   // Every report that the machine makes reaches the journal, once and in order.
   claim @journal.recorded == @machine.reported
   claim @journal.capacity == 100_000
+
+  // Each stack that has been taken has one receipt, in the order that they went.
+  claim @receipts.given.map(receipt => receipt.stack) == @machine.outfeed.taken
+  claim @receipts.capacity == 1000
 
   // No report is overdue.
   claim @machine.is_up_to_date()
@@ -29,7 +36,10 @@ pub type State {
   // The run keeps its name until the server stops.
   claim every method { @journal.run_name == old @journal.run_name }
 
-fn State.visit_tables(edit self, edit visitor: Visitor) { @journal.visit_tables(edit visitor) }
+fn State.visit_tables(edit self, edit visitor: Visitor) {
+  @journal.visit_tables(edit visitor)
+  @receipts.visit_tables(edit visitor)
+}
 
 pub fn new(run_name: RunName, started: MonotonicTime?) -> SharedState<State> {
   shared_state.new(State { journal: Journal.new(run_name), started }, State.visit_tables)
@@ -62,7 +72,7 @@ pub fn State.run(edit self, command: Command, now: MonotonicTime) -> Text {
         not @machine.catalog.lists(name) or not @machine.has_room_to_set(name, height)
       :flush => not @machine.can_flush()
       :set_outfeed(_) => loads > 0 or @machine.outfeed.waiting.size > 0
-      :take_stack(number, run) =>
+      :take_stack(number, run, _) =>
         run != @journal.run_name or not @machine.outfeed.is_waiting(number)
       :poll(_, _) | :list_waiting(_) => true
       :list_linens | :advance(_) | :reports | :status | :outfeed_status => false
@@ -74,13 +84,23 @@ pub fn State.run(edit self, command: Command, now: MonotonicTime) -> Text {
 
   claim if succeeds and command is :flush { @machine.stackers.open.is_empty() }
 
-  // A stack is taken only by a TAKE that gives its number and this run's name.
-  claim if succeeds and command is :take_stack(number, run) {
+  // A stack is taken only by a TAKE that gives its number and this run's name, and it goes down in
+  // the name of that TAKE's packer.
+  claim if succeeds and command is :take_stack(number, run, packer) {
     run == @journal.run_name
       and @machine.outfeed.has_received(number)
       and @machine.outfeed.taken == old @machine.outfeed.taken + [number]
+      and @receipts.given == old @receipts.given + [Receipt { stack: number, packer }]
   } else {
-    @machine.outfeed.taken == old @machine.outfeed.taken
+    @machine.outfeed.taken == old @machine.outfeed.taken and @receipts.given == old @receipts.given
+  }
+
+  // A packer is told `yours` exactly when the stack is among the latest, and was taken in its name.
+  claim if command is :take_stack(number, run, packer) {
+    (fails Refusal { code: :yours, .. })
+      == (run == @journal.run_name
+        and packer is some(name)
+        and old @receipts.has_lately_given(number, name))
   }
 
   // Only HEIGHT can finish a stack during a stop.
@@ -163,12 +183,25 @@ pub fn State.run(edit self, command: Command, now: MonotonicTime) -> Text {
       if run is some(name) { @journal.check_run(name) }
       replies.waiting(@machine.outfeed)
     }
-    :take_stack(number, run) => {
+    :take_stack(number, run, packer) => {
       @journal.check_run(run)
-      @journal.record(@machine.take_stack(number))
+      @take_stack(number, packer)
       "OK"
     }
   }
+}
+
+fn State.take_stack(edit self, number: Int, packer: Name?) {
+  happened = @machine.take_stack(number) catch refusal {
+    if packer is some(name) and @receipts.was_taken_by(number, name) {
+      refuse(:yours, "stack {number} was taken by {name}")
+    }
+
+    fail refusal
+  }
+
+  @journal.record(happened)
+  @receipts.add(Receipt { stack: number, packer })
 }
 
 fn State.catch_up(edit self, now: MonotonicTime) {
