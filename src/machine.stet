@@ -134,6 +134,8 @@ pub spec fn Machine.has_room_to_set(self, name: Name, height: Int) -> Bool {
 }
 
 pub spec fn Machine.is_up_to_date(self) -> Bool {
+  claim if result and @is_held_up() { @is_stopped() }
+
   @is_stopped() or every run in @conveyor.runs { run.leaves > @conveyor.clock.belt_time }
 }
 
