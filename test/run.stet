@@ -152,6 +152,7 @@ fn fill_the_largest_outfeed(clients: [net.Conn]) {
   if ask(client, "WAITING\n", 101)[1..] != stacks { panic("WAITING and POLL disagree") }
 
   run = run_name(client)
+  if ask(client, "WAITING run={run}\n", 101)[1..] != stacks { panic("naming the run changed it") }
   for at, stack in stacks {
     expect_reply(clients[at], "TAKE {stack.cut(' ').0} run={run}", "OK")
   }
@@ -201,6 +202,28 @@ fn outlast_a_report(clients: [net.Conn]) {
   expect_reply(client, "TAKE 2 run={run_name(client)}", "OK")
 }
 
+// A hundred packers with the longest names take 1,100 stacks, and then send each TAKE again.
+fn take_everything_twice(clients: [net.Conn]) {
+  client = clients[0]
+  run = run_name(client)
+  expect_reply(client, "CATALOG 1\ntowel 500x1000 shrink=0 packet=250x250 stack=1", "OK")
+  expect_reply(client, "OUTFEED 100", "OK")
+  var sent = List<Text>()
+  for _ in 0..11 {
+    _ = ask(client, "FEED 1 500x1000\n".repeat(100) + "ADVANCE 86400000\n", 101)
+    for at, packer in clients {
+      request = "TAKE {2 * (sent.size + 1)} run={run} by={at.zero_pad(32)}"
+      expect_reply(packer, request, "OK")
+      sent.push(request)
+    }
+  }
+
+  for at, request in sent {
+    ending = if at < 100 { "isn't waiting" } else { "was taken by {(at % 100).zero_pad(32)}" }
+    expect_reply(client, request, ending)
+  }
+}
+
 fn main() {
   var first_run = ""
   with_server(clients => {
@@ -212,4 +235,5 @@ fn main() {
   with_server(clients => fill_the_largest_outfeed(clients))
   with_server(clients => change_heights(clients))
   with_server(clients => outlast_a_report(clients))
+  with_server(clients => take_everything_twice(clients))
 }
