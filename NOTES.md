@@ -1,7 +1,7 @@
 # Notes
 
 ## Open questions about the spec
-- What should a HEIGHT do when it would finish a stack and the outfeed is full? Its ticket says that the stack is finished at once, but that would break rule 10, and leaving it open would break rule 13. For now it's refused as `blocked`, like a FLUSH, and the caller can send it again after a TAKE.
+None.
 
 ## Rules that must always hold
 1. No piece is lost or counted twice: pieces fed equal pieces in transit, stacked and rejected.
@@ -26,10 +26,9 @@
 - In each lane, loads go in the order that they were fed. So a narrow piece never passes a waiting sheet, even if its own lane is empty.
 - A narrow piece may follow 200 mm behind a wide sheet. Overlapping pieces are as wide as the widest of them.
 - Pieces overlap only when they're fed in one request. Separate feeds are always kept apart.
-- A piece isn't turned, so one that's fed sideways is identified by the size that it shows.
 - A rejected piece rides to the end of the belt, and is in transit until then.
 - Loads that leave at the same moment are reported in the order that they were fed.
-- The stack that's displaced is the one that was added to longest ago. A new stack takes the free stacker with the lowest number.
+- A new stack takes the free stacker with the lowest number.
 - A catalog may have entries that the beams can't tell apart. Their pieces are rejected as ambiguous.
 - Shrunken sizes are rounded down, and a feed that would shrink a side below 50 mm is refused.
 - Numbers of pieces and reports start again at 1 when the server restarts. A poll past the latest report is refused.

@@ -34,10 +34,10 @@ Sizes are `WxL` in millimeters: 50 to 3200 across the belt, by 50 to 4000 along 
 - **Lanes.** The belt has four lanes of 800 mm, is 10 m long, and runs at 1 m/s. A piece lies against the left edge of the lane it's fed into. A narrow one follows the one ahead by 200 mm. One that covers several lanes waits until they're all empty.
 - **Beams** are 10 mm apart, so a width is measured to within 5 mm. Length and skew are exact. Skew is how far the right corner trails the left.
 - **Identifying.** A piece fits an entry if each measured side is between the entry's fully shrunken size and its new size, give or take 10 mm. An entry's possible sizes are its new size shrunk by each whole percent from 0 to its `shrink`, both sides alike, rounded down. A piece's distance from it is the difference in measured width plus the difference in length, to the nearest of those. Of the entries that fit, the closest wins if it leads every rival by more than 10 mm. Its rivals are all the other entries that would fit if the measured width were allowed 15 mm either way, with the length still allowed 10. So where one linen shrinks to another's size, pieces of that size are rejected, even new ones.
-- **Uneven shrinkage.** Size can't settle what an unevenly shrunken piece really is. It follows the same rule, and so can land on another linen's stack: a 1780x2290 bath blanket that has lost 100 mm of width and no length is taken for a 1680x2290 blanket. A piece that has shrunk more than its entry allows, or that isn't in the catalog, can be taken for another linen too.
+- **Uneven shrinkage.** Size can't settle what an unevenly shrunken piece really is. It follows the same rule, and so can land on another linen's stack: a 1780x2290 bath blanket that has lost 100 mm of width and no length is taken for a 1680x2290 blanket. A piece that's fed sideways, has shrunk more than its entry allows, or isn't in the catalog also goes by its size, and can be taken for another linen.
 - **Folds.** The first fold on a side takes up the shrinkage and skew, and each later one halves the piece. A side that's no longer than the packet's isn't folded. Folds go by the measured width, and by the length plus the skew. The beams can't give the true width, so a cross fold is made only if its position is more than 5 mm below the measured width. Otherwise it's left out, and the other folds and `packet=` stay as they are. A packet's true width can be from 5 mm narrower to 9 mm wider than the one that's reported.
 - **Blades.** The length blades stand 4500, 6700, 7800 and 8400 mm along the belt, and the cross blades at 9000, 9300, 9600 and 9900. The first fold that's made on a side uses that side's first blade, and so on. A length blade strikes as the fold's line reaches it, at the piece's `enters` time plus the blade's place plus the fold's position, since the belt moves a millimeter a millisecond. A cross blade strikes as the packet's tail reaches it, at `enters` plus the blade's place plus the packet's length. So the first towel above is folded at 4500 + 600, 6700 + 300 and 9000 + 300. A long packet may overhang the belt's end while it's cross-folded. A stop delays any fold that's due after its first moment.
-- **Stackers.** There are four, and a stack is finished when it's `full`, when it's `flushed`, or when it's `displaced` because a fifth linen needs a stacker.
+- **Stackers.** There are four, and a stack is finished when it's `full`, when it's `flushed`, or when it's `displaced` because a fifth linen needs a stacker. The one that's displaced is the one that was added to longest ago, so five linens that are fed in turn make only stacks of one.
 - **The outfeed** is where finished stacks wait. Each frees its stacker, and fills one place until it's taken. It's known by its STACK report's number. The server starts with no outfeed, and then stacks vanish as they're finished.
 - **Stops.** When a piece reaches the belt's end and there's no room for all the stacks that it would finish, the whole belt stops. One piece can finish two, by displacing one and filling its own. Rejects and pieces that finish no stack need no room. Loads that are due together leave in the order that they were fed, up to the one that stops the belt. The clock runs on, but nothing enters, is folded or leaves until a TAKE makes enough room, or a HEIGHT leaves the piece needing no more than there is. Then the held piece leaves at once, and all that was still to happen is later by the stop's length. Reports give the times when things really happened.
 
@@ -68,9 +68,11 @@ A FOLDED report gives each fold as `position@time`, measured from the piece's fi
 | Reason | Meaning |
 |-|-|
 | `overlap` | The beams saw two layers. Every piece in the load is rejected. |
-| `skewed` | Its skew is over a twentieth of its width. |
+| `skewed` | Its skew is over a twentieth of its measured width. |
 | `unknown` | It fits no entry. |
 | `ambiguous` | The closest entry that it fits doesn't lead every rival by more than 10 mm. `between=` names that entry and its closest rival, closer first. Catalog order settles equal distances throughout. |
+
+A catalog is as long as its count says. With a count that's too low, it gets `OK` and is loaded short, for every caller, and the lines that are left over are read as commands.
 
 A refused request changes nothing. A catalog's n lines are all read before it's refused, even if there are too many. The codes are `syntax`, `range`, `duplicate` (a name in the catalog), `busy` (CATALOG or `OUTFEED n` while pieces are in transit, or `OUTFEED n` while stacks wait), `blocked` (FLUSH, or a CATALOG that's otherwise good, without room for all the open stacks, or a HEIGHT without room for the one that it would finish), `absent` (that stack isn't waiting, or that linen isn't in the catalog), `yours` (that stack has already been taken in this packer's name), `full` (1,000 loads are in transit), `expired` (the reports are gone) and `restarted` (a POLL, WAITING or TAKE names another run). The server closes the connection after `command` (the line isn't one), `too_long` and `overloaded`, and after a minute of silence.
 
@@ -135,7 +137,7 @@ If the linen's open stack has fewer than n packets, it stays open and fills to n
     OK 1
     4 STACK time=20000 stacker=1 linen=towel cause=flushed count=3 pieces=1,2,3
 
-With an outfeed, that stack needs a place. If there's none, HEIGHT is refused as `blocked` and the old height stays, so take a stack and send it again. The refusals come in the order `syntax`, `range`, `absent`, `blocked`.
+With an outfeed, that stack needs a place. If there's none, HEIGHT is refused as `blocked` and the old height stays, so take a stack and send it again. But if the belt has stopped by then, the TAKE that makes room may land the held piece at the old height. The refusals come in the order `syntax`, `range`, `absent`, `blocked`.
 
 HEIGHT works during a stop too. A stack that it finishes is then reported between STOPPED and RESUMED. If the held piece has enough room at its new height, the belt starts at once.
 
