@@ -139,6 +139,9 @@ pub spec fn stops_in(all: [Report]) -> [Stop] {
 pub proof fn ends_no_stop(earlier: [Report], more: [Report]) {
   require every report in more { report.event is not :resumed(_) }
   claim stops_in(earlier + more) == stops_in(earlier)
+  claim every i in earlier.size..earlier.size + more.size {
+    stops_in((earlier + more)[..i]) == stops_in(earlier)
+  }
 
   if not more.is_empty() { ends_no_stop(earlier, more[..more.size - 1]) }
 }

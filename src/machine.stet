@@ -380,6 +380,10 @@ fn Machine.finish_next_run(edit self, now: Int) -> List<Report>? {
     }
   }
 
+  prove every report in happened {
+    audit.is_on_time(report, @origins, audit.stops_in(@reported))
+  }
+
   proof audit.ends_no_stop(@reported, happened)
   prove audit.present_stop(@reported) is none
   proof audit.keeps_running(@reported, happened)
