@@ -74,6 +74,8 @@ A FOLDED report gives each fold as `position@time`, measured from the piece's fi
 
 A catalog is as long as its count says. With a count that's too low, it gets `OK` and is loaded short, for every caller, and the lines that are left over are read as commands.
 
+A FEED that's sent again after a lost reply feeds another piece.
+
 A refused request changes nothing. A catalog's n lines are all read before it's refused, even if there are too many. The codes are `syntax`, `range`, `duplicate` (a name in the catalog), `busy` (CATALOG or `OUTFEED n` while pieces are in transit, or `OUTFEED n` while stacks wait), `blocked` (FLUSH, or a CATALOG that's otherwise good, without room for all the open stacks, or a HEIGHT without room for the one that it would finish), `absent` (that stack isn't waiting, or that linen isn't in the catalog), `yours` (that stack has already been taken in this packer's name), `full` (1,000 loads are in transit), `expired` (the reports are gone) and `restarted` (a POLL, WAITING or TAKE names another run). The server closes the connection after `command` (the line isn't one), `too_long` and `overloaded`, and after a minute of silence.
 
 ### Polling safely
