@@ -16,7 +16,7 @@ data Options is cli.Cli {
 }
 
 // The exit code is 2 for a bad option, and 1 for any other failure.
-fn main() {
+pub fn main() {
   Options { listen: address, manual_clock } = cli.read<Options>("folder")
   started = if manual_clock { none } else { Clock.monotonic() }
 

@@ -1,57 +1,49 @@
-// These tests run the real main on a simulated network and clock, so a wait takes no time and a
-// race can be repeated.
 import tasks
 import server/scenarios { checkpoint, close, kill, send_sigterm, start, wait, write_bytes }
 import ./model { Cloth, Entry, Model }
-
-const towel = "towel 500x1000 shrink=5 packet=250x300 stack=3\n"
-const sheet = "sheet 1800x2800 shrink=8 packet=300x400 stack=2\n"
-
-fn with_server(scenario: fn()) {
-  scenarios.run(main, settings: ["--listen", "127.0.0.1:8090", "--manual-clock"], scenario)
-}
-
-// Sends text on the named connection, which stays open, and returns what arrives within a second.
-fn send(connection: Str, text: Str) -> Text {
-  write_bytes(connection, text, 1s).bytes().utf8_lossy()
+import ./scenes/helpers {
+  ClockKind, advance, expect_latest, expect_reply, feed, field, five_linens, linen_a, linen_b,
+  linen_c, linen_d, make_two_stacks, reports_after, reports_for, run_name, send, sheet_entry,
+  stack_reports, stop_at_the_fifth_towel, take_request, towel, towel_entry, waiting_numbers,
+  with_clock, with_four_places, with_server,
 }
 
 test "clients share the catalog, and a new one replaces it" with scenarios {
   with_server(() => {
     expect send("a", "LINENS\n") == "OK 0\n"
-    expect send("a", "CATALOG 2\n{towel}{sheet}") == "OK\n"
-    expect send("b", "LINENS\r\n") == "OK 2\n{towel}{sheet}"
-    expect send("b", "CATALOG 1\n{sheet}LINENS\n") == "OK\nOK 1\n{sheet}"
+    expect send("a", "CATALOG 2\n{towel_entry}{sheet_entry}") == "OK\n"
+    expect send("b", "LINENS\r\n") == "OK 2\n{towel_entry}{sheet_entry}"
+    expect send("b", "CATALOG 1\n{sheet_entry}LINENS\n") == "OK\nOK 1\n{sheet_entry}"
   })
 }
 
 test "a catalog that's refused or cut off leaves the old one in place" with scenarios {
   with_server(() => {
-    expect send("a", "CATALOG 1\n{towel}") == "OK\n"
-    expect send("a", "CATALOG 3\n{sheet}{sheet}{towel}")
+    expect send("a", "CATALOG 1\n{towel_entry}") == "OK\n"
+    expect send("a", "CATALOG 3\n{sheet_entry}{sheet_entry}{towel_entry}")
       == "ERR duplicate entry 2: sheet is listed twice\n"
-    expect send("b", "CATALOG 2\n{sheet}") == ""
+    expect send("b", "CATALOG 2\n{sheet_entry}") == ""
     close("b")
-    expect send("a", "LINENS\n") == "OK 1\n{towel}"
+    expect send("a", "LINENS\n") == "OK 1\n{towel_entry}"
   })
 }
 
 fn numbered_towels(count: Size) -> List<Text> {
-  List.filled_by(count, i => towel.replace("towel", "towel-{i}"))
+  List.filled_by(count, i => towel_entry.replace("towel", "towel-{i}"))
 }
 
 test "a catalog of 501 entries is refused once, and the connection carries on" with scenarios {
   with_server(() => {
-    expect send("a", "CATALOG 1\n{towel}") == "OK\n"
+    expect send("a", "CATALOG 1\n{towel_entry}") == "OK\n"
     reply = send("a", "CATALOG 501\n{numbered_towels(501).join("")}")
     expect reply.starts_with("ERR range ") and reply.count("\n") == 1
-    expect send("a", "LINENS\n") == "OK 1\n{towel}"
+    expect send("a", "LINENS\n") == "OK 1\n{towel_entry}"
   })
 }
 
 // What may stand in place of one of a catalog's entries.
 table Intruder | line: Str {
-  entry        | towel
+  entry        | towel_entry
   repeat       | "towel-0 500x1000 shrink=5 packet=250x300 stack=3\n"
   too_wide     | "tarp 3201x1000 shrink=5 packet=500x300 stack=3\n"
   blank        | "\n"
@@ -68,13 +60,13 @@ test "CATALOG n and any n lines get one reply, and none of the lines is run" (in
   for (at, intruder) in intruders { lines[Int(at) % lines.size] = intruder.line }
 
   with_server(() => {
-    expect send("a", "CATALOG 1\n{sheet}") == "OK\n"
+    expect send("a", "CATALOG 1\n{sheet_entry}") == "OK\n"
     reply = send("a", "CATALOG {lines.size}\n{lines.join("")}")
     if reply == "OK\n" {
       expect send("a", "LINENS\n") == "OK {lines.size}\n{lines.join("")}"
     } else {
       expect reply.starts_with("ERR ") and reply.count("\n") == 1
-      expect send("a", "LINENS\n") == "OK 1\n{sheet}"
+      expect send("a", "LINENS\n") == "OK 1\n{sheet_entry}"
     }
 
     expect send("a", "STATUS\n") == "OK time=0 fed=0 in_transit=0 stacked=0 rejected=0\n"
@@ -83,7 +75,7 @@ test "CATALOG n and any n lines get one reply, and none of the lines is run" (in
 
 test "pieces are fed, and counted at every stage" with scenarios {
   with_server(() => {
-    expect send("a", "CATALOG 2\n{towel}{sheet}") == "OK\n"
+    expect send("a", "CATALOG 2\n{towel_entry}{sheet_entry}") == "OK\n"
     expect send("a", "FEED 1 500x1000 shrink=4\n")
       == "OK pieces=1 lanes=1-1 enters=0 leaves=10960\n"
     expect send("b", "FEED 2 500x1000 OVERLAP 100 500x1000\n")
@@ -101,7 +93,7 @@ test "pieces are fed, and counted at every stage" with scenarios {
 
 test "a poll gives the reason for each reject" with scenarios {
   with_server(() => {
-    _ = send("a", "CATALOG 2\n{towel}{towel.replace("towel", "wrap")}")
+    _ = send("a", "CATALOG 2\n{towel_entry}{towel_entry.replace("towel", "wrap")}")
     _ = send("a", "FEED 1 500x1000\nFEED 2 300x1100\nFEED 3 500x1200 skew=26\n")
     _ = send("a", "FEED 4 500x1000 OVERLAP 1 500x1000\nADVANCE 60000\n")
     expect send("b", "POLL 0\n").lines() == [
@@ -134,166 +126,122 @@ test "a poll gives each piece's folds, and each finished stack" with scenarios {
 
 // In each pair, the larger linen shrinks to about the size of the smaller.
 const lookalikes = """
-  CATALOG 4
   blanket 1680x2290 shrink=10 packet=420x380 stack=2
   bath-blanket 1780x2290 shrink=10 packet=445x380 stack=2
   bath-towel 560x1120 shrink=10 packet=280x280 stack=2
   small-towel 510x1020 shrink=10 packet=255x255 stack=2
   """
 
-// Feeds pieces to a fresh server with that catalog. The reports are compared without their times,
-// skews and folds.
-fn expect_reports(pieces: [Str], expected: [Str]) {
-  with_server(() => {
-    expect send("a", "{lookalikes}\n") == "OK\n"
-    for piece in pieces { expect send("a", "FEED 1 {piece}\n").starts_with("OK") }
-    _ = send("a", "ADVANCE 60000\nFLUSH\n")
-    reports = send("a", "POLL 0\n").lines().map(line => {
-      line.words()
-        .filter(word => word.cut('=').0 is not "time" | "skew" | "length_folds" | "cross_folds")
-        .join(" ")
-    })
-
-    expect reports[1..].join("\n") == expected.join("\n")
+// The reports without their times, skews and folds.
+fn outline(reports: [Text]) -> List<Text> {
+  reports.map(line => {
+    line.words()
+      .filter(word => word.cut('=').0 is not "time" | "skew" | "length_folds" | "cross_folds")
+      .join(" ")
   })
 }
 
 test "a shrunken bath blanket doesn't land on the blankets' stack" with scenarios {
-  expect_reports(
-    ["1680x2290", "1780x2290 shrink=6"],
-    [
-      "1 FOLDED piece=1 linen=blanket measured=1680x2290 packet=420x380 stacker=1",
-      "2 FOLDED piece=2 linen=bath-blanket measured=1670x2152 packet=445x380 stacker=2",
-      "3 STACK stacker=1 linen=blanket cause=flushed count=1 pieces=1",
-      "4 STACK stacker=2 linen=bath-blanket cause=flushed count=1 pieces=2",
-    ],
-  )
+  expect outline(reports_for(lookalikes, ["1680x2290", "1780x2290 shrink=6"])) == [
+    "1 FOLDED piece=1 linen=blanket measured=1680x2290 packet=420x380 stacker=1",
+    "2 FOLDED piece=2 linen=bath-blanket measured=1670x2152 packet=445x380 stacker=2",
+    "3 STACK stacker=1 linen=blanket cause=flushed count=1 pieces=1",
+    "4 STACK stacker=2 linen=bath-blanket cause=flushed count=1 pieces=2",
+  ]
 }
 
 test "a bath blanket that has shrunk narrower than a blanket is told from it" with scenarios {
-  expect_reports(
-    ["1780x2290 shrink=10", "1680x2290 shrink=4"],
-    [
-      "1 FOLDED piece=1 linen=bath-blanket measured=1600x2061 packet=445x380 stacker=1",
-      "2 FOLDED piece=2 linen=blanket measured=1610x2198 packet=420x380 stacker=2",
-      "3 STACK stacker=1 linen=bath-blanket cause=flushed count=1 pieces=1",
-      "4 STACK stacker=2 linen=blanket cause=flushed count=1 pieces=2",
-    ],
-  )
+  expect outline(reports_for(lookalikes, ["1780x2290 shrink=10", "1680x2290 shrink=4"])) == [
+    "1 FOLDED piece=1 linen=bath-blanket measured=1600x2061 packet=445x380 stacker=1",
+    "2 FOLDED piece=2 linen=blanket measured=1610x2198 packet=420x380 stacker=2",
+    "3 STACK stacker=1 linen=bath-blanket cause=flushed count=1 pieces=1",
+    "4 STACK stacker=2 linen=blanket cause=flushed count=1 pieces=2",
+  ]
 }
 
 test "where one linen shrinks to another's size, even a new piece is rejected" with scenarios {
-  expect_reports(
-    ["560x1120 shrink=9", "510x1020"],
-    [
-      "1 REJECT piece=1 reason=ambiguous measured=510x1019 between=bath-towel,small-towel",
-      "2 REJECT piece=2 reason=ambiguous measured=510x1020 between=small-towel,bath-towel",
-    ],
-  )
+  expect outline(reports_for(lookalikes, ["560x1120 shrink=9", "510x1020"])) == [
+    "1 REJECT piece=1 reason=ambiguous measured=510x1019 between=bath-towel,small-towel",
+    "2 REJECT piece=2 reason=ambiguous measured=510x1020 between=small-towel,bath-towel",
+  ]
 }
 
 test "towels that haven't shrunk to each other's size are stacked" with scenarios {
-  expect_reports(
-    ["560x1120 shrink=5", "510x1020 shrink=5"],
-    [
-      "1 FOLDED piece=1 linen=bath-towel measured=530x1064 packet=280x280 stacker=1",
-      "2 FOLDED piece=2 linen=small-towel measured=480x969 packet=255x255 stacker=2",
-      "3 STACK stacker=1 linen=bath-towel cause=flushed count=1 pieces=1",
-      "4 STACK stacker=2 linen=small-towel cause=flushed count=1 pieces=2",
-    ],
-  )
+  expect outline(reports_for(lookalikes, ["560x1120 shrink=5", "510x1020 shrink=5"])) == [
+    "1 FOLDED piece=1 linen=bath-towel measured=530x1064 packet=280x280 stacker=1",
+    "2 FOLDED piece=2 linen=small-towel measured=480x969 packet=255x255 stacker=2",
+    "3 STACK stacker=1 linen=bath-towel cause=flushed count=1 pieces=1",
+    "4 STACK stacker=2 linen=small-towel cause=flushed count=1 pieces=2",
+  ]
 }
 
 test "a towel that fits both entries is the one that shrinks closer to it" with scenarios {
-  expect_reports(
-    ["510x1020 shrink=2"],
-    [
-      "1 FOLDED piece=1 linen=small-towel measured=500x999 packet=255x255 stacker=1",
-      "2 STACK stacker=1 linen=small-towel cause=flushed count=1 pieces=1",
-    ],
-  )
+  expect outline(reports_for(lookalikes, ["510x1020 shrink=2"])) == [
+    "1 FOLDED piece=1 linen=small-towel measured=500x999 packet=255x255 stacker=1",
+    "2 STACK stacker=1 linen=small-towel cause=flushed count=1 pieces=1",
+  ]
 }
 
 test "a lead of 11 mm wins" with scenarios {
-  expect_reports(
-    ["1630x2148"],
-    [
-      "1 FOLDED piece=1 linen=bath-blanket measured=1630x2148 packet=445x380 stacker=1",
-      "2 STACK stacker=1 linen=bath-blanket cause=flushed count=1 pieces=1",
-    ],
-  )
+  expect outline(reports_for(lookalikes, ["1630x2148"])) == [
+    "1 FOLDED piece=1 linen=bath-blanket measured=1630x2148 packet=445x380 stacker=1",
+    "2 STACK stacker=1 linen=bath-blanket cause=flushed count=1 pieces=1",
+  ]
 }
 
 test "a lead of 9 mm is a tie" with scenarios {
-  expect_reports(
-    ["1630x2149"],
-    ["1 REJECT piece=1 reason=ambiguous measured=1630x2149 between=bath-blanket,blanket"],
-  )
+  expect outline(reports_for(lookalikes, ["1630x2149"]))
+    == ["1 REJECT piece=1 reason=ambiguous measured=1630x2149 between=bath-blanket,blanket"]
 }
 
 test "a piece that has shrunk in length alone is the one entry that it fits" with scenarios {
-  expect_reports(
-    ["1780x2061"],
-    [
-      "1 FOLDED piece=1 linen=bath-blanket measured=1780x2061 packet=445x380 stacker=1",
-      "2 STACK stacker=1 linen=bath-blanket cause=flushed count=1 pieces=1",
-    ],
-  )
+  expect outline(reports_for(lookalikes, ["1780x2061"])) == [
+    "1 FOLDED piece=1 linen=bath-blanket measured=1780x2061 packet=445x380 stacker=1",
+    "2 STACK stacker=1 linen=bath-blanket cause=flushed count=1 pieces=1",
+  ]
 }
 
-// Feeds one piece to a fresh server, whose entries don't shrink. Its report has to say `expected`.
-fn expect_fate(linens: [Str], piece: Str, expected: Str) {
-  with_server(() => {
-    lines = linens.map(linen => "{linen} shrink=0 packet=250x250 stack=2\n")
-    expect send("a", "CATALOG {lines.size}\n{lines.join("")}") == "OK\n"
-    _ = send("a", "FEED 1 {piece}\nADVANCE 60000\n")
-    fields = send("a", "POLL 0\n")
-      .words()
-      .filter(word => word.cut('=').0 is "linen" | "reason" | "measured" | "between")
-      .join(" ")
-    expect fields == expected
-  })
+// What a piece is taken for, or why it's rejected, among entries that don't shrink.
+fn fate(linens: [Str], piece: Str) -> Text {
+  entries = linens.map(linen => "{linen} shrink=0 packet=250x250 stack=2").join("\n")
+  reports_for(entries, [piece])
+    .filter(line => not line.contains(" cause=flushed "))
+    .join(" ")
+    .words()
+    .filter(word => word.cut('=').0 is "linen" | "reason" | "measured" | "between")
+    .join(" ")
 }
 
 test "a piece that's halfway between two entries is rejected" with scenarios {
   linens: List<Str> = ["narrow 495x1000", "wide 515x1000"]
-  expect_fate(linens, "505x1000", "reason=ambiguous measured=510x1000 between=wide,narrow")
+  expect fate(linens, "505x1000") == "reason=ambiguous measured=510x1000 between=wide,narrow"
 }
 
 test "a piece of an entry's own size has to lead a rival that it doesn't fit" with scenarios {
-  (piece, fate) = each(
+  (piece, expected) = each(
     ("495x1000", "reason=ambiguous measured=500x1000 between=narrow,wide"),
     ("515x1000", "linen=wide measured=520x1000"),
   )
-  expect_fate(["narrow 495x1000", "wide 515x1000"], piece, fate)
+  expect fate(["narrow 495x1000", "wide 515x1000"], piece) == expected
 }
 
 test "an entry that's 16 mm too narrow is no rival" with scenarios {
-  expect_fate(["narrow 494x1000", "wide 516x1000"], "510x1000", "linen=wide measured=510x1000")
+  expect fate(["narrow 494x1000", "wide 516x1000"], "510x1000") == "linen=wide measured=510x1000"
 }
 
 test "a piece that only nearly fits is unknown" with scenarios {
-  expect_fate(["narrow 495x1000"], "505x1000", "reason=unknown measured=510x1000")
+  expect fate(["narrow 495x1000"], "505x1000") == "reason=unknown measured=510x1000"
 }
 
 test "a tie names the closer of the entry and its rival first" with scenarios {
   (wide, piece, names) =
     each(("wide 520x1010", "510x1000", "narrow,wide"), ("wide 520x1020", "510x1010", "wide,narrow"))
-  expect_fate(["narrow 495x1000", wide], piece, "reason=ambiguous measured={piece} between={names}")
+  expect fate(["narrow 495x1000", wide], piece)
+    == "reason=ambiguous measured={piece} between={names}"
 }
 
 test "an entry that's 11 mm too short is no rival" with scenarios {
-  expect_fate(["narrow 495x1000", "wide 520x1020"], "510x1011", "linen=wide measured=510x1011")
-}
-
-// Feeds one piece to a fresh server with one entry. Its report has to have each of `fields`.
-fn expect_folds(size: Str, packet: Str, piece: Str, fields: [Str]) {
-  with_server(() => {
-    expect_reply("CATALOG 1\ntowel {size} shrink=0 packet={packet} stack=1", "OK")
-    _ = send("a", "FEED 1 {piece}\nADVANCE 20000\n")
-    report = reports_after("a", 0)[0]
-    for expected in fields { expect report.contains(" {expected} ") }
-  })
+  expect fate(["narrow 495x1000", "wide 520x1020"], "510x1011") == "linen=wide measured=510x1011"
 }
 
 test "a piece that may be no wider than its packet has no cross fold" with scenarios {
@@ -302,27 +250,30 @@ test "a piece that may be no wider than its packet has no cross fold" with scena
     ("305x1000", "305x250", "305x1000", "310x1000"),
     ("305x1000", "305x250", "314x1000", "310x1000"),
   )
-  expect_folds(size, packet, piece, ["measured={measured}", "cross_folds=none packet={packet}"])
+  folded = reports_for("towel {size} shrink=0 packet={packet} stack=1", [piece])[0]
+  expect folded.contains(" measured={measured} ")
+  expect folded.contains(" cross_folds=none packet={packet} ")
 }
 
 test "when a cross fold is left out, the next one is made by the first blade" with scenarios {
-  expect_folds("915x1500", "229x375", "915x1500", [
-    "measured=920x1500 skew=0 length_folds=750@5250,375@7075",
-    "cross_folds=458@9375,229@9675 packet=229x375",
-  ])
+  folded = reports_for("towel 915x1500 shrink=0 packet=229x375 stack=1", ["915x1500"])[0]
+  expect folded.contains(" measured=920x1500 skew=0 length_folds=750@5250,375@7075 ")
+  expect folded.contains(" cross_folds=458@9375,229@9675 packet=229x375 ")
 }
 
 test "a cross fold that's 6 mm below the measured width is made" with scenarios {
-  expect_folds("310x1000", "304x250", "310x1000", ["cross_folds=304@9250"])
+  folded = reports_for("towel 310x1000 shrink=0 packet=304x250 stack=1", ["310x1000"])[0]
+  expect folded.contains(" cross_folds=304@9250 ")
 }
 
 test "a length fold that's 1 mm from the end is made" with scenarios {
-  expect_folds("500x1000", "250x250", "500x1001", ["length_folds=1000@5500,500@7200,250@8050"])
+  folded = reports_for("towel 500x1000 shrink=0 packet=250x250 stack=1", ["500x1001"])[0]
+  expect folded.contains(" length_folds=1000@5500,500@7200,250@8050 ")
 }
 
 test "a stack is reported once, when clients flush and load a catalog at once" with scenarios {
   with_server(() => {
-    _ = send("a", "CATALOG 1\n{towel}FEED 1 500x1000\nADVANCE 11000\n")
+    _ = send("a", "CATALOG 1\n{towel_entry}FEED 1 500x1000\nADVANCE 11000\n")
     sent: List<Text> = ["FLUSH\n", "CATALOG 0\n", "FLUSH\n"]
     answers = simulate(only: [], () => tasks.map_index(3, i => send("c{i}", sent[i])))
     expect answers == ["OK\n", "OK\n", "OK\n"]
@@ -332,15 +283,15 @@ test "a stack is reported once, when clients flush and load a catalog at once" w
 }
 
 test "by default the belt runs in real time, and ADVANCE skips ahead" with scenarios {
-  scenarios.run(main, settings: ["--listen", "127.0.0.1:8090"], () => {
-    _ = send("a", "CATALOG 1\n{towel}FEED 1 500x1000\n")
+  with_clock(:real, () => {
+    _ = send("a", "CATALOG 1\n{towel_entry}FEED 1 500x1000\n")
     wait(10s)
     expect send("a", "FEED 4 900x1000\n").starts_with("ERR range")
     expect send("a", "STATUS\n").ends_with(" fed=1 in_transit=1 stacked=0 rejected=0\n")
     wait(1s)
     expect send("a", "STATUS\n").ends_with(" fed=1 in_transit=0 stacked=1 rejected=0\n")
 
-    _ = send("a", "FEED 1 500x1000\n")
+    feed([towel])
     expect send("a", "ADVANCE 10000\n").ends_with(" fed=2 in_transit=1 stacked=1 rejected=0\n")
     wait(1s)
     expect send("a", "STATUS\n").ends_with(" fed=2 in_transit=0 stacked=2 rejected=0\n")
@@ -363,21 +314,17 @@ test "sheets that are fed at once each get their own number and turn" with scena
 fn feed_and_follow(connection: Str) -> List<Text> {
   var heard = List<Text>()
   for size in ["500x1000", "300x300", "500x1000", "300x300"] {
-    expect send(connection, "FEED 1 {size}\n").starts_with("OK")
-    expect send(connection, "ADVANCE 60000\n").starts_with("OK")
+    feed([size], connection)
+    advance(60_000, connection)
     heard.append(reports_after(connection, heard.size))
   }
 
   heard
 }
 
-fn reports_after(connection: Str, seen: Int) -> List<Text> {
-  send(connection, "POLL {seen}\n").lines()[1..].map(line => "{line}")
-}
-
 test "clients that feed and poll at once each hear every report, once" with scenarios {
   with_server(() => {
-    _ = send("a", "CATALOG 1\n{towel}")
+    _ = send("a", "CATALOG 1\n{towel_entry}")
     heard = simulate(only: [], () => tasks.map_index(3, i => feed_and_follow("c{i}")))
     all = reports_after("a", 0)
     expect ["FOLDED", "STACK", "REJECT"].map(kind => all.count(line => line.contains(kind)))
@@ -394,8 +341,8 @@ test "clients that feed and poll at once each hear every report, once" with scen
 
 // Each of these first brings the machine up to date, and then that's undone with the rest.
 test "a report that falls due during a refused request is made once" with scenarios {
-  scenarios.run(main, settings: ["--listen", "127.0.0.1:8090"], () => {
-    _ = send("a", "FEED 1 500x1000\nFEED 1 3200x4000\n")
+  with_clock(:real, () => {
+    feed([towel, "3200x4000"])
     wait(12s)
     expect send("a", each("FEED 4 900x1000\n", "CATALOG 0\n", "POLL 2\n")).starts_with("ERR")
     reports = reports_after("a", 0)
@@ -434,22 +381,12 @@ test "a shutdown doesn't wait for an idle client" with scenarios {
 
 // ## Runs and restarts
 
-// With no catalog, each piece is rejected.
-fn make_reports(connection: Str, count: Size) {
-  _ = send(connection, "FEED 1 500x1000\n".repeat(count) + "ADVANCE 60000\n")
-}
-
-fn run_name(connection: Str) -> Text {
-  reply = send(connection, "REPORTS\n")
-  expect reply.starts_with("OK run=")
-  reply.trim_prefix("OK run=").cut(' ').0
-}
-
 test "every caller is told the same run, even after a new catalog" with scenarios {
   with_server(() => {
     run = run_name("a")
     expect send("a", "REPORTS\n") == "OK run={run} gone=0 latest=0\n"
-    make_reports("a", 3)
+    feed([towel; 3])
+    advance(60_000)
     expect send("b", "REPORTS\n") == "OK run={run} gone=0 latest=3\n"
     expect send("b", "CATALOG 0\nREPORTS\n") == "OK\nOK run={run} gone=0 latest=3\n"
   })
@@ -458,7 +395,8 @@ test "every caller is told the same run, even after a new catalog" with scenario
 test "a poll that names this run is answered as a plain one is" with scenarios {
   with_server(() => {
     run = run_name("a")
-    make_reports("a", 3)
+    feed([towel; 3])
+    advance(60_000)
     expect send("b", "POLL 0 run={run}\n") == "OK 3\n{reports_after("b", 0).join("\n")}\n"
     expect send("b", "POLL 4 run={run}\n") == "ERR range the latest report is 3\n"
     for request in ["POLL 0 run=", "POLL 0 run=a-b", "REPORTS 1"] {
@@ -468,8 +406,8 @@ test "a poll that names this run is answered as a plain one is" with scenarios {
 }
 
 test "REPORTS counts a report that has fallen due in real time" with scenarios {
-  scenarios.run(main, settings: ["--listen", "127.0.0.1:8090"], () => {
-    _ = send("a", "FEED 1 500x1000\n")
+  with_clock(:real, () => {
+    feed([towel])
     wait(10s)
     expect send("a", "REPORTS\n").ends_with(" gone=0 latest=0\n")
     wait(1s)
@@ -479,10 +417,12 @@ test "REPORTS counts a report that has fallen due in real time" with scenarios {
 
 test "a caller that polls on after a restart is told of it" with scenarios {
   with_server(() => {
-    make_reports("a", 3)
+    feed([towel; 3])
+    advance(60_000)
     first = run_name("a")
     start([])
-    make_reports("b", 5)
+    feed([towel; 5], "b")
+    advance(60_000, "b")
     for seen in [3, 9] {
       expect send("b", "POLL {seen} run={first}\n").starts_with("ERR restarted ")
     }
@@ -521,17 +461,17 @@ fn Follower.poll(edit self, starts: Int, made: [Text]) {
 
 test "a caller that names its run gets that run's next reports, or is told of a restart" (
   incidents: Incidents,
-  is_manual: Bool,
+  clock: ClockKind,
 ) with scenarios {
-  settings: List<Str> = ["--listen", "127.0.0.1:8090", "--manual-clock"]
-  scenarios.run(main, settings: settings.first_items(if is_manual { 3 } else { 2 }), () => {
+  with_clock(clock, () => {
     var starts = 1, made = List<Text>()
     var follower = Follower { run: run_name("c{starts}"), starts }
     for incident in incidents {
       match incident {
         :rejects(count) => {
           size = "500x{1000 + starts}"  // So no two runs have the same reports.
-          _ = send("c{starts}", "FEED 1 {size}\n".repeat(count) + "ADVANCE 60000\n")
+          feed(List.filled(count, size[..]), "c{starts}")
+          advance(60_000, "c{starts}")
           for _ in 0..count {
             made.push("piece={made.size + 1} reason=unknown measured={size} skew=0")
           }
@@ -553,50 +493,11 @@ test "a caller that names its run gets that run's next reports, or is told of a 
 
 // ## The outfeed
 
-// Each towel fills a stack by itself.
-const five_linens = """
-  CATALOG 5
-  towel 500x1000 shrink=0 packet=250x250 stack=1
-  a 100x1000 shrink=0 packet=100x250 stack=5
-  b 200x1000 shrink=0 packet=100x250 stack=5
-  c 300x1000 shrink=0 packet=100x250 stack=5
-  d 400x1000 shrink=0 packet=100x250 stack=5
-  """
-
-fn with_four_places(scenario: fn()) {
-  with_server(() => {
-    expect_reply("{five_linens}\nOUTFEED 4", "OK\nOK")
-    scenario()
-  })
-}
-
-fn feed_towels(count: Size) { _ = send("a", "FEED 1 500x1000\n".repeat(count)) }
-
-fn take_request(number: Int) -> Text { "TAKE {number} run={run_name("a")}" }
-
-fn waiting_numbers(connection: Str) -> List<Int> {
-  send(connection, "WAITING\n").lines()[1..].map(line => {
-    line.cut(' ').0.to_int() else panic("a report starts with its number")
-  })
-}
-
-// These have to be all the reports after `seen`, though each may leave off its last fields.
-fn expect_latest(seen: Int, starts: [Str]) {
-  reports = reports_after("a", seen)
-  expect reports.size == starts.size
-  for at, report in reports { expect "{report} ".starts_with("{starts[at]} ") }
-}
-
-fn stop_at_the_fifth_towel() {
-  feed_towels(8)
-  expect_reply("ADVANCE 20000", "OK time=20000 fed=8 in_transit=4 stacked=4 rejected=0")
-}
-
 test "the server starts with no outfeed, and stacks vanish" with scenarios {
   with_server(() => {
     expect_reply(five_linens, "OK")
     for places in [3, 101] { expect_reply("OUTFEED {places}", "ERR range") }
-    feed_towels(5)
+    feed([towel; 5])
     expect_reply("ADVANCE 20000", "OK time=20000 fed=5 in_transit=0 stacked=5 rejected=0")
     expect_reply("OUTFEED", "OK places=0 waiting=0 belt=running downtime=0")
     expect_reply("WAITING", "OK 0")
@@ -635,7 +536,7 @@ test "taking a stack starts the belt, and what was still to happen is delayed" w
     expect waiting_numbers("b") == [2, 6, 8, 12]
 
     for number in [2, 6, 8] { expect_reply(take_request(number), "OK") }
-    _ = send("a", "ADVANCE 10000\n")
+    advance(10_000)
     later = reports_after("a", 12)
     expect later[0].starts_with("13 FOLDED time=21200 piece=6 ")
     expect later[2].starts_with("15 FOLDED time=22400 piece=7 ")
@@ -656,7 +557,7 @@ test "a feed during a stop is given a forecast" with scenarios {
 test "loads that are due together leave in order, up to the one with no room" with scenarios {
   with_four_places(() => {
     for lane in 1..=4 { _ = send("a", "FEED {lane} 500x1000\n") }
-    _ = send("a", "ADVANCE 11000\n")
+    advance(11_000)
     expect_reply("OUTFEED", "OK places=4 waiting=4 belt=running downtime=0")
 
     for at, width in [700, 500, 700, 500] { _ = send("a", "FEED {at + 1} {width}x1000\n") }
@@ -675,9 +576,9 @@ test "loads that are due together leave in order, up to the one with no room" wi
 
 test "a piece that displaces one stack and fills another needs two places" with scenarios {
   with_four_places(() => {
-    feed_towels(4)
-    for width in 100..=500 by 100 { _ = send("a", "FEED 1 {width}x1000\n") }
-    _ = send("a", "ADVANCE 30000\n")
+    feed([towel; 4])
+    feed([linen_a, linen_b, linen_c, linen_d, towel])
+    advance(30_000)
     expect_latest(12, ["13 STOPPED time=20600 piece=9"])
     expect_reply(take_request(2), "OK")
     expect_latest(13, [])
@@ -694,8 +595,8 @@ test "a piece that displaces one stack and fills another needs two places" with 
 
 test "FLUSH and CATALOG need room for all the open stacks" with scenarios {
   with_four_places(() => {
-    feed_towels(3)
-    _ = send("a", "FEED 1 100x1000\nFEED 1 200x1000\nADVANCE 30000\n")
+    feed([towel, towel, towel, linen_a, linen_b])
+    advance(30_000)
     for request in ["FLUSH", "CATALOG 0"] { expect_reply(request, "ERR blocked") }
     expect_reply("CATALOG 1\ntowel", "ERR syntax")
     expect send("a", "LINENS\n").starts_with("OK 5\n")
@@ -711,7 +612,7 @@ test "FLUSH and CATALOG need room for all the open stacks" with scenarios {
 
 test "open stacks and the downtime outlast a change of outfeed" with scenarios {
   with_four_places(() => {
-    feed_towels(5)
+    feed([towel; 5])
     _ = send("a", "FEED 1 100x1000\nADVANCE 20000\n{take_request(2)}\nADVANCE 10000\n")
     for number in waiting_numbers("a") { expect_reply(take_request(number), "OK") }
     expect_reply("OUTFEED 0\nFLUSH", "OK\nOK")
@@ -723,7 +624,7 @@ test "open stacks and the downtime outlast a change of outfeed" with scenarios {
 
 test "a caller that takes stacks in time keeps the belt running" with scenarios {
   with_four_places(() => {
-    feed_towels(5)
+    feed([towel; 5])
     expect_reply("ADVANCE 13000", "OK time=13000 fed=5 in_transit=3 stacked=2 rejected=0")
     expect waiting_numbers("a") == [2, 4]
     for number in [2, 4] { expect_reply(take_request(number), "OK") }
@@ -732,14 +633,10 @@ test "a caller that takes stacks in time keeps the belt running" with scenarios 
   })
 }
 
-fn field(line: Str, key: Str) -> Int {
-  line.words().filter_map(word => word.strip_prefix("{key}=")?.to_int())[0]
-}
-
 test "in real time, a stop begins when its piece arrives, though nobody asks" with scenarios {
-  scenarios.run(main, settings: ["--listen", "127.0.0.1:8090"], () => {
+  with_clock(:real, () => {
     expect_reply("{five_linens}\nOUTFEED 4", "OK\nOK")
-    feed_towels(4)
+    feed([towel; 4])
     due = field(send("a", "FEED 1 500x1000\n"), "leaves")
     wait(50s)
     expect_reply(take_request(1), "ERR absent")  // This makes the stop, and is then undone.
@@ -768,7 +665,7 @@ fn pack(connection: Str) -> List<Int> {
       if reply == "OK\n" { got.push(number) } else { expect reply.starts_with("ERR absent ") }
     }
 
-    _ = send(connection, "ADVANCE 60000\n")
+    advance(60_000, connection)
   }
 
   got
@@ -777,7 +674,7 @@ fn pack(connection: Str) -> List<Int> {
 test "packers that work at once get each stack once between them" with scenarios {
   with_four_places(() => {
     stop_at_the_fifth_towel()
-    feed_towels(2)
+    feed([towel; 2])
     got = simulate(only: [], () => tasks.map_index(3, i => pack("c{i}")))
     stacks = stack_reports()
     expect stacks.size == 10
@@ -787,12 +684,6 @@ test "packers that work at once get each stack once between them" with scenarios
 }
 
 // ## Watching for stacks across a restart
-
-// The towels' stacks are reports 2 and 4.
-fn make_two_stacks() {
-  feed_towels(2)
-  expect_reply("ADVANCE 20000", "OK time=20000 fed=2 in_transit=0 stacked=2 rejected=0")
-}
 
 test "a WAITING that names this run is answered as a plain one is" with scenarios {
   with_four_places(() => {
@@ -845,7 +736,8 @@ test "a packer that names its run gets that run's waiting stacks, or is told of 
       connection = "c{runs.size}"
       match happening {
         :stacks(count) => {
-          _ = send(connection, "FEED 1 500x1000\n".repeat(count) + "ADVANCE 60000\n")
+          feed(List.filled(count, towel), connection)
+          advance(60_000, connection)
           if keeps_stacks {
             waiting.append(List.filled_by(count, i => 2 * (made + i + 1)))
           }
@@ -895,7 +787,7 @@ test "a TAKE that's sent again frees no second place" with scenarios {
     stop_at_the_fifth_towel()
     expect_reply("{take_request(2)} by=p1", "OK")
     expect_reply("OUTFEED", "OK places=4 waiting=4 belt=running downtime=4200")
-    _ = send("a", "ADVANCE 5000\n")
+    advance(5000)
     expect_reply("{take_request(2)} by=p1", "ERR yours")
     expect_reply("OUTFEED", "OK places=4 waiting=4 belt=stopped downtime=8000")
     expect_latest(12, ["13 STOPPED time=21200 piece=6"])
@@ -961,14 +853,6 @@ fn with_stacks_of_five(scenario: fn()) {
   })
 }
 
-fn feed_widths(widths: [Int]) {
-  for width in widths { _ = send("a", "FEED 1 {width}x1000\n") }
-}
-
-fn stack_reports() -> List<Text> {
-  reports_after("a", 0).filter(line => line.contains(" STACK "))
-}
-
 // The rest of the catalog has to be as it was sent.
 fn expect_towel_height(height: Int) {
   expect_reply("LINENS", five_linens.replace("CATALOG", "OK").replace("stack=1", "stack={height}"))
@@ -986,10 +870,10 @@ test "HEIGHT changes one number in the catalog, until the next catalog" with sce
 
 test "pieces in transit go by a lowered height" with scenarios {
   with_stacks_of_five(() => {
-    feed_towels(4)
+    feed([towel; 4])
     expect_reply("ADVANCE 11000", "OK time=11000 fed=4 in_transit=3 stacked=1 rejected=0")
     expect_reply("HEIGHT towel 2", "OK")
-    _ = send("a", "ADVANCE 9000\n")
+    advance(9000)
     expect stack_reports() == [
       "3 STACK time=12200 stacker=1 linen=towel cause=full count=2 pieces=1,2",
       "6 STACK time=14600 stacker=1 linen=towel cause=full count=2 pieces=3,4",
@@ -999,10 +883,10 @@ test "pieces in transit go by a lowered height" with scenarios {
 
 test "an open stack fills to a raised height" with scenarios {
   with_stacks_of_five(() => {
-    feed_towels(7)
+    feed([towel; 7])
     expect_reply("ADVANCE 15000", "OK time=15000 fed=7 in_transit=3 stacked=4 rejected=0")
     expect_reply("HEIGHT towel 7", "OK")
-    _ = send("a", "ADVANCE 5000\n")
+    advance(5000)
     expect stack_reports()
       == ["8 STACK time=18200 stacker=1 linen=towel cause=full count=7 pieces=1,2,3,4,5,6,7"]
   })
@@ -1010,8 +894,8 @@ test "an open stack fills to a raised height" with scenarios {
 
 test "a stack that's just the new height is finished as full, once" with scenarios {
   with_stacks_of_five(() => {
-    feed_widths([500, 500, 500, 100])
-    _ = send("a", "ADVANCE 20000\n")
+    feed([towel, towel, towel, linen_a])
+    advance(20_000)
     for _ in 0..2 {
       expect_reply("HEIGHT towel 3", "OK")
       expect_latest(4, ["5 STACK time=20000 stacker=1 linen=towel cause=full count=3 pieces=1,2,3"])
@@ -1024,24 +908,25 @@ test "a stack that's just the new height is finished as full, once" with scenari
 
 test "a stack that's over the new height is flushed whole" with scenarios {
   with_stacks_of_five(() => {
-    feed_widths([500, 500, 500, 100])
-    _ = send("a", "ADVANCE 20000\n")
+    feed([towel, towel, towel, linen_a])
+    advance(20_000)
     expect_reply("HEIGHT towel 2", "OK")
     expect_latest(4, [
       "5 STACK time=20000 stacker=1 linen=towel cause=flushed count=3 pieces=1,2,3",
     ])
-    feed_towels(2)
-    _ = send("a", "ADVANCE 20000\n")
+    feed([towel; 2])
+    advance(20_000)
     expect_latest(7, ["8 STACK time=32200 stacker=1 linen=towel cause=full count=2 pieces=5,6"])
   })
 }
 
 test "HEIGHT doesn't count as adding to a stack" with scenarios {
   with_stacks_of_five(() => {
-    feed_widths([500, 100, 200, 300])
-    _ = send("a", "ADVANCE 20000\n")
+    feed([towel, linen_a, linen_b, linen_c])
+    advance(20_000)
     expect_reply("HEIGHT towel 100", "OK")
-    _ = send("a", "FEED 1 400x1000\nADVANCE 11000\n")
+    feed([linen_d])
+    advance(11_000)
     expect stack_reports()
       == ["5 STACK time=31000 stacker=1 linen=towel cause=displaced count=1 pieces=1"]
   })
@@ -1064,8 +949,8 @@ test "a refused HEIGHT changes nothing, and leaves the connection open" with sce
 
 test "a HEIGHT that would finish a stack needs a place on the outfeed" with scenarios {
   with_four_places(() => {
-    feed_widths([500, 500, 500, 500, 100, 100])
-    _ = send("a", "ADVANCE 20000\n")
+    feed([towel, towel, towel, towel, linen_a, linen_a])
+    advance(20_000)
     expect_reply("HEIGHT a 2", "ERR blocked")
     expect_towel_height(1)
     expect_reply("HEIGHT a 3", "OK")
@@ -1086,18 +971,18 @@ test "a raised height starts the belt, and leaves the waiting stacks as they wer
     expect_reply("HEIGHT towel 2", "OK")
     expect_latest(9, ["10 RESUMED time=20000 after=4200", "11 FOLDED time=20000 piece=5"])
     expect send("a", "WAITING\n") == waiting
-    _ = send("a", "ADVANCE 5000\n")
+    advance(5000)
     expect_latest(11, ["12 STOPPED time=21200 piece=6"])
   })
 }
 
 test "a stack that HEIGHT finishes during a stop is reported before RESUMED" with scenarios {
   with_four_places(() => {
-    feed_widths([500, 500, 500, 100, 200, 300, 400, 500])
-    _ = send("a", "ADVANCE 30000\n")
+    feed([towel, towel, towel, linen_a, linen_b, linen_c, linen_d, towel])
+    advance(30_000)
     expect_reply("HEIGHT b 1", "OK")
     expect_reply("OUTFEED", "OK places=4 waiting=4 belt=stopped downtime=10600")
-    _ = send("a", "ADVANCE 1000\n")
+    advance(1000)
 
     // The towel needed two places, but now that a stacker is free, one is enough.
     expect_reply(take_request(2), "OK")
@@ -1112,9 +997,9 @@ test "a stack that HEIGHT finishes during a stop is reported before RESUMED" wit
 }
 
 test "in real time, pieces that landed before a HEIGHT go by the old height" with scenarios {
-  scenarios.run(main, settings: ["--listen", "127.0.0.1:8090"], () => {
+  with_clock(:real, () => {
     expect_reply(all_in_fives, "OK")
-    feed_towels(8)
+    feed([towel; 8])
     wait(30s)
     now = field(send("a", "HEIGHT towel 2\nSTATUS\n"), "time")
     stacks = stack_reports()
@@ -1126,8 +1011,8 @@ test "in real time, pieces that landed before a HEIGHT go by the old height" wit
 
 test "of callers that lower heights at once, only one gets the last place" with scenarios {
   with_four_places(() => {
-    feed_widths([500, 500, 500, 100, 200, 300])
-    _ = send("a", "ADVANCE 20000\n")
+    feed([towel, towel, towel, linen_a, linen_b, linen_c])
+    advance(20_000)
     names = ["a", "b", "c"]
     answers =
       simulate(only: [], () => tasks.map_index(3, i => send("c{i}", "HEIGHT {names[i]} 1\n")))
@@ -1197,16 +1082,6 @@ type Step =
   | take_any(number: u8, is_this_run: Bool, Packer)
 
 type Steps = List<Step> where it.size <= 30
-
-// Of a refusal, only the code is compared.
-fn expect_reply(request: Str, expected: Str) {
-  reply = send("a", "{request}\n")
-  if expected.starts_with("ERR") {
-    expect reply.starts_with("{expected} ")
-  } else {
-    expect reply == "{expected}\n"
-  }
-}
 
 fn feed_both(edit plain: Model, kind: Kind, lane: Lane, percent: Percent, flaw: Flaw) {
   width = kind.width * (100 - percent) / 100
