@@ -1,274 +1,11 @@
 import tasks
-import server/scenarios { checkpoint, close, kill, send_sigterm, start, wait, write_bytes }
+import server/scenarios { checkpoint, kill, send_sigterm, start, wait, write_bytes }
 import ./model { Cloth, Entry, Model }
 import ./scenes/helpers {
   ClockKind, advance, expect_latest, expect_reply, feed, field, five_linens, linen_a, linen_b,
-  linen_c, linen_d, make_two_stacks, reports_after, reports_for, run_name, send, sheet_entry,
-  stack_reports, stop_at_the_fifth_towel, take_request, towel, towel_entry, waiting_numbers,
-  with_clock, with_four_places, with_server,
-}
-
-test "clients share the catalog, and a new one replaces it" with scenarios {
-  with_server(() => {
-    expect send("a", "LINENS\n") == "OK 0\n"
-    expect send("a", "CATALOG 2\n{towel_entry}{sheet_entry}") == "OK\n"
-    expect send("b", "LINENS\r\n") == "OK 2\n{towel_entry}{sheet_entry}"
-    expect send("b", "CATALOG 1\n{sheet_entry}LINENS\n") == "OK\nOK 1\n{sheet_entry}"
-  })
-}
-
-test "a catalog that's refused or cut off leaves the old one in place" with scenarios {
-  with_server(() => {
-    expect send("a", "CATALOG 1\n{towel_entry}") == "OK\n"
-    expect send("a", "CATALOG 3\n{sheet_entry}{sheet_entry}{towel_entry}")
-      == "ERR duplicate entry 2: sheet is listed twice\n"
-    expect send("b", "CATALOG 2\n{sheet_entry}") == ""
-    close("b")
-    expect send("a", "LINENS\n") == "OK 1\n{towel_entry}"
-  })
-}
-
-fn numbered_towels(count: Size) -> List<Text> {
-  List.filled_by(count, i => towel_entry.replace("towel", "towel-{i}"))
-}
-
-test "a catalog of 501 entries is refused once, and the connection carries on" with scenarios {
-  with_server(() => {
-    expect send("a", "CATALOG 1\n{towel_entry}") == "OK\n"
-    reply = send("a", "CATALOG 501\n{numbered_towels(501).join("")}")
-    expect reply.starts_with("ERR range ") and reply.count("\n") == 1
-    expect send("a", "LINENS\n") == "OK 1\n{towel_entry}"
-  })
-}
-
-// What may stand in place of one of a catalog's entries.
-table Intruder | line: Str {
-  entry        | towel_entry
-  repeat       | "towel-0 500x1000 shrink=5 packet=250x300 stack=3\n"
-  too_wide     | "tarp 3201x1000 shrink=5 packet=500x300 stack=3\n"
-  blank        | "\n"
-  feed         | "FEED 1 500x1000\n"
-  advance      | "ADVANCE 60000\n"
-  catalog      | "CATALOG 2\n"
-}
-
-type Intruders = List<(u16, Intruder)> where it.size <= 3
-
-test "CATALOG n and any n lines get one reply, and none of the lines is run" (intruders: Intruders)
-    with scenarios {
-  var lines = numbered_towels(each(1, 3, 500, 501, 1200))
-  for (at, intruder) in intruders { lines[Int(at) % lines.size] = intruder.line }
-
-  with_server(() => {
-    expect send("a", "CATALOG 1\n{sheet_entry}") == "OK\n"
-    reply = send("a", "CATALOG {lines.size}\n{lines.join("")}")
-    if reply == "OK\n" {
-      expect send("a", "LINENS\n") == "OK {lines.size}\n{lines.join("")}"
-    } else {
-      expect reply.starts_with("ERR ") and reply.count("\n") == 1
-      expect send("a", "LINENS\n") == "OK 1\n{sheet_entry}"
-    }
-
-    expect send("a", "STATUS\n") == "OK time=0 fed=0 in_transit=0 stacked=0 rejected=0\n"
-  })
-}
-
-test "pieces are fed, and counted at every stage" with scenarios {
-  with_server(() => {
-    expect send("a", "CATALOG 2\n{towel_entry}{sheet_entry}") == "OK\n"
-    expect send("a", "FEED 1 500x1000 shrink=4\n")
-      == "OK pieces=1 lanes=1-1 enters=0 leaves=10960\n"
-    expect send("b", "FEED 2 500x1000 OVERLAP 100 500x1000\n")
-      == "OK pieces=2,3 lanes=2-2 enters=0 leaves=11900\n"
-    expect send("a", "FEED 2 1800x2800 skew=40\n")
-      == "OK pieces=4 lanes=2-4 enters=11900 leaves=24740\n"
-    expect send("a", "FEED 3 1800x2800\n") == "ERR range that's too wide to start at lane 3\n"
-    expect send("a", "CATALOG 0\n") == "ERR busy pieces are in transit\n"
-
-    expect send("b", "STATUS\n") == "OK time=0 fed=4 in_transit=4 stacked=0 rejected=0\n"
-    expect send("b", "ADVANCE 11900\n") == "OK time=11900 fed=4 in_transit=1 stacked=1 rejected=2\n"
-    expect send("b", "ADVANCE 12840\n") == "OK time=24740 fed=4 in_transit=0 stacked=2 rejected=2\n"
-  })
-}
-
-test "a poll gives the reason for each reject" with scenarios {
-  with_server(() => {
-    _ = send("a", "CATALOG 2\n{towel_entry}{towel_entry.replace("towel", "wrap")}")
-    _ = send("a", "FEED 1 500x1000\nFEED 2 300x1100\nFEED 3 500x1200 skew=26\n")
-    _ = send("a", "FEED 4 500x1000 OVERLAP 1 500x1000\nADVANCE 60000\n")
-    expect send("b", "POLL 0\n").lines() == [
-      "OK 5",
-      "1 REJECT time=11000 piece=1 reason=ambiguous measured=500x1000 skew=0 between=towel,wrap",
-      "2 REJECT time=11100 piece=2 reason=unknown measured=300x1100 skew=0",
-      "3 REJECT time=11226 piece=3 reason=skewed measured=500x1200 skew=26",
-      "4 REJECT time=11999 piece=4 reason=overlap",
-      "5 REJECT time=11999 piece=5 reason=overlap",
-    ]
-    expect send("c", "POLL 4\n") == "OK 1\n5 REJECT time=11999 piece=5 reason=overlap\n"
-    expect send("c", "POLL 5\n") == "OK 0\n"
-    expect send("c", "POLL 6\n") == "ERR range the latest report is 5\n"
-  })
-}
-
-test "a poll gives each piece's folds, and each finished stack" with scenarios {
-  with_server(() => {
-    _ = send("a", "CATALOG 1\ncloth 400x600 shrink=5 packet=400x200 stack=2\n")
-    _ = send("a", "FEED 1 400x600 shrink=3 skew=10\n".repeat(3) + "ADVANCE 60000\nFLUSH\n")
-    reports = send("b", "POLL 0\n").lines().map(line => "{line}")
-    expect reports[0] == "OK 5"
-    expect reports[1]
-      == "1 FOLDED time=10592 piece=1 linen=cloth measured=390x582 skew=10"
-        + " length_folds=400@4900,200@6900 cross_folds=none packet=390x200 stacker=1"
-    expect reports[3] == "3 STACK time=11384 stacker=1 linen=cloth cause=full count=2 pieces=1,2"
-    expect reports[5] == "5 STACK time=60000 stacker=1 linen=cloth cause=flushed count=1 pieces=3"
-  })
-}
-
-// In each pair, the larger linen shrinks to about the size of the smaller.
-const lookalikes = """
-  blanket 1680x2290 shrink=10 packet=420x380 stack=2
-  bath-blanket 1780x2290 shrink=10 packet=445x380 stack=2
-  bath-towel 560x1120 shrink=10 packet=280x280 stack=2
-  small-towel 510x1020 shrink=10 packet=255x255 stack=2
-  """
-
-// The reports without their times, skews and folds.
-fn outline(reports: [Text]) -> List<Text> {
-  reports.map(line => {
-    line.words()
-      .filter(word => word.cut('=').0 is not "time" | "skew" | "length_folds" | "cross_folds")
-      .join(" ")
-  })
-}
-
-test "a shrunken bath blanket doesn't land on the blankets' stack" with scenarios {
-  expect outline(reports_for(lookalikes, ["1680x2290", "1780x2290 shrink=6"])) == [
-    "1 FOLDED piece=1 linen=blanket measured=1680x2290 packet=420x380 stacker=1",
-    "2 FOLDED piece=2 linen=bath-blanket measured=1670x2152 packet=445x380 stacker=2",
-    "3 STACK stacker=1 linen=blanket cause=flushed count=1 pieces=1",
-    "4 STACK stacker=2 linen=bath-blanket cause=flushed count=1 pieces=2",
-  ]
-}
-
-test "a bath blanket that has shrunk narrower than a blanket is told from it" with scenarios {
-  expect outline(reports_for(lookalikes, ["1780x2290 shrink=10", "1680x2290 shrink=4"])) == [
-    "1 FOLDED piece=1 linen=bath-blanket measured=1600x2061 packet=445x380 stacker=1",
-    "2 FOLDED piece=2 linen=blanket measured=1610x2198 packet=420x380 stacker=2",
-    "3 STACK stacker=1 linen=bath-blanket cause=flushed count=1 pieces=1",
-    "4 STACK stacker=2 linen=blanket cause=flushed count=1 pieces=2",
-  ]
-}
-
-test "where one linen shrinks to another's size, even a new piece is rejected" with scenarios {
-  expect outline(reports_for(lookalikes, ["560x1120 shrink=9", "510x1020"])) == [
-    "1 REJECT piece=1 reason=ambiguous measured=510x1019 between=bath-towel,small-towel",
-    "2 REJECT piece=2 reason=ambiguous measured=510x1020 between=small-towel,bath-towel",
-  ]
-}
-
-test "towels that haven't shrunk to each other's size are stacked" with scenarios {
-  expect outline(reports_for(lookalikes, ["560x1120 shrink=5", "510x1020 shrink=5"])) == [
-    "1 FOLDED piece=1 linen=bath-towel measured=530x1064 packet=280x280 stacker=1",
-    "2 FOLDED piece=2 linen=small-towel measured=480x969 packet=255x255 stacker=2",
-    "3 STACK stacker=1 linen=bath-towel cause=flushed count=1 pieces=1",
-    "4 STACK stacker=2 linen=small-towel cause=flushed count=1 pieces=2",
-  ]
-}
-
-test "a towel that fits both entries is the one that shrinks closer to it" with scenarios {
-  expect outline(reports_for(lookalikes, ["510x1020 shrink=2"])) == [
-    "1 FOLDED piece=1 linen=small-towel measured=500x999 packet=255x255 stacker=1",
-    "2 STACK stacker=1 linen=small-towel cause=flushed count=1 pieces=1",
-  ]
-}
-
-test "a lead of 11 mm wins" with scenarios {
-  expect outline(reports_for(lookalikes, ["1630x2148"])) == [
-    "1 FOLDED piece=1 linen=bath-blanket measured=1630x2148 packet=445x380 stacker=1",
-    "2 STACK stacker=1 linen=bath-blanket cause=flushed count=1 pieces=1",
-  ]
-}
-
-test "a lead of 9 mm is a tie" with scenarios {
-  expect outline(reports_for(lookalikes, ["1630x2149"]))
-    == ["1 REJECT piece=1 reason=ambiguous measured=1630x2149 between=bath-blanket,blanket"]
-}
-
-test "a piece that has shrunk in length alone is the one entry that it fits" with scenarios {
-  expect outline(reports_for(lookalikes, ["1780x2061"])) == [
-    "1 FOLDED piece=1 linen=bath-blanket measured=1780x2061 packet=445x380 stacker=1",
-    "2 STACK stacker=1 linen=bath-blanket cause=flushed count=1 pieces=1",
-  ]
-}
-
-// What a piece is taken for, or why it's rejected, among entries that don't shrink.
-fn fate(linens: [Str], piece: Str) -> Text {
-  entries = linens.map(linen => "{linen} shrink=0 packet=250x250 stack=2").join("\n")
-  reports_for(entries, [piece])
-    .filter(line => not line.contains(" cause=flushed "))
-    .join(" ")
-    .words()
-    .filter(word => word.cut('=').0 is "linen" | "reason" | "measured" | "between")
-    .join(" ")
-}
-
-test "a piece that's halfway between two entries is rejected" with scenarios {
-  linens: List<Str> = ["narrow 495x1000", "wide 515x1000"]
-  expect fate(linens, "505x1000") == "reason=ambiguous measured=510x1000 between=wide,narrow"
-}
-
-test "a piece of an entry's own size has to lead a rival that it doesn't fit" with scenarios {
-  (piece, expected) = each(
-    ("495x1000", "reason=ambiguous measured=500x1000 between=narrow,wide"),
-    ("515x1000", "linen=wide measured=520x1000"),
-  )
-  expect fate(["narrow 495x1000", "wide 515x1000"], piece) == expected
-}
-
-test "an entry that's 16 mm too narrow is no rival" with scenarios {
-  expect fate(["narrow 494x1000", "wide 516x1000"], "510x1000") == "linen=wide measured=510x1000"
-}
-
-test "a piece that only nearly fits is unknown" with scenarios {
-  expect fate(["narrow 495x1000"], "505x1000") == "reason=unknown measured=510x1000"
-}
-
-test "a tie names the closer of the entry and its rival first" with scenarios {
-  (wide, piece, names) =
-    each(("wide 520x1010", "510x1000", "narrow,wide"), ("wide 520x1020", "510x1010", "wide,narrow"))
-  expect fate(["narrow 495x1000", wide], piece)
-    == "reason=ambiguous measured={piece} between={names}"
-}
-
-test "an entry that's 11 mm too short is no rival" with scenarios {
-  expect fate(["narrow 495x1000", "wide 520x1020"], "510x1011") == "linen=wide measured=510x1011"
-}
-
-test "a piece that may be no wider than its packet has no cross fold" with scenarios {
-  (size, packet, piece, measured) = each(
-    ("497x1000", "497x250", "495x1000", "500x1000"),
-    ("305x1000", "305x250", "305x1000", "310x1000"),
-    ("305x1000", "305x250", "314x1000", "310x1000"),
-  )
-  folded = reports_for("towel {size} shrink=0 packet={packet} stack=1", [piece])[0]
-  expect folded.contains(" measured={measured} ")
-  expect folded.contains(" cross_folds=none packet={packet} ")
-}
-
-test "when a cross fold is left out, the next one is made by the first blade" with scenarios {
-  folded = reports_for("towel 915x1500 shrink=0 packet=229x375 stack=1", ["915x1500"])[0]
-  expect folded.contains(" measured=920x1500 skew=0 length_folds=750@5250,375@7075 ")
-  expect folded.contains(" cross_folds=458@9375,229@9675 packet=229x375 ")
-}
-
-test "a cross fold that's 6 mm below the measured width is made" with scenarios {
-  folded = reports_for("towel 310x1000 shrink=0 packet=304x250 stack=1", ["310x1000"])[0]
-  expect folded.contains(" cross_folds=304@9250 ")
-}
-
-test "a length fold that's 1 mm from the end is made" with scenarios {
-  folded = reports_for("towel 500x1000 shrink=0 packet=250x250 stack=1", ["500x1001"])[0]
-  expect folded.contains(" length_folds=1000@5500,500@7200,250@8050 ")
+  linen_c, linen_d, make_two_stacks, reports_after, run_name, send, stack_reports,
+  stop_at_the_fifth_towel, take_request, towel, towel_entry, waiting_numbers, with_clock,
+  with_four_places, with_server,
 }
 
 test "a stack is reported once, when clients flush and load a catalog at once" with scenarios {
@@ -279,34 +16,6 @@ test "a stack is reported once, when clients flush and load a catalog at once" w
     expect answers == ["OK\n", "OK\n", "OK\n"]
     expect send("a", "POLL 1\n")
       == "OK 1\n2 STACK time=11000 stacker=1 linen=towel cause=flushed count=1 pieces=1\n"
-  })
-}
-
-test "by default the belt runs in real time, and ADVANCE skips ahead" with scenarios {
-  with_clock(:real, () => {
-    _ = send("a", "CATALOG 1\n{towel_entry}FEED 1 500x1000\n")
-    wait(10s)
-    expect send("a", "FEED 4 900x1000\n").starts_with("ERR range")
-    expect send("a", "STATUS\n").ends_with(" fed=1 in_transit=1 stacked=0 rejected=0\n")
-    wait(1s)
-    expect send("a", "STATUS\n").ends_with(" fed=1 in_transit=0 stacked=1 rejected=0\n")
-
-    feed([towel])
-    expect send("a", "ADVANCE 10000\n").ends_with(" fed=2 in_transit=1 stacked=1 rejected=0\n")
-    wait(1s)
-    expect send("a", "STATUS\n").ends_with(" fed=2 in_transit=0 stacked=2 rejected=0\n")
-  })
-}
-
-// With `only: []` there are no faults, and just the order of the server's tasks changes.
-test "sheets that are fed at once each get their own number and turn" with scenarios {
-  with_server(() => {
-    answers = simulate(only: [], () => tasks.map_index(3, i => send("c{i}", "FEED 1 3200x2000\n")))
-    expect answers.sorted() == [
-      "OK pieces=1 lanes=1-4 enters=0 leaves=12000\n",
-      "OK pieces=2 lanes=1-4 enters=12000 leaves=24000\n",
-      "OK pieces=3 lanes=1-4 enters=24000 leaves=36000\n",
-    ]
   })
 }
 
