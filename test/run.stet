@@ -1,5 +1,5 @@
 // Runs the built server on real sockets, with many clients and with the largest input that each
-// command allows. Tests of behavior and races are in src/main.tests.
+// command allows. Tests of behavior and races are in src/scenes/.
 import error
 import exec
 import net
