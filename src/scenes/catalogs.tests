@@ -1,6 +1,6 @@
 // Loading and listing a catalog.
 import server/scenarios { close }
-import ./helpers { advance, feed, send, sheet_entry, towel, towel_entry, with_server }
+import ./helpers { send, sheet_entry, towel_entry, with_server }
 
 test "clients share the catalog, and a new one replaces it" with scenarios {
   with_server(() => {

@@ -1,6 +1,6 @@
 // Where and when a piece is folded.
 import server/scenarios
-import ./helpers { reports_for, send, towel, with_server }
+import ./helpers { reports_for, send, with_server }
 
 test "a poll gives each piece's folds, and each finished stack" with scenarios {
   with_server(() => {

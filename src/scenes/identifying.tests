@@ -1,6 +1,6 @@
 // What a piece is taken for, and why it's rejected.
 import server/scenarios
-import ./helpers { reports_for, send, towel, towel_entry, with_server }
+import ./helpers { reports_for, send, towel_entry, with_server }
 
 test "a poll gives the reason for each reject" with scenarios {
   with_server(() => {

@@ -1,7 +1,7 @@
 // Generated sessions, in which each reply is compared with that of the plain version, model.tests.
 import server/scenarios
 import ../model { Cloth, Entry, Model }
-import ./helpers { advance, expect_reply, feed, run_name, towel, with_server }
+import ./helpers { expect_reply, run_name, with_server }
 
 // There are more kinds than stackers, and the two towels' sizes run into each other.
 table Kind   | width: Int | length: Int | parts: Int | height: Int {

@@ -1,7 +1,7 @@
 // Finishing stacks by flushing or displacing them. heights.tests has those that HEIGHT finishes.
 import tasks
 import server/scenarios
-import ./helpers { send, towel, towel_entry, with_server }
+import ./helpers { send, towel_entry, with_server }
 
 test "a stack is reported once, when clients flush and load a catalog at once" with scenarios {
   with_server(() => {
