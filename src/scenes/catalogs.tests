@@ -1,5 +1,5 @@
 // Loading and listing a catalog.
-import server/scenarios { close }
+import server/scenarios { close, write_bytes }
 import ./helpers { send, sheet_entry, towel_entry, with_server }
 
 test "clients share the catalog, and a new one replaces it" with scenarios {
@@ -19,6 +19,17 @@ test "a catalog that's refused or cut off leaves the old one in place" with scen
     expect send("b", "CATALOG 2\n{sheet_entry}") == ""
     close("b")
     expect send("a", "LINENS\n") == "OK 1\n{towel_entry}"
+  })
+}
+
+test "a catalog whose count is too low is loaded short, for every caller" with scenarios {
+  first = "towel 500x1000 shrink=0 packet=250x250 stack=1\n"
+  second = "a 100x1000 shrink=0 packet=100x250 stack=5\n"
+  with_server(() => {
+    reply = write_bytes("a", "CATALOG 1\n{first}{second}", 1s)
+    expect reply.bytes() == "OK\nERR command that isn't a command\n"
+    expect reply.is_closed()
+    expect send("b", "LINENS\n") == "OK 1\n{first}"
   })
 }
 

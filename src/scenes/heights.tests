@@ -127,6 +127,24 @@ test "a HEIGHT that would finish a stack needs a place on the outfeed" with scen
   })
 }
 
+test "after a blocked HEIGHT, a TAKE may land the held piece at the old height" with scenarios {
+  with_four_places(() => {
+    feed([towel; 4])
+    feed([linen_a; 4])
+    advance(20_000)
+    expect_reply("HEIGHT a 2", "ERR blocked")
+    feed([linen_a])
+    advance(20_000)
+    expect_reply(take_request(2), "OK")
+    expect_latest(12, [
+      "13 STOPPED time=31000 piece=9",
+      "14 RESUMED time=40000 after=9000",
+      "15 FOLDED time=40000 piece=9",
+      "16 STACK time=40000 stacker=1 linen=a cause=full count=5 pieces=5,6,7,8,9",
+    ])
+  })
+}
+
 test "a raised height starts the belt, and leaves the waiting stacks as they were" with scenarios {
   with_four_places(() => {
     stop_at_the_fifth_towel()

@@ -21,6 +21,15 @@ test "a poll gives the reason for each reject" with scenarios {
   })
 }
 
+test "the limit on skew goes by the measured width" with scenarios {
+  entry = "towel 500x1000 shrink=0 packet=250x250 stack=1"
+  reports = reports_for(entry, ["495x1000 skew=25", "494x1000 skew=25"])
+  expect reports[0].starts_with(
+    "1 FOLDED time=11025 piece=1 linen=towel measured=500x1000 skew=25 "
+  )
+  expect reports[2..] == ["3 REJECT time=12250 piece=2 reason=skewed measured=490x1000 skew=25"]
+}
+
 // ## Linens that shrink to one another's size
 
 // In each pair, the larger linen shrinks to about the size of the smaller.

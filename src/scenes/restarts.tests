@@ -188,3 +188,21 @@ test "a packer that names its run gets that run's waiting stacks, or is told of 
     }
   })
 }
+
+// ## Taking stacks
+
+test "a restart forgets who took a stack" with scenarios {
+  make_stack_2 = "{five_linens}\nOUTFEED 4\nFEED 1 {towel}\nADVANCE 20000\n"
+  with_server(() => {
+    first = run_name("a")
+    _ = send("a", make_stack_2)
+    expect_reply("TAKE 2 run={first} by=p1", "OK")
+
+    start([])
+    second = run_name("b")
+    expect send("b", "TAKE 2 run={first} by=p1\n").starts_with("ERR restarted ")
+    expect send("b", "TAKE 2 run={second} by=p1\n").starts_with("ERR absent ")
+    _ = send("b", make_stack_2)
+    expect send("b", "TAKE 2 run={second} by=p1\n") == "OK\n"
+  })
+}
