@@ -1,7 +1,7 @@
 // What makes a report true, going by what was really fed. Only claims use this.
 import ./beams { Measurement }
 import ./catalog { Catalog, Name, are_all_alike }
-import ./conveyor { Run }
+import ./conveyor { Journey }
 import ./folds
 import ./identify
 import ./reports { Folded, Report }
@@ -10,7 +10,7 @@ import ./timeline { Stop }
 import ./verdict { could_be, is_first_reason, is_measured, is_skewed }
 
 // How a piece was fed, and the catalog at the time. In a list of these, piece 1's comes first.
-pub spec data Origin { run: Run, catalog: Catalog }
+pub spec data Origin { journey: Journey, catalog: Catalog }
 
 // This leaves its times to are_on_time, and a stack's height to has_right_cause.
 pub spec fn is_true(report: Report, origins: [Origin]) -> Bool {
@@ -21,7 +21,7 @@ pub spec fn is_true(report: Report, origins: [Origin]) -> Bool {
     :stack(done) => is_of_one_kind(done.stack, origins)
     :reject(piece, reason) => {
       origins.get(piece - 1) is some(origin)
-        and is_first_reason(reason, origin.catalog.linens, origin.run.load)
+        and is_first_reason(reason, origin.catalog.linens, origin.journey.load)
     }
     :stopped(_) | :resumed(_) => true
   }
@@ -66,7 +66,7 @@ pub spec fn may_stay_open(stack: Stack, origins: [Origin], in_use: Catalog) -> B
 // The name is that of the entry that won. The piece's true size isn't possible for any other, and
 // doesn't fit any other as well.
 pub spec fn deserves_name(origin: Origin, name: Name) -> Bool {
-  piece = origin.run.load.layers[0].piece
+  piece = origin.journey.load.layers[0].piece
   (any measured: Measurement { is_won_by(name, origin, measured) })
     and every entry, linen in origin.catalog.linens {
       if linen.name == name {
@@ -78,7 +78,7 @@ pub spec fn deserves_name(origin: Origin, name: Name) -> Bool {
 }
 
 pub spec fn is_won_by(name: Name, origin: Origin, measured: Measurement) -> Bool {
-  is_measured(origin.run.load, measured)
+  is_measured(origin.journey.load, measured)
     and not is_skewed(measured)
     and any entry, linen in origin.catalog.linens {
       linen.name == name and identify.wins(origin.catalog.linens, entry, measured)
@@ -88,7 +88,7 @@ pub spec fn is_won_by(name: Name, origin: Origin, measured: Measurement) -> Bool
 pub spec fn is_folded_right(folded: Folded, origin: Origin) -> Bool {
   is_won_by(folded.linen, origin, folded.measured)
     and deserves_name(origin, folded.linen)
-    and folds.suits_the_cloth(folded.plan, origin.run.load.layers[0].piece.width)
+    and folds.suits_the_cloth(folded.plan, origin.journey.load.layers[0].piece.width)
     and every linen in origin.catalog.linens {
       if linen.name == folded.linen { folds.suits_the_shelf(folded.plan, linen, folded.measured) }
     }
@@ -114,12 +114,12 @@ pub spec fn is_on_time(report: Report, origins: [Origin], stops: [Stop]) -> Bool
   match report.event {
     :folded(folded) => {
       origins.get(folded.piece - 1) is some(origin)
-        and report.at == origin.run.leaves + downtime
-        and folds.meets_the_blades(folded.plan, origin.run.enters, stops)
-        and folds.strikes_in_turn(folded.plan, folded.measured, origin.run.enters, stops)
+        and report.at == origin.journey.leaves + downtime
+        and folds.meets_the_blades(folded.plan, origin.journey.enters, stops)
+        and folds.strikes_in_turn(folded.plan, folded.measured, origin.journey.enters, stops)
     }
     :reject(piece, _) | :stopped(piece) => {
-      origins.get(piece - 1) is some(origin) and report.at == origin.run.leaves + downtime
+      origins.get(piece - 1) is some(origin) and report.at == origin.journey.leaves + downtime
     }
     :stack(_) | :resumed(_) => true
   }

@@ -11,7 +11,7 @@ const gap = 200
 pub type Lane = Int where 1 <= it <= lane_count
 
 // One load's journey, in belt time. Its pieces are numbered up from `first_piece`.
-pub type Run {
+pub type Journey {
   pub readonly first_piece: PieceId,
   pub readonly load: Load,
   pub readonly first_lane: Lane,
@@ -23,46 +23,50 @@ pub type Run {
   claim (@last_lane - @first_lane) * 800 < @load.width() <= (@last_lane - @first_lane + 1) * 800
   claim @leaves == @enters + 10_000 + @load.extent()
 
-pub spec fn Run.carries(self, piece: Int) -> Bool {
+pub spec fn Journey.carries(self, piece: Int) -> Bool {
   @first_piece <= piece < @first_piece + @load.layers.size
 }
 
-// The runs are in the order that they were fed.
+// The journeys are in the order that they were fed.
 pub type Conveyor {
   pub readonly clock: Timeline = Timeline.new(),
-  pub readonly runs: List<Run> = [],
+  pub readonly journeys: List<Journey> = [],
 }
-  claim every later in 0..@runs.size {
+  claim every later in 0..@journeys.size {
     every earlier in 0..later {
-      is_safe_behind(@runs[earlier], @runs[later], @runs[later].enters)
+      is_safe_behind(@journeys[earlier], @journeys[later], @journeys[later].enters)
     }
   }
 
   // No load is carried past the end of the belt.
-  claim every run in @runs { run.leaves >= @clock.belt_time }
+  claim every journey in @journeys { journey.leaves >= @clock.belt_time }
 
-// Whether `run` may enter at this time, given one that was fed before it. In a lane that they
+// Whether `journey` may enter at this time, given one that was fed before it. In a lane that they
 // share, a wide load waits until the other has left, and a narrow one until it's 200 mm behind.
-spec fn is_safe_behind(ahead: Run, run: Run, time: Int) -> Bool {
-  if ahead.last_lane < run.first_lane or run.last_lane < ahead.first_lane { return true }
-  if run.last_lane > run.first_lane { time >= ahead.leaves } else { time >= ahead.leaves - 9800 }
+spec fn is_safe_behind(ahead: Journey, journey: Journey, time: Int) -> Bool {
+  if ahead.last_lane < journey.first_lane or journey.last_lane < ahead.first_lane { return true }
+  if journey.last_lane > journey.first_lane {
+    time >= ahead.leaves
+  } else {
+    time >= ahead.leaves - 9800
+  }
 }
 
 pub fn Conveyor.new() -> Conveyor { Conveyor {} }
 
-pub spec fn Conveyor.pieces(self) -> Int { @runs.sum(run => run.load.layers.size) }
+pub spec fn Conveyor.pieces(self) -> Int { @journeys.sum(journey => journey.load.layers.size) }
 
 pub spec fn Conveyor.times_carried(self, piece: Int) -> Int {
-  @runs.count(run => run.carries(piece))
+  @journeys.count(journey => journey.carries(piece))
 }
 
 // The load would hang over the right edge of the belt.
 pub data OffTheBelt {}
 
 // Lines a load up behind the others in its lanes. Its left edge is at the left of `lane`.
-pub fn Conveyor.add(edit self, first_piece: PieceId, take load: Load, lane: Lane) -> Run {
+pub fn Conveyor.add(edit self, first_piece: PieceId, take load: Load, lane: Lane) -> Journey {
   claim fails == ((lane - 1) * 800 + (old load).width() > 3200)
-  claim if fails { @runs == old @runs } else { @runs == old @runs + [result] }
+  claim if fails { @journeys == old @journeys } else { @journeys == old @journeys + [result] }
   claim if succeeds {
     result.load == old load and result.first_piece == first_piece and result.first_lane == lane
   }
@@ -71,21 +75,21 @@ pub fn Conveyor.add(edit self, first_piece: PieceId, take load: Load, lane: Lane
   claim if succeeds {
     result.enters == @clock.belt_time
       or (result.enters > @clock.belt_time
-        and any ahead in old @runs { not is_safe_behind(ahead, result, result.enters - 1) })
+        and any ahead in old @journeys { not is_safe_behind(ahead, result, result.enters - 1) })
   }
 
   last_lane = Lane.of(lane + load.width().ceil_div(lane_width) - 1) else fail OffTheBelt {}
-  enters = @earliest_entry(lane, last_lane)
+  enters = @earliest_time_to_enter(lane, last_lane)
   leaves = enters + travel_time(sizes.belt_length + load.extent())
-  run = Run { first_piece, load, first_lane: lane, last_lane, enters, leaves }
-  @runs.push(run)
-  run
+  journey = Journey { first_piece, load, first_lane: lane, last_lane, enters, leaves }
+  @journeys.push(journey)
+  journey
 }
 
-fn Conveyor.earliest_entry(self, first_lane: Lane, last_lane: Lane) -> Int {
+fn Conveyor.earliest_time_to_enter(self, first_lane: Lane, last_lane: Lane) -> Int {
   is_wide = last_lane > first_lane
   var time = @clock.belt_time
-  for ahead in @runs {
+  for ahead in @journeys {
     if ahead.first_lane <= last_lane and first_lane <= ahead.last_lane {
       time = max(time, ahead.frees_lanes_at(is_wide))
     }
@@ -94,15 +98,15 @@ fn Conveyor.earliest_entry(self, first_lane: Lane, last_lane: Lane) -> Int {
   time
 }
 
-fn Run.frees_lanes_at(self, is_for_wide_load: Bool) -> Int {
+fn Journey.frees_lanes_at(self, is_for_wide_load: Bool) -> Int {
   if is_for_wide_load { @leaves } else { @leaves - travel_time(sizes.belt_length - gap) }
 }
 
 // Whether this load is at the end of the belt, and none that was fed before it is.
 pub spec fn Conveyor.is_due(self, at: Int) -> Bool {
-  0 <= at < @runs.size
-    and @runs[at].leaves == @clock.belt_time
-    and every earlier in 0..at { @runs[earlier].leaves > @clock.belt_time }
+  0 <= at < @journeys.size
+    and @journeys[at].leaves == @clock.belt_time
+    and every earlier in 0..at { @journeys[earlier].leaves > @clock.belt_time }
 }
 
 // Lets time pass until `now`, or just until a load is due to leave, and then returns its position.
@@ -114,11 +118,12 @@ pub fn Conveyor.run_to_arrival(edit self, now: Int) -> Size? {
   claim if result is some(at) {
     @is_due(at) and not @clock.is_stopped() and old @clock.now <= @clock.now <= now
   } else {
-    @clock.now == now and (@clock.is_stopped() or @runs.all(run => run.leaves > @clock.belt_time))
+    @clock.now == now
+      and (@clock.is_stopped() or @journeys.all(journey => journey.leaves > @clock.belt_time))
   }
 
   if not @clock.is_stopped() and @next_to_leave() is some(first) {
-    arrives = @clock.forecast(@runs[first].leaves)
+    arrives = @clock.forecast(@journeys[first].leaves)
     if arrives <= now {
       @clock.set_time(arrives)
       return first
@@ -129,19 +134,19 @@ pub fn Conveyor.run_to_arrival(edit self, now: Int) -> Size? {
   none
 }
 
-pub fn Conveyor.next_to_leave(self) -> Size? { @runs.find_min_by(run => run.leaves) }
+pub fn Conveyor.next_to_leave(self) -> Size? { @journeys.find_min_by(journey => journey.leaves) }
 
-pub fn Conveyor.take_arrival(edit self, at: Size) -> Run {
+pub fn Conveyor.take_arrival(edit self, at: Size) -> Journey {
   proved require @is_due(at) and not @clock.is_stopped()
   claim @pieces() + result.load.layers.size == old @pieces()
 
   // The others stay as they were.
-  claim identical(result, (old @runs)[at]) and identical(@runs, (old @runs).without(at))
+  claim identical(result, (old @journeys)[at]) and identical(@journeys, (old @journeys).without(at))
   claim every piece: Int {
     @times_carried(piece) + Int(result.carries(piece)) == old @times_carried(piece)
   }
 
-  @runs.remove(at)
+  @journeys.remove(at)
 }
 
 pub fn Conveyor.stop(edit self) {

@@ -3,7 +3,7 @@ import ./sizes { Length, Width }
 
 // Returns when the piece enters.
 fn Conveyor.feed(edit self, lane: Lane, width: Width, length: Length = 1000) -> Int {
-  @add(@runs.size + 1, Load.of(Piece { width, length }), lane).enters
+  @add(@journeys.size + 1, Load.of(Piece { width, length }), lane).enters
 }
 
 fn Conveyor.next_piece(edit self, now: Int) -> Int? {

@@ -3,7 +3,7 @@ import ./audit { Origin }
 import ./beams { Measurement }
 import ./catalog { Catalog, Linen, Name, StackHeight }
 import ./cloth { Load }
-import ./conveyor { Conveyor, Lane, Run }
+import ./conveyor { Conveyor, Lane, Journey }
 import ./folds
 import ./identify
 import ./outfeed { Outfeed, Places }
@@ -51,10 +51,10 @@ pub type Machine {
 
   // A piece in transit is just as it was fed, and only heights have changed in the catalog since.
   claim @origins.size == @fed
-  claim every run in @conveyor.runs {
-    every piece in run.first_piece..run.first_piece + run.load.layers.size {
+  claim every journey in @conveyor.journeys {
+    every piece in journey.first_piece..journey.first_piece + journey.load.layers.size {
       @origins.get(piece - 1) is some(origin)
-        and identical(origin.run, run)
+        and identical(origin.journey, journey)
         and catalog.are_all_alike(origin.catalog.linens, @catalog.linens)
     }
   }
@@ -74,7 +74,7 @@ pub type Machine {
   claim @outfeed.heard == @reported
   claim every method { old @stands_needlessly() or not @stands_needlessly() }
   claim if audit.present_stop(@reported)?.event is some(:stopped(piece)) {
-    any at, run in @conveyor.runs { @conveyor.is_due(at) and run.first_piece == piece }
+    any at, journey in @conveyor.journeys { @conveyor.is_due(at) and journey.first_piece == piece }
   }
 
   // A stack is full by the height in force. The two methods that change that say which they use.
@@ -98,7 +98,7 @@ pub fn Machine.now(self) -> Int { @conveyor.clock.now }
 pub fn Machine.in_transit(self) -> Int {
   claim @fed == result + @stacked + @rejected
 
-  @conveyor.runs.sum(run => run.load.piece_count())
+  @conveyor.journeys.sum(journey => journey.load.piece_count())
 }
 
 // The pieces that have left the stackers.
@@ -108,9 +108,9 @@ pub fn Machine.is_stopped(self) -> Bool { @conveyor.clock.is_stopped() }
 
 // Whether a piece is due to leave, and there's no room for the stacks that it would finish.
 pub spec fn Machine.is_held_up(self) -> Bool {
-  any at, run in @conveyor.runs {
+  any at, journey in @conveyor.journeys {
     @conveyor.is_due(at)
-      and verdict.judge(@catalog.linens, run.load) is :accept(entry, _)
+      and verdict.judge(@catalog.linens, journey.load) is :accept(entry, _)
       and @catalog.linens.get(entry) is some(linen)
       and not @outfeed.could_hold(@stackers.would_finish(linen.name, linen.stack_height))
   }
@@ -122,7 +122,7 @@ spec fn Machine.stands_needlessly(self) -> Bool { @is_stopped() and not @is_held
 spec fn Machine.has_load_free_to_leave(self) -> Bool {
   not @is_stopped()
     and not @is_held_up()
-    and any at in 0..@conveyor.runs.size { @conveyor.is_due(at) }
+    and any at in 0..@conveyor.journeys.size { @conveyor.is_due(at) }
 }
 
 pub spec fn Machine.can_flush(self) -> Bool { @outfeed.could_hold(@stackers.open.size) }
@@ -136,12 +136,13 @@ pub spec fn Machine.has_room_to_set(self, name: Name, height: Int) -> Bool {
 pub spec fn Machine.is_up_to_date(self) -> Bool {
   claim if result and @is_held_up() { @is_stopped() }
 
-  @is_stopped() or every run in @conveyor.runs { run.leaves > @conveyor.clock.belt_time }
+  @is_stopped()
+    or every journey in @conveyor.journeys { journey.leaves > @conveyor.clock.belt_time }
 }
 
 // A name may mean something else in the new catalog, so this finishes the open stacks.
 pub fn Machine.load_catalog(edit self, take linens: Catalog) -> List<Report> {
-  claim succeeds == ((old @conveyor.runs).is_empty() and old @can_flush())
+  claim succeeds == ((old @conveyor.journeys).is_empty() and old @can_flush())
   claim audit.are_quiet_in_stops(@reported, (old @reported).size)
   claim if succeeds { @catalog.linens == (old linens).linens }
   claim if succeeds {
@@ -153,7 +154,7 @@ pub fn Machine.load_catalog(edit self, take linens: Catalog) -> List<Report> {
     @stackers.open.is_empty() and @delivered() == old @delivered() + packets_in(result)
   }
 
-  if not @conveyor.runs.is_empty() { refuse(:busy, "pieces are in transit") }
+  if not @conveyor.journeys.is_empty() { refuse(:busy, "pieces are in transit") }
   happened = @flush()
   @catalog = Frozen.of(linens)
   happened
@@ -188,7 +189,7 @@ pub fn Machine.set_height(edit self, name: Name, height: StackHeight) -> List<Re
   }
 
   claim if succeeds and result.any(report => report.event is :resumed(_)) {
-    @conveyor.runs.size < (old @conveyor.runs).size
+    @conveyor.journeys.size < (old @conveyor.journeys).size
   }
 
   // Unless it starts the belt, it cuts no other stack short, and changes no stack's turn.
@@ -213,36 +214,37 @@ pub fn Machine.set_height(edit self, name: Name, height: StackHeight) -> List<Re
 }
 
 pub fn Machine.set_outfeed(edit self, places: Places) {
-  claim succeeds == ((old @conveyor.runs).is_empty() and (old @outfeed.waiting).is_empty())
+  claim succeeds == ((old @conveyor.journeys).is_empty() and (old @outfeed.waiting).is_empty())
   claim if succeeds { @outfeed.places == places } else { identical(self, old self) }
 
-  if not @conveyor.runs.is_empty() { refuse(:busy, "pieces are in transit") }
+  if not @conveyor.journeys.is_empty() { refuse(:busy, "pieces are in transit") }
   if not @outfeed.waiting.is_empty() { refuse(:busy, "stacks are waiting") }
   @outfeed.set_places(places)
 }
 
-pub fn Machine.feed(edit self, take load: Load, lane: Lane) -> Run {
+pub fn Machine.feed(edit self, take load: Load, lane: Lane) -> Journey {
   claim succeeds
-    == ((old @conveyor.runs).size < 1000 and (lane - 1) * 800 + (old load).width() <= 3200)
+    == ((old @conveyor.journeys).size < 1000 and (lane - 1) * 800 + (old load).width() <= 3200)
   claim @fed == old @fed + if succeeds { (old load).layers.size } else { 0 }
   claim if succeeds {
     result.first_piece == old @fed + 1
       and result.load == old load
       and result.first_lane == lane
-      and @conveyor.runs == old @conveyor.runs + [result]
+      and @conveyor.journeys == old @conveyor.journeys + [result]
   }
 
-  if @conveyor.runs.size >= max_loads_in_transit {
+  if @conveyor.journeys.size >= max_loads_in_transit {
     refuse(:full, "{max_loads_in_transit} loads are in transit")
   }
 
-  run = @conveyor.add(@fed + 1, load, lane) catch _ {
+  journey = @conveyor.add(@fed + 1, load, lane) catch _ {
     refuse(:range, "that's too wide to start at lane {lane}")
   }
 
-  @fed += run.load.piece_count()
-  @origins = proof_only(@origins + run.load.layers.map(_ => Origin { run, catalog: @catalog }))
-  run
+  @fed += journey.load.piece_count()
+  @origins =
+    proof_only(@origins + journey.load.layers.map(_ => Origin { journey, catalog: @catalog }))
+  journey
 }
 
 // Finishes every open stack, however short.
@@ -279,7 +281,9 @@ pub fn Machine.take_stack(edit self, number: Int) -> List<Report> {
   claim @now() == old @now() and if old @is_up_to_date() { @is_up_to_date() }
 
   // The belt never starts only to stop again for the same piece.
-  claim if succeeds and not result.is_empty() { @conveyor.runs.size < (old @conveyor.runs).size }
+  claim if succeeds and not result.is_empty() {
+    @conveyor.journeys.size < (old @conveyor.journeys).size
+  }
 
   @outfeed.take_stack(number)
   @resume_if_room()
@@ -294,7 +298,7 @@ fn Machine.resume_if_room(edit self) -> List<Report> {
   claim if result.first() is some(first) {
     old @is_stopped()
       and first.event is :resumed(_)
-      and @conveyor.runs.size < (old @conveyor.runs).size
+      and @conveyor.journeys.size < (old @conveyor.journeys).size
   } else {
     identical(self, old self)
   }
@@ -302,7 +306,7 @@ fn Machine.resume_if_room(edit self) -> List<Report> {
   if not @conveyor.clock.is_stopped() { return [] }
   held = @conveyor.next_to_leave() else panic("a piece stopped the belt")
   prove @conveyor.is_due(held)
-  fate = verdict.judge(@catalog.linens, @conveyor.runs[held].load)
+  fate = verdict.judge(@catalog.linens, @conveyor.journeys[held].load)
   if not @outfeed.has_room_for(places_needed(fate, @catalog.linens, @stackers)) { return [] }
 
   length = @conveyor.resume()
@@ -324,48 +328,49 @@ pub fn Machine.run_until(edit self, now: Int) -> List<Report> {
 
   // Nothing stays in transit once it has reached the end of the belt, unless that has stopped.
   claim @now() == now and @is_up_to_date()
-  claim if old @has_load_free_to_leave() { @conveyor.runs.size < (old @conveyor.runs).size }
+  claim if old @has_load_free_to_leave() { @conveyor.journeys.size < (old @conveyor.journeys).size }
 
   var happened = List<Report>()
   loop {
     invariant if old @has_load_free_to_leave() {
-      identical(self, old self) or @conveyor.runs.size < (old @conveyor.runs).size
+      identical(self, old self) or @conveyor.journeys.size < (old @conveyor.journeys).size
     }
 
-    happened.append(@finish_next_run(now) else return happened)
+    happened.append(@finish_next_journey(now) else return happened)
   }
 }
 
 // Returns none if no load reaches the end of the belt by `now`.
-fn Machine.finish_next_run(edit self, now: Int) -> List<Report>? {
+fn Machine.finish_next_journey(edit self, now: Int) -> List<Report>? {
   proved require now >= @now()
   claim @rejected == old @rejected + rejects_in(result else [])
   claim @delivered() == old @delivered() + packets_in(result else [])
   claim @reported == old @reported + (result else [])
   claim audit.are_quiet_in_stops(@reported, (old @reported).size)
   claim @now() <= now
-  claim @conveyor.runs.size <= (old @conveyor.runs).size - Int(old @has_load_free_to_leave())
+  claim @conveyor.journeys.size
+    <= (old @conveyor.journeys).size - Int(old @has_load_free_to_leave())
   claim if result is none { @now() == now and @is_up_to_date() }
 
   due = try @conveyor.run_to_arrival(now)
-  fate = verdict.judge(@catalog.linens, @conveyor.runs[due].load)
+  fate = verdict.judge(@catalog.linens, @conveyor.journeys[due].load)
   proof verdict.ignores_heights(
-    @origins[@conveyor.runs[due].first_piece - 1].catalog.linens,
+    @origins[@conveyor.journeys[due].first_piece - 1].catalog.linens,
     @catalog.linens,
-    @conveyor.runs[due].load,
+    @conveyor.journeys[due].load,
   )
   has_room = @outfeed.has_room_for(places_needed(fate, @catalog.linens, @stackers))
   happened: List<Report> = match fate {
     :accept(_, _) if not has_room => {
       @conveyor.stop()
-      [Report { at: @conveyor.clock.now, event: :stopped(@conveyor.runs[due].first_piece) }]
+      [Report { at: @conveyor.clock.now, event: :stopped(@conveyor.journeys[due].first_piece) }]
     }
     :accept(entry, measured) => {
-      run = @conveyor.take_arrival(due)
+      journey = @conveyor.take_arrival(due)
       @stacked += 1
       fold_and_stack(
         edit @stackers,
-        run,
+        journey,
         @catalog.linens[entry],
         measured,
         @conveyor.clock,
@@ -374,9 +379,9 @@ fn Machine.finish_next_run(edit self, now: Int) -> List<Report>? {
       )
     }
     :reject(reason) => {
-      run = @conveyor.take_arrival(due)
-      @rejected += run.load.piece_count()
-      reject_all(run, reason, @conveyor.clock.now)
+      journey = @conveyor.take_arrival(due)
+      @rejected += journey.load.piece_count()
+      reject_all(journey, reason, @conveyor.clock.now)
     }
   }
 
@@ -400,7 +405,7 @@ fn places_needed(fate: Verdict, linens: [Linen], piles: Stackers) -> Int {
 
 fn fold_and_stack(
   edit piles: Stackers,
-  run: Run,
+  journey: Journey,
   linen: Linen,
   measured: Measurement,
   clock: Timeline,
@@ -408,11 +413,11 @@ fn fold_and_stack(
   in_force: ProofOnly<Catalog>,
 ) -> List<Report> {
   proved require identify.accepts(linen, measured) and folds.is_straight_enough(measured)
-  proved require not clock.is_stopped() and clock.belt_time == run.leaves
+  proved require not clock.is_stopped() and clock.belt_time == journey.leaves
 
   // The piece has earned this name, so the stacks stay right and the reports are true.
-  proved require origins.get(run.first_piece - 1) is some(origin)
-    and identical(origin.run, run)
+  proved require origins.get(journey.first_piece - 1) is some(origin)
+    and identical(origin.journey, journey)
     and catalog.are_all_alike(origin.catalog.linens, in_force.linens)
     and audit.is_won_by(linen.name, origin, measured)
     and audit.deserves_name(origin, linen.name)
@@ -434,13 +439,13 @@ fn fold_and_stack(
   claim piles.held() + packets_in(result) == old piles.held() + 1 and rejects_in(result) == 0
   claim every number: Int {
     piles.times_held(number) + times_delivered(result, number)
-        == old piles.times_held(number) + Int(number == run.first_piece)
-      and times_folded(result, number) == Int(number == run.first_piece)
+        == old piles.times_held(number) + Int(number == journey.first_piece)
+      and times_folded(result, number) == Int(number == journey.first_piece)
       and times_rejected(result, number) == 0
   }
 
-  piece = run.first_piece
-  plan = folds.plan(linen, measured, run.enters, clock)
+  piece = journey.first_piece
+  plan = folds.plan(linen, measured, journey.enters, clock)
   placement = piles.place(Packet { piece, linen: linen.name }, linen.stack_height)
   folded = Folded { piece, linen: linen.name, measured, plan, stacker: placement.stacker }
 
@@ -452,30 +457,31 @@ fn fold_and_stack(
   happened
 }
 
-fn reject_all(run: Run, reason: Reason, at: Int) -> List<Report> {
+fn reject_all(journey: Journey, reason: Reason, at: Int) -> List<Report> {
   claim every report in result {
     report.at == at
       and report.event is :reject(piece, given)
-      and run.carries(piece)
+      and journey.carries(piece)
       and identical(given, reason)
   }
 
-  claim rejects_in(result) == run.load.layers.size and packets_in(result) == 0
+  claim rejects_in(result) == journey.load.layers.size and packets_in(result) == 0
   claim every piece: Int {
-    times_rejected(result, piece) == Int(run.carries(piece))
+    times_rejected(result, piece) == Int(journey.carries(piece))
       and times_folded(result, piece) == 0
       and times_delivered(result, piece) == 0
   }
 
   var happened = List<Report>()
-  for layer in 0..run.load.piece_count() {
+  for layer in 0..journey.load.piece_count() {
     invariant every piece: Int {
-      times_rejected(happened, piece) == Int(run.first_piece <= piece < run.first_piece + layer)
+      times_rejected(happened, piece)
+          == Int(journey.first_piece <= piece < journey.first_piece + layer)
         and times_folded(happened, piece) == 0
         and times_delivered(happened, piece) == 0
     }
 
-    happened.push(Report { at, event: :reject(run.first_piece + layer, reason) })
+    happened.push(Report { at, event: :reject(journey.first_piece + layer, reason) })
   }
 
   happened

@@ -1,7 +1,7 @@
 // Words the replies. None includes its last newline.
 import ./beams { Measurement }
 import ./catalog { Catalog, Linen }
-import ./conveyor { Run }
+import ./conveyor { Journey }
 import ./folds { Fold }
 import ./journal { Entry, Journal }
 import ./machine { Machine }
@@ -16,10 +16,11 @@ pub fn refused(refusal: Refusal) -> Text { "ERR {refusal.code.name} {refusal.mes
 
 pub fn linens(known: Catalog) -> Text { listing(known.linens.map(linen => linen_line(linen))) }
 
-pub fn fed(run: Run, clock: Timeline) -> Text {
-  pieces = List.filled_by(run.load.piece_count(), layer => "{run.first_piece + layer}").join(",")
-  "OK pieces={pieces} lanes={run.first_lane}-{run.last_lane}"
-    + " enters={clock.forecast(run.enters)} leaves={clock.forecast(run.leaves)}"
+pub fn fed(journey: Journey, clock: Timeline) -> Text {
+  pieces =
+    List.filled_by(journey.load.piece_count(), layer => "{journey.first_piece + layer}").join(",")
+  "OK pieces={pieces} lanes={journey.first_lane}-{journey.last_lane}"
+    + " enters={clock.forecast(journey.enters)} leaves={clock.forecast(journey.leaves)}"
 }
 
 pub fn status(folder: Machine) -> Text {

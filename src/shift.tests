@@ -59,8 +59,8 @@ fn Shift.feed(edit self, kind: Kind, wanted: Lane, shrinkage: Shrinkage, flaw: F
   }
 
   first_lane = min(wanted, 5 - lanes)
-  run = @folder.feed(load, first_lane)
-  @bookings.push(Booking { first_lane, lanes, enters: run.enters, leaves: run.leaves })
+  journey = @folder.feed(load, first_lane)
+  @bookings.push(Booking { first_lane, lanes, enters: journey.enters, leaves: journey.leaves })
 }
 
 fn Shift.wait(edit self, ms: Size) { @heard.append(@folder.run_until(@folder.now() + ms)) }

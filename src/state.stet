@@ -47,7 +47,7 @@ pub fn new(run_name: RunName, started: MonotonicTime?) -> SharedState<State> {
 
 // Returns the reply. Nobody can see the machine between commands, so it needs no timer: each
 // command first brings it up to date.
-pub fn State.run(edit self, command: Command, now: MonotonicTime) -> Text {
+pub fn State.answer(edit self, command: Command, now: MonotonicTime) -> Text {
   // A poll is answered with the machine's very next reports, unless they're gone or yet to come.
   // One that names another run gets none.
   claim if command is :poll(seen, run) {
@@ -64,7 +64,7 @@ pub fn State.run(edit self, command: Command, now: MonotonicTime) -> Text {
 
   // No other command is refused without cause.
   claim if fails {
-    loads = @machine.conveyor.runs.size
+    loads = @machine.conveyor.journeys.size
     match command {
       :feed(lane, load) => loads >= 1000 or (lane - 1) * 800 + load.width() > 3200
       :load_catalog(_) => loads > 0 or not @machine.can_flush()
@@ -134,10 +134,10 @@ pub fn State.run(edit self, command: Command, now: MonotonicTime) -> Text {
   }
 
   claim if succeeds and command is :feed(lane, load) {
-    @machine.conveyor.runs.last() is some(run)
-      and run.load == load
-      and run.first_lane == lane
-      and result == replies.fed(run, @machine.conveyor.clock)
+    @machine.conveyor.journeys.last() is some(journey)
+      and journey.load == load
+      and journey.first_lane == lane
+      and result == replies.fed(journey, @machine.conveyor.clock)
       and @machine.fed == old @machine.fed + load.layers.size
   } else {
     @machine.fed == old @machine.fed
@@ -160,8 +160,8 @@ pub fn State.run(edit self, command: Command, now: MonotonicTime) -> Text {
       "OK"
     }
     :feed(lane, load) => {
-      run = @machine.feed(load, lane)
-      replies.fed(run, @machine.conveyor.clock)
+      journey = @machine.feed(load, lane)
+      replies.fed(journey, @machine.conveyor.clock)
     }
     :advance(ms) => {
       @run_for(ms)

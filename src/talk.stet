@@ -1,4 +1,4 @@
-// Handles one connection: it reads each request, runs it, and sends the reply.
+// Handles one connection: it reads each request, has it answered, and sends the reply.
 import net
 import shared_state
 import tasks
@@ -28,7 +28,7 @@ pub fn handle_connection(edit connection: listener.Connection) {
 
     // The client may be speaking some other protocol, so this closes the connection.
     known = command else return connection.send("ERR command that isn't a command\n")
-    connection.send("{run_command(known)}\n")
+    connection.send("{answer(known)}\n")
   }
 }
 
@@ -55,8 +55,11 @@ fn read_catalog(edit connection: listener.Connection, entries: Int) -> Catalog {
   linens
 }
 
-fn run_command(command: Command) -> Text {
-  shared_state.change(Shared, (state, _) => state.run(command, Clock.monotonic())) catch refusal {
+fn answer(command: Command) -> Text {
+  shared_state.change(
+    Shared,
+    (state, _) => state.answer(command, Clock.monotonic()),
+  ) catch refusal {
     replies.refused(refusal)
   }
 }
