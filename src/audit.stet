@@ -1,9 +1,10 @@
 // What makes a report true, going by what was really fed. Only claims use this.
 import ./beams { Measurement }
-import ./catalog { Catalog, Name, are_all_alike }
+import ./catalog { Catalog, are_all_alike }
 import ./conveyor { Journey }
 import ./folds
 import ./identify
+import ./names { LinenName }
 import ./reports { Folded, Report }
 import ./stackers { Finished, Stack }
 import ./timeline { Stop }
@@ -65,7 +66,7 @@ pub spec fn may_stay_open(stack: Stack, origins: [Origin], in_use: Catalog) -> B
 
 // The name is that of the entry that won. The piece's true size isn't possible for any other, and
 // doesn't fit any other as well.
-pub spec fn deserves_name(origin: Origin, name: Name) -> Bool {
+pub spec fn deserves_name(origin: Origin, name: LinenName) -> Bool {
   piece = origin.journey.load.layers[0].piece
   (any measured: Measurement { is_won_by(name, origin, measured) })
     and every entry, linen in origin.catalog.linens {
@@ -77,7 +78,7 @@ pub spec fn deserves_name(origin: Origin, name: Name) -> Bool {
     }
 }
 
-pub spec fn is_won_by(name: Name, origin: Origin, measured: Measurement) -> Bool {
+pub spec fn is_won_by(name: LinenName, origin: Origin, measured: Measurement) -> Bool {
   is_measured(origin.journey.load, measured)
     and not is_skewed(measured)
     and any entry, linen in origin.catalog.linens {

@@ -1,15 +1,14 @@
 // The kinds of linen that the machine knows.
+import ./names { LinenName }
 import ./sizes { Rectangle, Shrinkage }
 
 pub const max_linens = 500
 pub const max_stack_height = 100
-const name_characters = ascii_set("abcdefghijklmnopqrstuvwxyz0123456789-_")
 
-pub type Name = Text where 1 <= it.size <= 32 and it.bytes.all(c => name_characters.has(c))
 pub type StackHeight = Int where 1 <= it <= max_stack_height
 
 pub data Linen {
-  name: Name,
+  name: LinenName,
   size: Rectangle,  // when new
   max_shrinkage: Shrinkage,
   packet: Rectangle,          // the size to fold it to
@@ -37,16 +36,16 @@ pub type Catalog { pub readonly linens: List<Linen> = [] }
     every earlier in 0..later { @linens[earlier].name != @linens[later].name }
   }
 
-pub data DuplicateName { name: Name }
+pub data DuplicateName { name: LinenName }
 
 pub fn Catalog.empty() -> Catalog { Catalog {} }
 
-pub spec fn Catalog.lists(self, name: Name) -> Bool {
+pub spec fn Catalog.lists(self, name: LinenName) -> Bool {
   any linen in @linens { linen.name == name }
 }
 
 // Whether this is `before` with that one linen's height set, and nothing else changed.
-pub spec fn Catalog.is_with_height(self, before: Catalog, name: Name, height: Int) -> Bool {
+pub spec fn Catalog.is_with_height(self, before: Catalog, name: LinenName, height: Int) -> Bool {
   are_all_alike(before.linens, @linens) and every at, linen in @linens {
     linen.stack_height == if linen.name == name { height } else { before.linens[at].stack_height }
   }

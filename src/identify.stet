@@ -30,14 +30,14 @@ pub fn identify(linens: [Linen], measured: Measurement) -> Identity {
     are_contenders(closer, further, linens, measured)
   }
 
-  misfits = linens.map(linen => misfit(linen, measured))
+  distances = linens.map(linen => distance_if_rival(linen, measured))
   fitting = List.filled_by(linens.size, at => {
-    if fits(linens[at], measured, width_slack: slack) { misfits[at] } else { none }
+    if fits(linens[at], measured, width_slack: slack) { distances[at] } else { none }
   })
 
   closest = find_closest(fitting, skip: none) else return :unknown
-  rival = find_closest(misfits, skip: closest.at) else return :known(closest.at)
-  lead = rival.misfit - closest.misfit
+  rival = find_closest(distances, skip: closest.at) else return :known(closest.at)
+  lead = rival.distance - closest.distance
   if lead > tie_margin { return :known(closest.at) }
 
   // A rival that doesn't quite fit can be the closer of the two.
@@ -45,33 +45,33 @@ pub fn identify(linens: [Linen], measured: Measurement) -> Identity {
   if is_ahead { :ambiguous(closest.at, rival.at) } else { :ambiguous(rival.at, closest.at) }
 }
 
-data Candidate { at: Size, misfit: Int }
+data Candidate { at: Size, distance: Int }
 
-// Of the entries that have a misfit, apart from `skip`, finds the first with the least.
-fn find_closest(misfits: [Int?], skip: Size?) -> Candidate? {
-  claim is_first_least(result, misfits, skip)
+// Of the entries that have a distance, apart from `skip`, finds the first with the least.
+fn find_closest(distances: [Int?], skip: Size?) -> Candidate? {
+  claim is_first_least(result, distances, skip)
 
   var closest: Candidate? = none
-  for at, each in misfits {
+  for at, each in distances {
     // `closest` is the answer for the entries so far.
-    invariant is_first_least(closest, misfits[..at], skip)
+    invariant is_first_least(closest, distances[..at], skip)
 
     amount = each else continue
-    if skip == at or (closest is some(best) and best.misfit <= amount) { continue }
-    closest = Candidate { at, misfit: amount }
+    if skip == at or (closest is some(best) and best.distance <= amount) { continue }
+    closest = Candidate { at, distance: amount }
   }
 
   closest
 }
 
-spec fn is_first_least(found: Candidate?, misfits: [Int?], skip: Size?) -> Bool {
-  best = found else return every at, each in misfits { skip == at or each is none }
-  best.at < misfits.size
+spec fn is_first_least(found: Candidate?, distances: [Int?], skip: Size?) -> Bool {
+  best = found else return every at, each in distances { skip == at or each is none }
+  best.at < distances.size
     and skip != best.at
-    and misfits[best.at] == best.misfit
-    and every at, each in misfits {
+    and distances[best.at] == best.distance
+    and every at, each in distances {
       if skip != at and each is some(amount) {
-        amount > best.misfit or (amount == best.misfit and at >= best.at)
+        amount > best.distance or (amount == best.distance and at >= best.at)
       }
     }
 }
@@ -92,20 +92,20 @@ fn side_fits(
 
 // How far a piece is from the nearest size that the linen can have, or none if the linen
 // can't even be a rival.
-fn misfit(linen: Linen, measured: Measurement) -> Int? {
+fn distance_if_rival(linen: Linen, measured: Measurement) -> Int? {
   claim (result is not none) == can_rival(linen, measured)
   claim if result is some(amount) { amount == distance(linen, measured.width, measured.length) }
 
   if not fits(linen, measured, width_slack: rival_width_slack) { return none }
-  var least = misfit_after(linen, 0, measured)
+  var least = distance_after(linen, 0, measured)
   for percent in 1..linen.max_shrinkage + 1 {
-    least = min(least, misfit_after(linen, percent, measured))
+    least = min(least, distance_after(linen, percent, measured))
   }
 
   least
 }
 
-fn misfit_after(linen: Linen, shrinkage: sizes.Shrinkage, measured: Measurement) -> Int {
+fn distance_after(linen: Linen, shrinkage: sizes.Shrinkage, measured: Measurement) -> Int {
   (measured.width - shrunk(linen.size.width, shrinkage)).abs()
     + (measured.length - shrunk(linen.size.length, shrinkage)).abs()
 }

@@ -1,14 +1,11 @@
 // The latest reports, numbered from 1. A poll doesn't remove any, so a client that loses a reply
 // can ask again, and several clients can each follow along.
 import shared_state { Table, Visitor }
+import ./names { RunName }
 import ./refusal { Refusal, refuse }
-import ./reports { Report }
+import ./reports { NumberedReport, Report }
 
 const page_size = 100
-const run_characters = ascii_set("abcdefghijklmnopqrstuvwxyz0123456789")
-
-// Names one run of the server, since each run numbers its reports from 1 again.
-pub type RunName = Text where 1 <= it.size <= 32 and it.bytes.all(c => run_characters.has(c))
 
 pub type Journal {
   pub readonly run_name: RunName,
@@ -25,8 +22,6 @@ pub type Journal {
   claim every number: Int {
     if @kept.has(number) { @dropped < number <= @latest }
   }
-
-pub data Entry { number: Int, report: Report }
 
 pub fn Journal.new(run_name: RunName) -> Journal {
   claim result.run_name == run_name and result.capacity == 100_000 and result.recorded.is_empty()
@@ -60,7 +55,7 @@ pub fn Journal.check_run(self, name: RunName) {
 
 // Returns the reports that come next after number `seen`. If any of those is gone, or `run` says
 // that the number is another run's, it refuses, so that a client never skips one without knowing.
-pub fn Journal.page_after(self, seen: Int, run: RunName?) -> List<Entry> {
+pub fn Journal.page_after(self, seen: Int, run: RunName?) -> List<NumberedReport> {
   claim if succeeds { is_page_after(seen, result, @recorded) }
   claim if run is some(name) and name != @run_name {
     fails Refusal { code: :restarted, .. }
@@ -77,14 +72,14 @@ pub fn Journal.page_after(self, seen: Int, run: RunName?) -> List<Entry> {
   if seen > @latest { refuse(:range, "the latest report is {@latest}") }
   List.filled_by(min(@latest - seen, page_size), i => {
     number = seen + i + 1
-    Entry { number, report: @kept.at(number) }
+    NumberedReport { number, report: @kept.at(number) }
   })
 }
 
 // Whether a page has the very next reports, with their numbers. It's short only if there are no
 // more.
-pub spec fn is_page_after(seen: Int, page: [Entry], all: [Report]) -> Bool {
-  seen >= 0 and page.size == min(all.size - seen, 100) and every i, entry in page {
-    entry.number == seen + i + 1 and entry.report == all[seen + i]
+pub spec fn is_page_after(seen: Int, page: [NumberedReport], all: [Report]) -> Bool {
+  seen >= 0 and page.size == min(all.size - seen, 100) and every i, numbered in page {
+    numbered.number == seen + i + 1 and numbered.report == all[seen + i]
   }
 }

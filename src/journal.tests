@@ -21,7 +21,7 @@ test "a poll gets the very next reports, or is told that it can't" {
   } else if total - seen > 3 {
     expect journal.page_after(seen, run) fails Refusal { code: :expired, .. }
   } else {
-    expect journal.page_after(seen, run).map(entry => (entry.number, entry.report.at))
+    expect journal.page_after(seen, run).map(numbered => (numbered.number, numbered.report.at))
       == List.filled_by(total - seen, i => (seen + i + 1, seen + i + 1))
   }
 }

@@ -1,11 +1,12 @@
 // The whole machine. It has no clock of its own, and moves only when it's told the time.
 import ./audit { Origin }
 import ./beams { Measurement }
-import ./catalog { Catalog, Linen, Name, StackHeight }
+import ./catalog { Catalog, Linen, StackHeight }
 import ./cloth { Load }
 import ./conveyor { Conveyor, Lane, Journey }
 import ./folds
 import ./identify
+import ./names { LinenName }
 import ./outfeed { Outfeed, Places }
 import ./refusal { Refusal, refuse }
 import ./reports {
@@ -127,7 +128,7 @@ spec fn Machine.has_load_free_to_leave(self) -> Bool {
 
 pub spec fn Machine.can_flush(self) -> Bool { @outfeed.could_hold(@stackers.open.size) }
 
-pub spec fn Machine.has_room_to_set(self, name: Name, height: Int) -> Bool {
+pub spec fn Machine.has_room_to_set(self, name: LinenName, height: Int) -> Bool {
   @outfeed.could_hold(1) or every stack in @stackers.open {
     if stack.linen == name { stack.packets.size < height }
   }
@@ -162,7 +163,7 @@ pub fn Machine.load_catalog(edit self, take linens: Catalog) -> List<Report> {
 
 // Finishes the linen's open stack if it's already that high. The piece that stopped the belt may
 // need less room at the new height, and then the belt starts again at once.
-pub fn Machine.set_height(edit self, name: Name, height: StackHeight) -> List<Report> {
+pub fn Machine.set_height(edit self, name: LinenName, height: StackHeight) -> List<Report> {
   claim if not old @catalog.lists(name) {
     fails Refusal { code: :absent, .. }
   } else if not old @has_room_to_set(name, height) {

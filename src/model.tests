@@ -173,7 +173,7 @@ fn Model.can_leave(self, trip: Trip) -> Bool {
 }
 
 // No session is long enough for a report to expire.
-pub fn Model.extent(self) -> Text { "OK run={@run} gone=0 latest={@reports.size}" }
+pub fn Model.reports_status(self) -> Text { "OK run={@run} gone=0 latest={@reports.size}" }
 
 pub fn Model.poll(self, seen: Size) -> Text {
   if seen > @reports.size { "ERR range" } else { listing(@reports[seen..].first_items(100)) }

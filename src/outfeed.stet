@@ -1,8 +1,7 @@
 // Where finished stacks wait to be taken. It hears every report, so that it can know a stack by the
 // number of its STACK report.
-import ./journal { Entry }
 import ./refusal { Refusal, refuse }
-import ./reports { Report, stacks_in }
+import ./reports { NumberedReport, Report, stacks_in }
 
 pub const min_places = 4
 pub const max_places = 100
@@ -12,8 +11,8 @@ pub type Places = Int where it == 0 or min_places <= it <= max_places
 
 pub type Outfeed {
   pub readonly places: Places = 0,
-  pub readonly waiting: List<Frozen<Entry>> = [],  // frozen, since each command copies the list
-  latest: Int = 0,                                 // the latest report's number
+  pub readonly waiting: List<Frozen<NumberedReport>> = [],  // frozen, as each command copies it
+  latest: Int = 0,                                          // the latest report's number
   pub readonly heard: ProofOnly<List<Report>> = proof_only([]),
   pub readonly set_after: ProofOnly<Int> = proof_only(0),  // `latest` when it was given its places
   pub readonly taken: ProofOnly<List<Int>> = proof_only([]),
@@ -22,7 +21,7 @@ pub type Outfeed {
 
   // No more wait than there are places. They're listed as they were reported, oldest first.
   claim @waiting.size <= @places
-  claim every entry in @waiting { @heard.get(entry.number - 1) == entry.report }
+  claim every stack in @waiting { @heard.get(stack.number - 1) == stack.report }
   claim every later in 0..@waiting.size {
     every earlier in 0..later { @waiting[earlier].number < @waiting[later].number }
   }
@@ -38,7 +37,7 @@ pub type Outfeed {
   }
 
 pub spec fn Outfeed.is_waiting(self, number: Int) -> Bool {
-  any entry in @waiting { entry.number == number }
+  any stack in @waiting { stack.number == number }
 }
 
 pub spec fn Outfeed.has_received(self, number: Int) -> Bool {
@@ -79,7 +78,7 @@ fn Outfeed.hear(edit self, report: Report) {
   @heard = proof_only(@heard + [report])
   @latest += 1
   if @places > 0 and report.event is :stack(_) {
-    @waiting.push(Frozen.of(Entry { number: @latest, report }))
+    @waiting.push(Frozen.of(NumberedReport { number: @latest, report }))
   }
 }
 
@@ -90,7 +89,7 @@ pub fn Outfeed.take_stack(edit self, number: Int) {
     fails Refusal { code: :absent, .. } and identical(self, old self)
   }
 
-  at = @waiting.find_where(entry => entry.number == number)
+  at = @waiting.find_where(stack => stack.number == number)
     else refuse(:absent, "stack {number} isn't waiting")
   @waiting.remove(at)
   @taken = proof_only(@taken + [number])

@@ -25,6 +25,6 @@ test "a stack fills a place until it's taken, by its report's number" {
 
   outfeed.take_stack(6)
   expect outfeed.take_stack(each(0, 2, 3, 6, 11)) fails Refusal { code: :absent, .. }
-  expect outfeed.waiting.map(entry => entry.number) == [4, 8, 10]
+  expect outfeed.waiting.map(stack => stack.number) == [4, 8, 10]
   expect outfeed.has_room_for(1) and not outfeed.has_room_for(2)
 }

@@ -1,9 +1,9 @@
 // Who took the latest stacks, so that a packer that lost TAKE's reply can ask again.
 import shared_state { Table, Visitor }
-import ./catalog { Name }
+import ./names { PackerName }
 
 // `packer` is none if the TAKE gave no name.
-pub data Receipt { stack: Int, packer: Name? }
+pub data Receipt { stack: Int, packer: PackerName? }
 
 pub type Receipts {
   pub readonly capacity: Size = 1000,
@@ -35,7 +35,7 @@ pub fn Receipts.add(edit self, take receipt: Receipt) {
   @count += 1
 }
 
-pub fn Receipts.was_taken_by(self, stack: Int, packer: Name) -> Bool {
+pub fn Receipts.was_taken_by(self, stack: Int, packer: PackerName) -> Bool {
   claim result == @has_lately_given(stack, packer)
 
   for turn in max(@count - @capacity, 0)..@count {
@@ -46,7 +46,7 @@ pub fn Receipts.was_taken_by(self, stack: Int, packer: Name) -> Bool {
   false
 }
 
-pub spec fn Receipts.has_lately_given(self, stack: Int, packer: Name) -> Bool {
+pub spec fn Receipts.has_lately_given(self, stack: Int, packer: PackerName) -> Bool {
   any turn, receipt in @given {
     turn >= @given.size - @capacity and receipt.stack == stack and receipt.packer == packer
   }

@@ -3,11 +3,11 @@ import ./beams { Measurement }
 import ./catalog { Catalog, Linen }
 import ./conveyor { Journey }
 import ./folds { Fold }
-import ./journal { Entry, Journal }
+import ./journal { Journal }
 import ./machine { Machine }
 import ./outfeed { Outfeed }
 import ./refusal { Refusal }
-import ./reports { Folded, Reason }
+import ./reports { Folded, NumberedReport, Reason }
 import ./sizes { Rectangle }
 import ./stackers { Finished }
 import ./timeline { Timeline }
@@ -35,14 +35,16 @@ pub fn outfeed_status(folder: Machine) -> Text {
 }
 
 pub fn waiting(stacks: Outfeed) -> Text {
-  listing(stacks.waiting.map(entry => report_line(entry.value)))
+  listing(stacks.waiting.map(stack => report_line(stack.value)))
 }
 
-pub fn extent(log: Journal) -> Text {
+pub fn reports_status(log: Journal) -> Text {
   "OK run={log.run_name} gone={log.dropped} latest={log.latest}"
 }
 
-pub fn page(entries: [Entry]) -> Text { listing(entries.map(entry => report_line(entry))) }
+pub fn page(polled: [NumberedReport]) -> Text {
+  listing(polled.map(numbered => report_line(numbered)))
+}
 
 fn listing(lines: [Text]) -> Text {
   var reply = "OK {lines.size}"
@@ -56,8 +58,8 @@ fn linen_line(linen: Linen) -> Text {
     + " packet={dimensions(linen.packet)} stack={linen.stack_height}"
 }
 
-fn report_line(entry: Entry) -> Text {
-  (kind, fields) = match entry.report.event {
+fn report_line(numbered: NumberedReport) -> Text {
+  (kind, fields) = match numbered.report.event {
     :folded(folded) => ("FOLDED", folded_fields(folded))
     :stack(finished) => ("STACK", stack_fields(finished))
     :reject(piece, reason) => ("REJECT", "piece={piece} {reason_fields(reason)}")
@@ -65,7 +67,7 @@ fn report_line(entry: Entry) -> Text {
     :resumed(length) => ("RESUMED", "after={length}")
   }
 
-  "{entry.number} {kind} time={entry.report.at} {fields}"
+  "{numbered.number} {kind} time={numbered.report.at} {fields}"
 }
 
 fn folded_fields(folded: Folded) -> Text {

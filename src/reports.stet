@@ -1,16 +1,22 @@
 // What the machine tells those who poll it.
 import ./beams { Measurement }
-import ./catalog { Name }
 import ./folds { Plan }
+import ./names { LinenName }
 import ./stackers { Finished, PieceId }
 
 pub type Reason =
   | overlap
   | skewed(Measurement)
   | unknown(Measurement)
-  | ambiguous(Measurement, closer: Name, further: Name)
+  | ambiguous(Measurement, closer: LinenName, further: LinenName)
 
-pub data Folded { piece: PieceId, linen: Name, measured: Measurement, plan: Plan, stacker: Int }
+pub data Folded {
+  piece: PieceId,
+  linen: LinenName,
+  measured: Measurement,
+  plan: Plan,
+  stacker: Int,
+}
 
 pub type Event =
   | folded(Folded)
@@ -20,6 +26,9 @@ pub type Event =
   | resumed(after: Int)
 
 pub data Report { at: Int, event: Event }
+
+// Callers know a report by its number, and a waiting stack by that of its STACK report.
+pub data NumberedReport { number: Int, report: Report }
 
 pub spec fn rejects_in(reports: [Report]) -> Int {
   reports.count(report => report.event is :reject(_, _))

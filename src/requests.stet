@@ -1,8 +1,8 @@
 // Reads requests, and checks every number's range. README.md describes the protocol.
-import ./catalog { Catalog, Linen, Name, StackHeight }
+import ./catalog { Catalog, Linen, StackHeight }
 import ./cloth { Load, Piece }
 import ./conveyor { Lane }
-import ./journal { RunName }
+import ./names { LinenName, Name, PackerName, RunName }
 import ./outfeed { Places }
 import ./refusal { Refusal, refuse }
 import ./sizes { Rectangle, Shrinkage }
@@ -13,7 +13,7 @@ const max_advance = 24h.ms()
 pub type Command =
   | load_catalog(Catalog)
   | list_linens
-  | set_height(Name, StackHeight)
+  | set_height(LinenName, StackHeight)
   | feed(Lane, Load)
   | advance(ms: Size)
   | flush
@@ -23,7 +23,7 @@ pub type Command =
   | set_outfeed(Places)
   | outfeed_status
   | list_waiting(run: RunName?)
-  | take_stack(number: Int, run: RunName, packer: Name?)
+  | take_stack(number: Int, run: RunName, packer: PackerName?)
 
 // What a request's first line holds.
 pub type Opening =

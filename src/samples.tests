@@ -1,9 +1,10 @@
 // Linens for other tests to use.
-import ./catalog { Catalog, Linen, Name }
+import ./catalog { Catalog, Linen }
+import ./names { LinenName }
 import ./sizes { Length, Rectangle, Shrinkage, Width }
 
 // It may shrink by a tenth, is folded to a quarter of each side, and is stacked in threes.
-pub fn linen(name: Name, width: Width, length: Length) -> Linen {
+pub fn linen(name: LinenName, width: Width, length: Length) -> Linen {
   Linen {
     name,
     size: Rectangle { width, length },

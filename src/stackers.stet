@@ -1,14 +1,15 @@
 // The stackers, which pile up packets. Each works on one stack at a time.
-import ./catalog { Name, StackHeight }
+import ./catalog { StackHeight }
+import ./names { LinenName }
 
 pub const stacker_count = 4
 
 pub type PieceId = Int
 
-pub data Packet { piece: PieceId, linen: Name }
+pub data Packet { piece: PieceId, linen: LinenName }
 
 pub type Stack {
-  pub readonly linen: Name,
+  pub readonly linen: LinenName,
   pub readonly stacker: Int,           // from 1
   pub readonly packets: List<Packet>,  // from the bottom up
 }
@@ -61,7 +62,7 @@ spec fn Stackers.topped(self, placement: Placement) -> Stack {
   if placement.filled is some(done) { done.stack } else { @open[@open.size - 1] }
 }
 
-spec fn Stackers.stack_of(self, linen: Name) -> Stack? {
+spec fn Stackers.stack_of(self, linen: LinenName) -> Stack? {
   @open.first_where(stack => stack.linen == linen)
 }
 
@@ -70,7 +71,7 @@ spec fn Stackers.is_busy(self, stacker: Int) -> Bool {
 }
 
 // How many stacks a packet of this linen would finish, by displacing one and by filling its own.
-pub fn Stackers.would_finish(self, linen: Name, height: StackHeight) -> Int {
+pub fn Stackers.would_finish(self, linen: LinenName, height: StackHeight) -> Int {
   if @open.first_where(stack => stack.linen == linen) is some(own) {
     return Int(own.packets.size + 1 >= height)
   }
@@ -150,7 +151,7 @@ fn Stackers.free_stacker(self) -> Int {
 }
 
 // The position of this linen's open stack, if that's at least this high.
-pub fn Stackers.find_as_high_as(self, linen: Name, height: StackHeight) -> Size? {
+pub fn Stackers.find_as_high_as(self, linen: LinenName, height: StackHeight) -> Size? {
   @open.find_where(stack => stack.linen == linen and stack.packets.size >= height)
 }
 

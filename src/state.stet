@@ -2,9 +2,9 @@
 // draft, so if it's refused or panics, the state stays as it was.
 import shared_state { SharedState, Visitor }
 import ./audit
-import ./catalog { Name }
-import ./journal { Journal, RunName }
+import ./journal { Journal }
 import ./machine { Machine }
+import ./names { PackerName, RunName }
 import ./receipts { Receipt, Receipts }
 import ./refusal { Refusal, refuse }
 import ./replies
@@ -80,7 +80,7 @@ pub fn State.answer(edit self, command: Command, now: MonotonicTime) -> Text {
   }
 
   // REPORTS counts all the reports that are due.
-  claim if command is :reports { succeeds and result == replies.extent(@journal) }
+  claim if command is :reports { succeeds and result == replies.reports_status(@journal) }
 
   claim if succeeds and command is :flush { @machine.stackers.open.is_empty() }
 
@@ -172,7 +172,7 @@ pub fn State.answer(edit self, command: Command, now: MonotonicTime) -> Text {
       "OK"
     }
     :poll(seen, run) => replies.page(@journal.page_after(seen, run))
-    :reports => replies.extent(@journal)
+    :reports => replies.reports_status(@journal)
     :status => replies.status(@machine)
     :set_outfeed(places) => {
       @machine.set_outfeed(places)
@@ -191,7 +191,7 @@ pub fn State.answer(edit self, command: Command, now: MonotonicTime) -> Text {
   }
 }
 
-fn State.take_stack(edit self, number: Int, packer: Name?) {
+fn State.take_stack(edit self, number: Int, packer: PackerName?) {
   happened = @machine.take_stack(number) catch refusal {
     if packer is some(name) and @receipts.was_taken_by(number, name) {
       refuse(:yours, "stack {number} was taken by {name}")

@@ -1,9 +1,10 @@
 // Decides whether a load is folded or rejected, and why.
 import ./beams { Measurement }
-import ./catalog { Linen, Name }
+import ./catalog { Linen }
 import ./cloth { Load, Piece }
 import ./folds
 import ./identify
+import ./names { LinenName }
 import ./reports { Reason }
 
 pub type Verdict = accept(entry: Size, Measurement) | reject(Reason)
@@ -89,8 +90,8 @@ pub spec fn is_measured(load: Load, measured: Measurement) -> Bool {
 pub spec fn is_skewed(measured: Measurement) -> Bool { measured.skew > measured.width / 20 }
 
 spec fn is_tie_between(
-  closer: Name,
-  further: Name,
+  closer: LinenName,
+  further: LinenName,
   linens: [Linen],
   measured: Measurement,
 ) -> Bool {

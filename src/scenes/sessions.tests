@@ -126,7 +126,7 @@ fn compare_steps(edit plain: Model, steps: [Step]) {
   for step in steps {
     step_both(edit plain, step)
     expect_reply("STATUS", plain.advance(0))
-    expect_reply("REPORTS", plain.extent())
+    expect_reply("REPORTS", plain.reports_status())
     expect_reply("OUTFEED", plain.outfeed())
     expect_reply("WAITING", plain.list_waiting())
   }
