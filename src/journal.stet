@@ -1,6 +1,7 @@
 // The latest reports, numbered from 1. A poll doesn't remove any, so a client that loses a reply
 // can ask again, and several clients can each follow along.
-import shared_state { Table, Visitor }
+import shared_state { Visitor }
+import ./history { History }
 import ./names { RunName }
 import ./refusal { Refusal, refuse }
 import ./reports { NumberedReport, Report }
@@ -9,44 +10,25 @@ const page_size = 100
 
 pub type Journal {
   pub readonly run_name: RunName,
-  pub readonly capacity: Size = 100_000,
-  kept: Table<Int, Report> = Table(),  // by number
-  pub readonly dropped: Int = 0,
-  pub readonly latest: Int = 0,  // This is 0 until there has been a report.
-  pub readonly recorded: ProofOnly<List<Report>> = proof_only([]),  // even those that are gone
+  pub readonly reports: History<Report> = History(100_000),
 }
-  // It keeps as many of the latest reports as it has room for, and nothing else.
-  claim @latest == @recorded.size and @dropped == max(@latest - @capacity, 0)
-  claim every number in @dropped + 1..=@latest { @kept.get(number) == @recorded[number - 1] }
-  claim @kept.size() == @latest - @dropped
-  claim every number: Int {
-    if @kept.has(number) { @dropped < number <= @latest }
-  }
 
 pub fn Journal.new(run_name: RunName) -> Journal {
-  claim result.run_name == run_name and result.capacity == 100_000 and result.recorded.is_empty()
+  claim result.run_name == run_name
+  claim result.reports.capacity == 100_000 and result.reports.all.is_empty()
 
   Journal { run_name }
 }
 
-pub fn Journal.visit_tables(edit self, edit visitor: Visitor) { @kept.visit(edit visitor) }
-
-pub fn Journal.record(edit self, take happened: List<Report>) {
-  claim @recorded == old @recorded + old happened and @capacity == old @capacity
-
-  for report in take happened { @add(report) }
+pub fn Journal.visit_tables(edit self, edit visitor: Visitor) {
+  @reports.visit_tables(edit visitor)
 }
 
-fn Journal.add(edit self, take report: Report) {
-  claim @recorded == old @recorded + [old report]
+pub fn Journal.record(edit self, take happened: List<Report>) {
+  claim @reports.all == old @reports.all + old happened
+  claim @reports.capacity == old @reports.capacity
 
-  @recorded = proof_only(@recorded + [report])
-  @latest += 1
-  @kept.put(@latest, report)
-  if @latest - @dropped > @capacity {
-    @dropped += 1
-    @kept.remove(@dropped)
-  }
+  for report in take happened { @reports.add(report) }
 }
 
 pub fn Journal.check_run(self, name: RunName) {
@@ -56,23 +38,26 @@ pub fn Journal.check_run(self, name: RunName) {
 // Returns the reports that come next after number `seen`. If any of those is gone, or `run` says
 // that the number is another run's, it refuses, so that a client never skips one without knowing.
 pub fn Journal.page_after(self, seen: Int, run: RunName?) -> List<NumberedReport> {
-  claim if succeeds { is_page_after(seen, result, @recorded) }
+  claim if succeeds { is_page_after(seen, result, @reports.all) }
   claim if run is some(name) and name != @run_name {
     fails Refusal { code: :restarted, .. }
-  } else if seen > @recorded.size {
+  } else if seen > @reports.all.size {
     fails Refusal { code: :range, .. }
-  } else if seen < 0 or @recorded.size - seen > @capacity {
+  } else if seen < 0 or @reports.all.size - seen > @reports.capacity {
     fails Refusal { code: :expired, .. }
   } else {
     succeeds
   }
 
   if run is some(name) { @check_run(name) }
-  if seen < @dropped { refuse(:expired, "{@dropped} and earlier reports are gone") }
-  if seen > @latest { refuse(:range, "the latest report is {@latest}") }
-  List.filled_by(min(@latest - seen, page_size), i => {
+  if seen < @reports.gone {
+    refuse(:expired, "{@reports.gone} and earlier reports are gone")
+  }
+
+  if seen > @reports.latest { refuse(:range, "the latest report is {@reports.latest}") }
+  List.filled_by(min(@reports.latest - seen, page_size), i => {
     number = seen + i + 1
-    NumberedReport { number, report: @kept.at(number) }
+    NumberedReport { number, report: @reports.at(number) }
   })
 }
 

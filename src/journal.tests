@@ -2,12 +2,12 @@ import ./refusal { Refusal }
 
 // Each report's time is the number that it should get.
 fn Journal.add_numbered(edit self, count: Int) {
-  first = @latest + 1
+  first = @reports.latest + 1
   @record(List.filled_by(count, i => Report { at: first + i, event: :reject(1, :overlap) }))
 }
 
 test "a poll gets the very next reports, or is told that it can't" {
-  var journal = Journal { run_name: "a", capacity: 3 }
+  var journal = Journal { run_name: "a", reports: History(3) }
   total = each(0..8)
   journal.add_numbered(total / 2)
   journal.add_numbered(total - total / 2)

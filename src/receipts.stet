@@ -1,45 +1,32 @@
 // Who took the latest stacks, so that a packer that lost TAKE's reply can ask again.
-import shared_state { Table, Visitor }
+import shared_state { Visitor }
+import ./history { History }
 import ./names { PackerName }
 
 // `packer` is none if the TAKE gave no name.
 pub data Receipt { stack: Int, packer: PackerName? }
 
-pub type Receipts {
-  pub readonly capacity: Size = 1000,
-  kept: Table<Int, Receipt> = Table(),  // by turn, from 0
-  count: Int = 0,
-  pub readonly given: ProofOnly<List<Receipt>> = proof_only([]),  // even those that are forgotten
-}
-  // It keeps as many of the latest as it has room for, and nothing else.
-  claim @count == @given.size
-  claim every turn in max(@count - @capacity, 0)..@count { @kept.get(turn) == @given[turn] }
-  claim every turn: Int {
-    if @kept.has(turn) { max(@count - @capacity, 0) <= turn < @count }
-  }
+pub type Receipts { pub readonly given: History<Receipt> = History(1000) }
 
 pub fn Receipts.new() -> Receipts {
-  claim result.capacity == 1000 and result.given.is_empty()
+  claim result.given.capacity == 1000 and result.given.all.is_empty()
 
   Receipts {}
 }
 
-pub fn Receipts.visit_tables(edit self, edit visitor: Visitor) { @kept.visit(edit visitor) }
+pub fn Receipts.visit_tables(edit self, edit visitor: Visitor) { @given.visit_tables(edit visitor) }
 
 pub fn Receipts.add(edit self, take receipt: Receipt) {
-  claim @given == old @given + [old receipt] and @capacity == old @capacity
+  claim @given.all == old @given.all + [old receipt] and @given.capacity == old @given.capacity
 
-  @given = proof_only(@given + [receipt])
-  @kept.put(@count, receipt)
-  if @count >= @capacity { @kept.remove(@count - @capacity) }
-  @count += 1
+  @given.add(receipt)
 }
 
 pub fn Receipts.was_taken_by(self, stack: Int, packer: PackerName) -> Bool {
   claim result == @has_lately_given(stack, packer)
 
-  for turn in max(@count - @capacity, 0)..@count {
-    receipt = @kept.at(turn)
+  for number in @given.gone + 1..=@given.latest {
+    receipt = @given.at(number)
     if receipt.stack == stack and receipt.packer == packer { return true }
   }
 
@@ -47,7 +34,9 @@ pub fn Receipts.was_taken_by(self, stack: Int, packer: PackerName) -> Bool {
 }
 
 pub spec fn Receipts.has_lately_given(self, stack: Int, packer: PackerName) -> Bool {
-  any turn, receipt in @given {
-    turn >= @given.size - @capacity and receipt.stack == stack and receipt.packer == packer
+  any turn, receipt in @given.all {
+    turn >= @given.all.size - @given.capacity
+      and receipt.stack == stack
+      and receipt.packer == packer
   }
 }

@@ -39,7 +39,7 @@ pub fn waiting(stacks: Outfeed) -> Text {
 }
 
 pub fn reports_status(log: Journal) -> Text {
-  "OK run={log.run_name} gone={log.dropped} latest={log.latest}"
+  "OK run={log.run_name} gone={log.reports.gone} latest={log.reports.latest}"
 }
 
 pub fn page(polled: [NumberedReport]) -> Text {

@@ -20,12 +20,12 @@ pub type State {
   real_ms_run: Int = 0,     // How much of the real time since then the machine has been run for.
 }
   // Every report that the machine makes reaches the journal, once and in order.
-  claim @journal.recorded == @machine.reported
-  claim @journal.capacity == 100_000
+  claim @journal.reports.all == @machine.reported
+  claim @journal.reports.capacity == 100_000
 
   // Each stack that has been taken has one receipt, in the order that they went.
-  claim @receipts.given.map(receipt => receipt.stack) == @machine.outfeed.taken
-  claim @receipts.capacity == 1000
+  claim @receipts.given.all.map(receipt => receipt.stack) == @machine.outfeed.taken
+  claim @receipts.given.capacity == 1000
 
   // No report is overdue.
   claim @machine.is_up_to_date()
@@ -90,9 +90,10 @@ pub fn State.answer(edit self, command: Command, now: MonotonicTime) -> Text {
     run == @journal.run_name
       and @machine.outfeed.has_received(number)
       and @machine.outfeed.taken == old @machine.outfeed.taken + [number]
-      and @receipts.given == old @receipts.given + [Receipt { stack: number, packer }]
+      and @receipts.given.all == old @receipts.given.all + [Receipt { stack: number, packer }]
   } else {
-    @machine.outfeed.taken == old @machine.outfeed.taken and @receipts.given == old @receipts.given
+    @machine.outfeed.taken == old @machine.outfeed.taken
+      and @receipts.given.all == old @receipts.given.all
   }
 
   // A packer is told `yours` exactly when the stack is among the latest, and was taken in its name.
