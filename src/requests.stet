@@ -65,13 +65,18 @@ pub fn parse_opening(line: [u8]) -> Opening {
     result is :whole(:set_height(name, height)) and name == word and parsed_int(number) == height
   }
 
-  text = line.utf8() else return parse_garbled(line.utf8_lossy())
+  utf8 = line.utf8()
+  text: Str = utf8 else line.utf8_lossy()
   words = text.words().list()
+  is_garbled = utf8 is none
+  if is_garbled and not is_read_if_garbled(words) { return :not_a_command }
+
   match words {
     // Too many lines still have to be read, so it's add_entry that limits a catalog's size.
     ["CATALOG", count] => :catalog(parse_number(count, "the number of lines", 0, Int.max_value()))
     ["CATALOG", ..] => refuse(:syntax, "expected CATALOG count")
-    ["HEIGHT", name, height] => :whole(:set_height(parse_name(name), parse_stack_height(height)))
+    ["HEIGHT", name, height] if not is_garbled =>
+      :whole(:set_height(parse_name(name), parse_stack_height(height)))
     ["HEIGHT", ..] => refuse(:syntax, "expected HEIGHT name count")
     ["FEED", lane, _, ..] => {
       :whole(:feed(parse_number(lane, "the lane", 1, sizes.lane_count), parse_load(words[2..])))
@@ -79,19 +84,11 @@ pub fn parse_opening(line: [u8]) -> Opening {
     ["FEED", ..] => refuse(:syntax, "expected FEED lane WxL")
     ["ADVANCE", ms] => :whole(:advance(parse_number(ms, "the time", 0, max_advance)))
     ["ADVANCE", ..] => refuse(:syntax, "expected ADVANCE milliseconds")
-    ["POLL", seen] => :whole(:poll(parse_report_number(seen), none))
-    ["POLL", seen, run] if run.starts_with("run=") => {
-      :whole(:poll(parse_report_number(seen), parse_run_name(value_of(run, "run"))))
-    }
-    ["POLL", ..] => refuse(:syntax, "expected POLL number")
+    ["POLL", ..] => :whole(parse_poll(words[1..]))
     ["OUTFEED"] => :whole(:outfeed_status)
     ["OUTFEED", places] => :whole(:set_outfeed(parse_places(places)))
     ["OUTFEED", ..] => refuse(:syntax, "expected OUTFEED, or OUTFEED places")
-    ["WAITING"] => :whole(:list_waiting(none))
-    ["WAITING", run] if run.starts_with("run=") => {
-      :whole(:list_waiting(parse_run_name(value_of(run, "run"))))
-    }
-    ["WAITING", ..] => refuse(:syntax, "expected WAITING, or WAITING run=name")
+    ["WAITING", ..] => :whole(parse_waiting(words[1..]))
     ["TAKE", ..] => :whole(parse_take(words[1..]))
     ["FLUSH"] => :whole(:flush)
     ["LINENS"] => :whole(:list_linens)
@@ -103,14 +100,31 @@ pub fn parse_opening(line: [u8]) -> Opening {
   }
 }
 
-// A line that isn't UTF-8 is no command, but a bad name for a linen or a packer leaves the
-// connection open.
-fn parse_garbled(text: Str) -> Opening {
-  words = text.words().list()
+// A line that isn't UTF-8 is no command, and closes the connection. But those that name a
+// linen or a packer are read on and refused, like a catalog's entries, which leaves it open.
+fn is_read_if_garbled(words: [Str]) -> Bool {
   match words {
-    ["HEIGHT", ..] => refuse(:syntax, "expected HEIGHT name count")
-    ["TAKE", ..] if words.any(word => word.starts_with("by=")) => :whole(parse_take(words[1..]))
-    else => :not_a_command
+    ["HEIGHT", ..] => true
+    ["TAKE", ..] => words.any(word => names_a_packer(word))
+    else => false
+  }
+}
+
+// number [run=name]
+fn parse_poll(words: [Str]) -> Command {
+  match words {
+    [seen] => :poll(parse_report_number(seen), none)
+    [seen, run] if names_a_run(run) => :poll(parse_report_number(seen), parse_run(run))
+    else => refuse(:syntax, "expected POLL number")
+  }
+}
+
+// [run=name]
+fn parse_waiting(words: [Str]) -> Command {
+  match words {
+    [] => :list_waiting(none)
+    [run] if names_a_run(run) => :list_waiting(parse_run(run))
+    else => refuse(:syntax, "expected WAITING, or WAITING run=name")
   }
 }
 
@@ -119,19 +133,27 @@ fn parse_take(words: [Str]) -> Command {
   claim if succeeds { is_take_of(words, result) }
 
   match words {
-    [number, run] if run.starts_with("run=") => {
-      :take_stack(parse_report_number(number), parse_run_name(value_of(run, "run")), none)
-    }
-    [number, run, packer] if run.starts_with("run=") and packer.starts_with("by=") => :take_stack(
-      parse_report_number(number),
-      parse_run_name(value_of(run, "run")),
-      parse_name(value_of(packer, "by")),
-    )
+    [number, run] if names_a_run(run) =>
+      :take_stack(parse_report_number(number), parse_run(run), none)
+    [number, run, packer] if names_a_run(run) and names_a_packer(packer) =>
+      :take_stack(parse_report_number(number), parse_run(run), parse_packer(packer))
     else => refuse(:syntax, "expected TAKE number run=name")
   }
 }
 
-// Adds one of the lines that follow CATALOG.
+// A request's form is checked before any of its values, so recognizing a word is apart from
+// reading it.
+fn names_a_run(word: Str) -> Bool { word.starts_with("run=") }
+
+fn parse_run(word: Str) -> RunName {
+  RunName.of(value_of(word, "run")) else refuse(:syntax, "a run's name is 1 to 32 of a-z and 0-9")
+}
+
+fn names_a_packer(word: Str) -> Bool { word.starts_with("by=") }
+
+fn parse_packer(word: Str) -> PackerName { parse_name(value_of(word, "by")) }
+
+// Adds one of the lines that follow CATALOG. Even one that isn't UTF-8 is only refused.
 pub fn add_entry(edit linens: Catalog, line: [u8]) {
   claim if succeeds {
     linens.linens.last() is some(added)
@@ -251,10 +273,6 @@ fn parse_places(word: Str) -> Places {
 
 fn parse_report_number(word: Str) -> Int {
   parse_number(word, "a report's number", 0, Int.max_value())
-}
-
-fn parse_run_name(word: Str) -> RunName {
-  RunName.of(word) else refuse(:syntax, "a run's name is 1 to 32 of a-z and 0-9")
 }
 
 fn parse_number(word: Str, what: Str, low: Int, high: Int) -> Int {
