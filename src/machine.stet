@@ -29,8 +29,7 @@ pub type Machine {
   pub readonly fed: Int = 0,
   pub readonly stacked: Int = 0,
   pub readonly rejected: Int = 0,
-  pub readonly origins: ProofOnly<List<Origin>> = proof_only([]),   // of every piece so far
-  pub readonly reported: ProofOnly<List<Report>> = proof_only([]),  // every report so far
+  pub readonly origins: ProofOnly<List<Origin>> = proof_only([]),  // of every piece so far
 }
   // Pieces fed always equal pieces in transit, stacked and rejected.
   claim @fed == @conveyor.pieces() + @stacked + @rejected
@@ -39,15 +38,15 @@ pub type Machine {
   claim every piece: Int {
     @conveyor.times_carried(piece)
         + @stackers.times_held(piece)
-        + times_delivered(@reported, piece)
-        + times_rejected(@reported, piece)
+        + times_delivered(@reported(), piece)
+        + times_rejected(@reported(), piece)
       == Int(1 <= piece <= @fed)
   }
 
   // A piece has one FOLDED report if it has reached a stack, and otherwise none.
   claim every piece: Int {
-    times_folded(@reported, piece)
-      == @stackers.times_held(piece) + times_delivered(@reported, piece)
+    times_folded(@reported(), piece)
+      == @stackers.times_held(piece) + times_delivered(@reported(), piece)
   }
 
   // A piece in transit is just as it was fed, and only heights have changed in the catalog since.
@@ -64,35 +63,38 @@ pub type Machine {
   // was fed.
   claim every stack in @stackers.open { audit.is_of_one_kind(stack, @origins) }
   claim every stack in @stackers.open { audit.may_stay_open(stack, @origins, @catalog) }
-  claim every report in @reported { audit.is_true(report, @origins) }
+  claim every report in @reported() { audit.is_true(report, @origins) }
 
   // Each report has the real times, going by the stops that were reported before it.
-  claim audit.are_on_time(@reported, @origins)
-  claim audit.stops_in(@reported) == @conveyor.clock.stops
-  claim audit.stopped_at(@reported) == @conveyor.clock.stopped_at
+  claim audit.are_on_time(@reported(), @origins)
+  claim audit.stops_in(@reported()) == @conveyor.clock.stops
+  claim audit.stopped_at(@reported()) == @conveyor.clock.stopped_at
 
-  // The outfeed is told of every finished stack, and the belt stands only for lack of room there.
-  claim @outfeed.heard == @reported
+  // The belt stands only for lack of room on the outfeed.
   claim every method { old @stands_needlessly() or not @stands_needlessly() }
-  claim if audit.present_stop(@reported)?.event is some(:stopped(piece)) {
+  claim if audit.present_stop(@reported())?.event is some(:stopped(piece)) {
     any at, journey in @conveyor.journeys { @conveyor.is_due(at) and journey.first_piece == piece }
   }
 
   // A stack is full by the height in force. The two methods that change that say which they use.
   claim every method {
-    every at in (old @reported).size..@reported.size {
-      audit.has_right_height(@reported[at], old @catalog)
+    every at in (old @reported()).size..@reported().size {
+      audit.has_right_height(@reported()[at], old @catalog)
         or (not identical(@catalog, old @catalog)
-          and audit.has_right_cause(@reported[at], @catalog))
+          and audit.has_right_cause(@reported()[at], @catalog))
     }
   }
 
   // The past is never rewritten to make those true.
   claim every method {
-    (old @origins).is_prefix_of(@origins) and (old @reported).is_prefix_of(@reported)
+    (old @origins).is_prefix_of(@origins) and (old @reported()).is_prefix_of(@reported())
   }
 
 pub fn Machine.new() -> Machine { Machine {} }
+
+// Every report so far. A method makes a report by telling the outfeed, so the claims above leave no
+// way to finish a stack that the outfeed doesn't hear of.
+pub spec fn Machine.reported(self) -> [Report] { @outfeed.heard }
 
 pub fn Machine.now(self) -> Int { @conveyor.clock.now }
 
@@ -144,13 +146,13 @@ pub spec fn Machine.is_up_to_date(self) -> Bool {
 // A name may mean something else in the new catalog, so this finishes the open stacks.
 pub fn Machine.load_catalog(edit self, take linens: Catalog) -> List<Report> {
   claim succeeds == ((old @conveyor.journeys).is_empty() and old @can_flush())
-  claim audit.are_quiet_in_stops(@reported, (old @reported).size)
+  claim audit.are_quiet_in_stops(@reported(), (old @reported()).size)
   claim if succeeds { @catalog.linens == (old linens).linens }
   claim if succeeds {
     every report in result { audit.has_right_height(report, old @catalog) }
   }
 
-  claim if succeeds { @reported == old @reported + result } else { identical(self, old self) }
+  claim if succeeds { @reported() == old @reported() + result } else { identical(self, old self) }
   claim if succeeds {
     @stackers.open.is_empty() and @delivered() == old @delivered() + packets_in(result)
   }
@@ -172,7 +174,7 @@ pub fn Machine.set_height(edit self, name: LinenName, height: StackHeight) -> Li
     succeeds and @catalog.is_with_height(old @catalog, name, height)
   }
 
-  claim if succeeds { @reported == old @reported + result } else { identical(self, old self) }
+  claim if succeeds { @reported() == old @reported() + result } else { identical(self, old self) }
   claim if succeeds {
     every report in result { audit.has_right_cause(report, @catalog) }
   }
@@ -210,7 +212,6 @@ pub fn Machine.set_height(edit self, name: LinenName, height: StackHeight) -> Li
 
   @catalog.edit_value(linens => linens.set_height(entry, height))
   @outfeed.receive(happened)
-  @reported = proof_only(@reported + happened)
   happened + @resume_if_room()
 }
 
@@ -251,8 +252,8 @@ pub fn Machine.feed(edit self, take load: Load, lane: Lane) -> Journey {
 // Finishes every open stack, however short.
 pub fn Machine.flush(edit self) -> List<Report> {
   claim succeeds == old @can_flush()
-  claim old @stands_needlessly() or audit.are_quiet_in_stops(@reported, (old @reported).size)
-  claim if succeeds { @reported == old @reported + result } else { identical(self, old self) }
+  claim old @stands_needlessly() or audit.are_quiet_in_stops(@reported(), (old @reported()).size)
+  claim if succeeds { @reported() == old @reported() + result } else { identical(self, old self) }
   claim if succeeds {
     @stackers.open.is_empty() and @delivered() == old @delivered() + packets_in(result)
   }
@@ -265,7 +266,6 @@ pub fn Machine.flush(edit self) -> List<Report> {
   happened = @stackers.flush()
     .map(stack => Report { at, event: :stack(Finished { stack, cause: :flushed }) })
   @outfeed.receive(happened)
-  @reported = proof_only(@reported + happened)
   happened
 }
 
@@ -277,8 +277,8 @@ pub fn Machine.take_stack(edit self, number: Int) -> List<Report> {
     fails Refusal { code: :absent, .. } and identical(self, old self)
   }
 
-  claim if succeeds { @reported == old @reported + result }
-  claim audit.are_quiet_in_stops(@reported, (old @reported).size)
+  claim if succeeds { @reported() == old @reported() + result }
+  claim audit.are_quiet_in_stops(@reported(), (old @reported()).size)
   claim @now() == old @now() and if old @is_up_to_date() { @is_up_to_date() }
 
   // The belt never starts only to stop again for the same piece.
@@ -293,8 +293,8 @@ pub fn Machine.take_stack(edit self, number: Int) -> List<Report> {
 // Starts a stopped belt, if there's now room for the piece that stopped it.
 fn Machine.resume_if_room(edit self) -> List<Report> {
   claim not @stands_needlessly()
-  claim audit.are_quiet_in_stops(@reported, (old @reported).size)
-  claim @reported == old @reported + result
+  claim audit.are_quiet_in_stops(@reported(), (old @reported()).size)
+  claim @reported() == old @reported() + result
   claim @now() == old @now() and if old @is_up_to_date() { @is_up_to_date() }
   claim if result.first() is some(first) {
     old @is_stopped()
@@ -313,7 +313,6 @@ fn Machine.resume_if_room(edit self) -> List<Report> {
   length = @conveyor.resume()
   resumed: List<Report> = [Report { at: @conveyor.clock.now, event: :resumed(length) }]
   @outfeed.receive(resumed)
-  @reported = proof_only(@reported + resumed)
   resumed + @run_until(@now())
 }
 
@@ -324,8 +323,8 @@ pub fn Machine.run_until(edit self, now: Int) -> List<Report> {
   // There's a report for each piece that's rejected, and for each that leaves the stackers.
   claim @rejected == old @rejected + rejects_in(result)
   claim @delivered() == old @delivered() + packets_in(result)
-  claim @reported == old @reported + result
-  claim audit.are_quiet_in_stops(@reported, (old @reported).size)
+  claim @reported() == old @reported() + result
+  claim audit.are_quiet_in_stops(@reported(), (old @reported()).size)
 
   // Nothing stays in transit once it has reached the end of the belt, unless that has stopped.
   claim @now() == now and @is_up_to_date()
@@ -346,8 +345,8 @@ fn Machine.finish_next_journey(edit self, now: Int) -> List<Report>? {
   proved require now >= @now()
   claim @rejected == old @rejected + rejects_in(result else [])
   claim @delivered() == old @delivered() + packets_in(result else [])
-  claim @reported == old @reported + (result else [])
-  claim audit.are_quiet_in_stops(@reported, (old @reported).size)
+  claim @reported() == old @reported() + (result else [])
+  claim audit.are_quiet_in_stops(@reported(), (old @reported()).size)
   claim @now() <= now
   claim @conveyor.journeys.size
     <= (old @conveyor.journeys).size - Int(old @has_load_free_to_leave())
@@ -387,15 +386,14 @@ fn Machine.finish_next_journey(edit self, now: Int) -> List<Report>? {
   }
 
   prove every report in happened {
-    audit.is_on_time(report, @origins, audit.stops_in(@reported))
+    audit.is_on_time(report, @origins, audit.stops_in(@reported()))
   }
 
-  proof audit.ends_no_stop(@reported, happened)
-  prove audit.present_stop(@reported) is none
-  proof audit.keeps_running(@reported, happened)
-  prove audit.stopped_at(@reported + happened) == @conveyor.clock.stopped_at
+  proof audit.ends_no_stop(@reported(), happened)
+  prove audit.present_stop(@reported()) is none
+  proof audit.keeps_running(@reported(), happened)
+  prove audit.stopped_at(@reported() + happened) == @conveyor.clock.stopped_at
   @outfeed.receive(happened)
-  @reported = proof_only(@reported + happened)
   happened
 }
 

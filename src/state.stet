@@ -20,7 +20,7 @@ pub type State {
   real_ms_run: Int = 0,     // How much of the real time since then the machine has been run for.
 }
   // Every report that the machine makes reaches the journal, once and in order.
-  claim @journal.reports.all == @machine.reported
+  claim @journal.reports.all == @machine.reported()
   claim @journal.reports.capacity == 100_000
 
   // Each stack that has been taken has one receipt, in the order that they went.
@@ -56,9 +56,9 @@ pub fn State.answer(edit self, command: Command, now: MonotonicTime) -> Text {
     } else if succeeds {
       @journal.page_after(seen, run) returns page
         and result == replies.page(page)
-        and journal.is_page_after(seen, page, @machine.reported)
+        and journal.is_page_after(seen, page, @machine.reported())
     } else {
-      seen < max(@machine.reported.size - 100_000, 0) or seen > @machine.reported.size
+      seen < max(@machine.reported().size - 100_000, 0) or seen > @machine.reported().size
     }
   }
 
@@ -106,7 +106,7 @@ pub fn State.answer(edit self, command: Command, now: MonotonicTime) -> Text {
 
   // Only HEIGHT can finish a stack during a stop.
   claim command is :set_height(_, _)
-    or audit.are_quiet_in_stops(@machine.reported, (old @machine.reported).size)
+    or audit.are_quiet_in_stops(@machine.reported(), (old @machine.reported()).size)
 
   // Only OUTFEED replaces the outfeed.
   claim if succeeds and command is :set_outfeed(places) {
