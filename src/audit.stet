@@ -137,7 +137,7 @@ pub spec fn stops_in(all: [Report]) -> [Stop] {
   }
 }
 
-pub proof fn ends_no_stop(earlier: [Report], more: [Report]) {
+proof fn ends_no_stop(earlier: [Report], more: [Report]) {
   require every report in more { report.event is not :resumed(_) }
   claim stops_in(earlier + more) == stops_in(earlier)
   claim every i in earlier.size..earlier.size + more.size {
@@ -169,8 +169,27 @@ pub spec fn are_quiet_in_stops(all: [Report], from: Int) -> Bool {
   }
 }
 
+// The reports that a running belt makes as a load arrives keep the whole record on time, if each is
+// on time itself. They end no stop, and only the last of them can begin one.
+pub proof fn stays_on_time(earlier: [Report], more: [Report], origins: [Origin]) {
+  spec all = earlier + more
+
+  require are_on_time(earlier, origins) and present_stop(earlier) is none
+  require every report in more { is_on_time(report, origins, stops_in(earlier)) }
+  require every report in more { report.event is not :resumed(_) }
+  require every i in 0..more.size - 1 { more[i].event is not :stopped(_) }
+
+  claim are_on_time(all, origins) and are_quiet_in_stops(all, earlier.size)
+  claim stops_in(all) == stops_in(earlier)
+  claim present_stop(all)
+    == if more.last()?.event is some(:stopped(_)) { more.last() } else { none }
+
+  ends_no_stop(earlier, more)
+  keeps_running(earlier, more)
+}
+
 // A belt that's running goes on doing so through new reports, until one is a STOPPED.
-pub proof fn keeps_running(earlier: [Report], more: [Report]) {
+proof fn keeps_running(earlier: [Report], more: [Report]) {
   spec all = earlier + more
 
   require every i in 0..more.size - 1 { more[i].event is not :stopped(_) }

@@ -76,7 +76,8 @@ pub type Machine {
     any at, journey in @conveyor.journeys { @conveyor.is_due(at) and journey.first_piece == piece }
   }
 
-  // A stack is full by the height in force. The two methods that change that say which they use.
+  // A stack is full by the height in force. This allows either catalog in a method that changes it,
+  // so load_catalog also claims that it goes by the old heights, and set_height by the new one.
   claim every method {
     every at in (old @reported()).size..@reported().size {
       audit.has_right_height(@reported()[at], old @catalog)
@@ -136,7 +137,10 @@ pub spec fn Machine.has_room_to_set(self, name: LinenName, height: Int) -> Bool 
   }
 }
 
+// Whether every load that has reached the end of the belt has left, or else the belt has stopped.
 pub spec fn Machine.is_up_to_date(self) -> Bool {
+  // State claims that the belt is stopped exactly while it's held up. This half follows from the
+  // definitions, but the prover doesn't find it within a function as large as State.answer.
   claim if result and @is_held_up() { @is_stopped() }
 
   @is_stopped()
@@ -306,9 +310,7 @@ fn Machine.resume_if_room(edit self) -> List<Report> {
 
   if not @conveyor.clock.is_stopped() { return [] }
   held = @conveyor.next_to_leave() else panic("a piece stopped the belt")
-  prove @conveyor.is_due(held)
-  fate = verdict.judge(@catalog.linens, @conveyor.journeys[held].load)
-  if not @outfeed.has_room_for(places_needed(fate, @catalog.linens, @stackers)) { return [] }
+  if @verdict_if_room(held) is none { return [] }
 
   length = @conveyor.resume()
   resumed: List<Report> = [Report { at: @conveyor.clock.now, event: :resumed(length) }]
@@ -353,53 +355,92 @@ fn Machine.finish_next_journey(edit self, now: Int) -> List<Report>? {
   claim if result is none { @now() == now and @is_up_to_date() }
 
   due = try @conveyor.run_to_arrival(now)
-  fate = verdict.judge(@catalog.linens, @conveyor.journeys[due].load)
-  proof verdict.ignores_heights(
-    @origins[@conveyor.journeys[due].first_piece - 1].catalog.linens,
-    @catalog.linens,
-    @conveyor.journeys[due].load,
-  )
-  has_room = @outfeed.has_room_for(places_needed(fate, @catalog.linens, @stackers))
-  happened: List<Report> = match fate {
-    :accept(_, _) if not has_room => {
-      @conveyor.stop()
-      [Report { at: @conveyor.clock.now, event: :stopped(@conveyor.journeys[due].first_piece) }]
-    }
-    :accept(entry, measured) => {
-      journey = @conveyor.take_arrival(due)
-      @stacked += 1
-      fold_and_stack(
-        edit @stackers,
-        journey,
-        @catalog.linens[entry],
-        measured,
-        @conveyor.clock,
-        @origins,
-        proof_only(@catalog),
-      )
-    }
-    :reject(reason) => {
-      journey = @conveyor.take_arrival(due)
-      @rejected += journey.load.piece_count()
-      reject_all(journey, reason, @conveyor.clock.now)
-    }
+  judged = @verdict_if_room(due) else return @stop_for(due)
+  match judged {
+    :accept(entry, measured) => @stack_arrival(due, entry, measured)
+    :reject(reason) => @reject_arrival(due, reason)
   }
+}
 
-  prove every report in happened {
-    audit.is_on_time(report, @origins, audit.stops_in(@reported()))
-  }
+// Judges the load that's due to leave. Returns none if the outfeed has no room for the stacks that
+// it would finish.
+fn Machine.verdict_if_room(self, due: Size) -> Verdict? {
+  proved require @conveyor.is_due(due)
+  claim (result is none) == @is_held_up()
 
-  proof audit.ends_no_stop(@reported(), happened)
-  prove audit.present_stop(@reported()) is none
-  proof audit.keeps_running(@reported(), happened)
-  prove audit.stopped_at(@reported() + happened) == @conveyor.clock.stopped_at
+  judged = verdict.judge(@catalog.linens, @conveyor.journeys[due].load)
+  :accept(entry, _) = judged else return judged
+  linen = @catalog.linens[entry]
+  stacks = @stackers.would_finish(linen.name, linen.stack_height)
+  if @outfeed.has_room_for(stacks) { judged } else { none }
+}
+
+// ## What can happen to the load that's due to leave
+//
+// Each of these uses stays_on_time, to carry Machine's claims about times over its new reports.
+
+fn Machine.stop_for(edit self, due: Size) -> List<Report> {
+  proved require @conveyor.is_due(due) and not @is_stopped() and @is_held_up()
+  claim @reported() == old @reported() + result
+  claim audit.are_quiet_in_stops(@reported(), (old @reported()).size)
+
+  @conveyor.stop()
+  piece = @conveyor.journeys[due].first_piece
+  happened: List<Report> = [Report { at: @conveyor.clock.now, event: :stopped(piece) }]
+  proof audit.stays_on_time(@outfeed.heard, happened, @origins)
   @outfeed.receive(happened)
   happened
 }
 
-fn places_needed(fate: Verdict, linens: [Linen], piles: Stackers) -> Int {
-  :accept(entry, _) = fate else return 0
-  piles.would_finish(linens[entry].name, linens[entry].stack_height)
+fn Machine.stack_arrival(edit self, due: Size, entry: Size, measured: Measurement) -> List<Report> {
+  proved require @conveyor.is_due(due) and not @is_stopped() and not @is_held_up()
+  proved require verdict.judge(@catalog.linens, @conveyor.journeys[due].load) returns _
+    and verdict.judge(@catalog.linens, @conveyor.journeys[due].load) == :accept(entry, measured)
+  claim @reported() == old @reported() + result
+  claim audit.are_quiet_in_stops(@reported(), (old @reported()).size)
+  claim @delivered() == old @delivered() + packets_in(result) and rejects_in(result) == 0
+
+  journey = @conveyor.take_arrival(due)
+
+  // The piece won by the present catalog, and so by the one that it was fed under.
+  spec when_fed = @origins[journey.first_piece - 1].catalog.linens
+  proof identify.ignores_heights(when_fed, @catalog.linens, measured)
+  prove identify.wins(when_fed, entry, measured)
+    and when_fed[entry].name == @catalog.linens[entry].name
+
+  @stacked += 1
+  happened = fold_and_stack(
+    edit @stackers,
+    journey,
+    @catalog.linens[entry],
+    measured,
+    @conveyor.clock,
+    @origins,
+    proof_only(@catalog),
+  )
+  proof audit.stays_on_time(@outfeed.heard, happened, @origins)
+  @outfeed.receive(happened)
+  happened
+}
+
+fn Machine.reject_arrival(edit self, due: Size, reason: Reason) -> List<Report> {
+  proved require @conveyor.is_due(due) and not @is_stopped()
+  proved require verdict.is_first_reason(reason, @catalog.linens, @conveyor.journeys[due].load)
+  claim @reported() == old @reported() + result
+  claim audit.are_quiet_in_stops(@reported(), (old @reported()).size)
+  claim @rejected == old @rejected + rejects_in(result) and packets_in(result) == 0
+
+  journey = @conveyor.take_arrival(due)
+
+  // The reason is right by the present catalog, and so by the one that the load was fed under.
+  spec when_fed = @origins[journey.first_piece - 1].catalog.linens
+  proof verdict.ignores_heights(when_fed, @catalog.linens, journey.load)
+
+  @rejected += journey.load.piece_count()
+  happened = reject_all(journey, reason, @conveyor.clock.now)
+  proof audit.stays_on_time(@outfeed.heard, happened, @origins)
+  @outfeed.receive(happened)
+  happened
 }
 
 fn fold_and_stack(
