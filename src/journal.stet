@@ -2,22 +2,17 @@
 // can ask again, and several clients can each follow along.
 import shared_state { Visitor }
 import ./history { History }
-import ./names { RunName }
 import ./refusal { Refusal, refuse }
 import ./reports { NumberedReport, Report }
 
 const page_size = 100
 
-pub type Journal {
-  pub readonly run_name: RunName,
-  pub readonly reports: History<Report> = History(100_000),
-}
+pub type Journal { pub readonly reports: History<Report> = History(100_000) }
 
-pub fn Journal.new(run_name: RunName) -> Journal {
-  claim result.run_name == run_name
+pub fn Journal.new() -> Journal {
   claim result.reports.capacity == 100_000 and result.reports.all.is_empty()
 
-  Journal { run_name }
+  Journal {}
 }
 
 pub fn Journal.visit_tables(edit self, edit visitor: Visitor) {
@@ -31,17 +26,11 @@ pub fn Journal.record(edit self, take happened: List<Report>) {
   for report in take happened { @reports.add(report) }
 }
 
-pub fn Journal.check_run(self, name: RunName) {
-  if name != @run_name { refuse(:restarted, "that isn't this run's name") }
-}
-
-// Returns the reports that come next after number `seen`. If any of those is gone, or `run` says
-// that the number is another run's, it refuses, so that a client never skips one without knowing.
-pub fn Journal.page_after(self, seen: Int, run: RunName?) -> List<NumberedReport> {
+// Returns the reports that come next after number `seen`. If any of those is gone, it refuses, so
+// that a client never skips one without knowing.
+pub fn Journal.page_after(self, seen: Int) -> List<NumberedReport> {
   claim if succeeds { is_page_after(seen, result, @reports.all) }
-  claim if run is some(name) and name != @run_name {
-    fails Refusal { code: :restarted, .. }
-  } else if seen > @reports.all.size {
+  claim if seen > @reports.all.size {
     fails Refusal { code: :range, .. }
   } else if seen < 0 or @reports.all.size - seen > @reports.capacity {
     fails Refusal { code: :expired, .. }
@@ -49,7 +38,6 @@ pub fn Journal.page_after(self, seen: Int, run: RunName?) -> List<NumberedReport
     succeeds
   }
 
-  if run is some(name) { @check_run(name) }
   if seen < @reports.gone {
     refuse(:expired, "{@reports.gone} and earlier reports are gone")
   }

@@ -5,6 +5,7 @@ import ./conveyor { Journey }
 import ./folds { Fold }
 import ./journal { Journal }
 import ./machine { Machine }
+import ./names { RunName }
 import ./outfeed { Outfeed }
 import ./refusal { Refusal }
 import ./reports { Folded, NumberedReport, Reason }
@@ -38,8 +39,8 @@ pub fn waiting(stacks: Outfeed) -> Text {
   listing(stacks.waiting.map(stack => report_line(stack.value)))
 }
 
-pub fn reports_status(log: Journal) -> Text {
-  "OK run={log.run_name} gone={log.reports.gone} latest={log.reports.latest}"
+pub fn reports_status(run: RunName, log: Journal) -> Text {
+  "OK run={run} gone={log.reports.gone} latest={log.reports.latest}"
 }
 
 pub fn page(polled: [NumberedReport]) -> Text {

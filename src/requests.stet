@@ -25,6 +25,16 @@ pub type Command =
   | list_waiting(run: RunName?)
   | take_stack(number: Int, run: RunName, packer: PackerName?)
 
+// The run that a command is meant for, if it says.
+pub fn Command.named_run(self) -> read RunName? {
+  match self {
+    :poll(_, run) | :list_waiting(run) => run
+    :take_stack(_, run, _) => run
+    :load_catalog(_) | :list_linens | :set_height(_, _) | :feed(_, _) | :advance(_) | :flush => none
+    :reports | :status | :set_outfeed(_) | :outfeed_status => none
+  }
+}
+
 // What a request's first line holds.
 pub type Opening =
   | whole(Command)
