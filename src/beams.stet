@@ -40,11 +40,7 @@ fn scan(load: Load) -> List<Reading> {
   claim every beam, reading in result { is_faithful(reading, load, beam) }
 
   var readings = List<Reading>()
-  for beam in 0..beams_under(load.width()) {
-    invariant readings.size == beam
-
-    readings.push(read_beam(load, beam))
-  }
+  for beam in 0..beams_under(load.width()) { readings.push(read_beam(load, beam)) }
 
   readings
 }
