@@ -40,8 +40,9 @@ pub fn History.add(edit self, take item: T) {
   }
 }
 
-// The number has to be that of an item that's still kept.
-pub fn History.at(self, number: Int) -> read T {
+// The number has to be that of an item that's still kept. This is inline for the sake of Receipts'
+// search, which calls it a thousand times.
+pub inline fn History.at(self, number: Int) -> read T {
   claim @gone < number <= @latest and identical(result, @all[number - 1])
 
   @kept.at(number)
